@@ -1,0 +1,40 @@
+// The words that the whole experiment is written in.
+import json { Json }
+
+// What a pattern does, or seems to do.
+pub type Motion = swelling | shrinking
+
+// The snake coils outward clockwise. Turned clockwise, it seems to pour into its center, and the
+// aftereffect goes the other way.
+pub table Spin     | label: Str         | aftereffect: Motion {
+  clockwise        | "Clockwise"        | :swelling
+  counterclockwise | "Counterclockwise" | :shrinking
+}
+
+pub fn Spin.opposite(self) -> Spin {
+  claim result != self
+
+  if self == :clockwise { :counterclockwise } else { :clockwise }
+}
+
+// The time between the spiral's stopping and the rings' appearing.
+pub table Wait | seconds: Int {
+  at_once      | 0
+  short        | 2
+  medium       | 4
+  long         | 8
+}
+
+pub const max_drift = 250
+
+// How fast the rings really grow, in tenths of a percent a second. Shrinking is negative. A rate of
+// growth is the same on any screen and from any distance, which a speed in pixels wouldn't be.
+pub type Drift = Int where -max_drift <= it <= max_drift
+
+// What the player saw when rings with this drift were shown, this long after this spin.
+pub data Answer { spin: Spin, wait: Wait, drift: Drift, seen: Motion }
+
+pub Motion is Json
+pub Spin is Json
+pub Wait is Json
+pub Answer is Json
