@@ -31,6 +31,9 @@ pub const max_drift = 250
 // growth is the same on any screen and from any distance, which a speed in pixels wouldn't be.
 pub type Drift = Int where -max_drift <= it <= max_drift
 
+// One question to put to the player.
+pub data Trial { wait: Wait, drift: Drift }
+
 // What the player saw when rings with this drift were shown, this long after this spin.
 pub data Answer { spin: Spin, wait: Wait, drift: Drift, seen: Motion }
 

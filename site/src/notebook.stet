@@ -1,0 +1,41 @@
+// Everything that the page saves: one tally for each direction of spin.
+import json { Json }
+import ./answer { Answer, Spin }
+import ./tally { Tally }
+
+pub type Notebook { clockwise: Tally, counterclockwise: Tally }
+  claim @clockwise.spin == :clockwise and @counterclockwise.spin == :counterclockwise
+
+pub Notebook is Json
+
+pub fn Notebook.new() -> Notebook {
+  Notebook { clockwise: Tally(:clockwise), counterclockwise: Tally(:counterclockwise) }
+}
+
+pub fn Notebook.tally(self, spin: Spin) -> Tally {
+  claim result.spin == spin
+  claim every given in result.answers { given.spin == spin }
+
+  if spin == :clockwise { @clockwise } else { @counterclockwise }
+}
+
+// Returns true if this answer finishes a session.
+pub fn Notebook.record(edit self, given: Answer) -> Bool {
+  claim @tally(given.spin).answers == (old self).tally(given.spin).answers + [given]
+  claim identical(@tally(given.spin.opposite()), (old self).tally(given.spin.opposite()))
+
+  match given.spin {
+    :clockwise => @clockwise.record(given)
+    :counterclockwise => @counterclockwise.record(given)
+  }
+}
+
+pub fn Notebook.erase(edit self, spin: Spin) {
+  claim identical(@tally(spin), Tally(spin))
+  claim identical(@tally(spin.opposite()), (old self).tally(spin.opposite()))
+
+  match spin {
+    :clockwise => @clockwise = Tally(spin)
+    :counterclockwise => @counterclockwise = Tally(spin)
+  }
+}

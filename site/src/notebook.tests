@@ -1,0 +1,62 @@
+import ./answer { Motion, Wait }
+import ./players { play_session }
+
+fn speeds(tally: Tally) -> List<Int?> {
+  Wait.all.map(wait => tally.bracket_at(wait).map(found => Int(found.canceling)))
+}
+
+fn counts(tally: Tally) -> List<Int> { Wait.all.map(wait => Int(tally.answers_at(wait).size)) }
+
+test "a session asks five times at each wait, and finds each speed" {
+  var book = Notebook()
+  play_session(edit book, :clockwise, [81, 49, 33, 11])
+  tally = book.tally(:clockwise)
+  expect counts(tally) == [5, 5, 5, 5]
+  expect speeds(tally) == [some(-82), some(-50), some(-34), some(-10)]
+  expect tally.finished_sessions == 1 and tally.session_size() == 0
+  expect book.tally(:counterclockwise).answers.is_empty()
+}
+
+test "a wait whose answers are all on one side is asked three more times, and has no speed" {
+  var book = Notebook()
+  play_session(edit book, :clockwise, [999, 49, 33, 11])
+  expect counts(book.tally(:clockwise)) == [8, 5, 5, 5]
+  expect speeds(book.tally(:clockwise)) == [none, some(-50), some(-34), some(-10)]
+}
+
+test "a second session goes on from the first one's answers" {
+  var book = Notebook()
+  play_session(edit book, :clockwise, [81, 49, 33, 11])
+  play_session(edit book, :clockwise, [81, 49, 33, 11])
+  tally = book.tally(:clockwise)
+  expect counts(tally) == [10, 10, 10, 10] and tally.finished_sessions == 2
+  expect speeds(tally) == [some(-80), some(-48), some(-32), some(-12)]
+}
+
+test "each round has every wait, and a session ends whatever is answered" (
+  replies: List<(u8, Motion)>,
+) {
+  var book = Notebook()
+  for (roll, seen) in replies + replies + replies {
+    trial = book.tally(:clockwise).next_trial(roll)
+    _ = book.record(Answer { spin: :clockwise, wait: trial.wait, drift: trial.drift, seen })
+    tally = book.tally(:clockwise)
+    expect tally.session_size() < 32
+    if tally.finished_sessions == 0 and tally.answers.size <= 20 {
+      expect counts(tally).all(count => count - tally.answers.size / 4 is 0 | 1)
+    }
+  }
+}
+
+test "any wait can come first" {
+  expect Wait.all.map(wait => Tally(:clockwise).next_trial(Int(wait)).wait) == Wait.all
+}
+
+test "a saved notebook is read back, unless an answer is in the wrong tally" {
+  var book = Notebook()
+  _ = book.record(Answer { spin: :clockwise, wait: :short, drift: -22, seen: :swelling })
+  saved = json.encode(book)
+  expect json.try_decode<Notebook>(saved) == book
+  mixed = saved.replace(`"spin":"clockwise","wait"`, `"spin":"counterclockwise","wait"`)
+  expect mixed != saved and json.try_decode<Notebook>(mixed) is none
+}
