@@ -1,0 +1,112 @@
+// The timing of a session: stare, wait, watch the rings, answer, and round again. Times are in
+// milliseconds, and `now` is the clock's.
+import ./answer { Answer, Motion, Spin, Trial }
+
+// A full spell of staring comes first, and again after any pause. Otherwise a top-up is enough.
+pub const full_stare = 20_000
+const top_up = 8_000
+const rings_time = 1_000
+
+// The illusion drains away while the player thinks, so a long silence is a pause too.
+const answer_time = 8_000
+
+// So is a longer gap than this between two frames, when the page froze or the device slept.
+const longest_frame = 400
+
+pub type Interruption = asked_for | hidden_tab | lost_focus | frozen | no_answer
+pub type Phase = staring | waiting | watching | asking | paused(Interruption)
+
+pub type Session {
+  pub readonly spin: Spin,
+  pub readonly trial: Trial,
+  pub readonly phase: Phase,
+  pub readonly time_in_phase: Int,
+  pub readonly stared: Int,  // How long the spiral has turned since the last pause.
+  pub readonly last_frame: Int,
+}
+  claim if @phase is :waiting | :watching | :asking { @stared >= full_stare }
+  claim if @phase is :paused(_) { @stared == 0 }
+
+pub fn Session.new(spin: Spin, trial: Trial, now: Int) -> Session {
+  Session { spin, trial, phase: :staring, time_in_phase: 0, stared: 0, last_frame: now }
+}
+
+pub fn Session.is_paused(self) -> Bool { @phase is :paused(_) }
+
+// How long the current phase lasts, from its start.
+pub fn Session.phase_length(self) -> Int {
+  match @phase {
+    :staring => max(top_up, full_stare - (@stared - @time_in_phase))
+    :waiting => @trial.wait.seconds * 1000
+    :watching => rings_time
+    :asking => answer_time
+    :paused(_) => 0
+  }
+}
+
+pub fn Session.next_frame(edit self, now: Int) {
+  if @is_paused() { return }
+  if has_frozen(@last_frame, now) { return @pause(:frozen) }
+  elapsed = now - @last_frame
+  @last_frame = now
+  @time_in_phase += elapsed
+  if @phase == :staring { @stared += elapsed }
+  if @time_in_phase >= @phase_length() { @end_phase() }
+}
+
+// The first interruption is the one that the player is told about.
+pub fn Session.pause(edit self, cause: Interruption) {
+  claim @is_paused() and @stared == 0
+
+  if @is_paused() { return }
+  (@phase, @time_in_phase, @stared) = (:paused(cause), 0, 0)
+}
+
+pub fn Session.resume(edit self, now: Int) {
+  if @is_paused() { self = Session(@spin, @trial, now) }
+}
+
+// Sets the question that follows this stare. Once the spiral has stopped, it can't be changed.
+pub fn Session.plan(edit self, trial: Trial) {
+  claim @trial == if old @phase == :staring { trial } else { old @trial }
+
+  if @phase == :staring { @trial = trial }
+}
+
+// Returns the answer to record, or none if it doesn't count.
+pub fn Session.answer(edit self, seen: Motion, now: Int) -> Answer? {
+  claim (result is not none) == (old @phase == :asking and 0 <= now - old @last_frame <= 400)
+  claim if result is some(given) {
+    given == Answer { spin: old @spin, wait: old @trial.wait, drift: old @trial.drift, seen }
+  }
+
+  // One showing of the rings gets one answer.
+  claim @phase != :asking
+
+  if @phase != :asking { return none }
+
+  // When a device wakes, a key can arrive before the frame that would have noticed the gap.
+  if has_frozen(@last_frame, now) {
+    @pause(:frozen)
+    return none
+  }
+
+  (@phase, @time_in_phase, @last_frame) = (:staring, 0, now)
+  Answer { spin: @spin, wait: @trial.wait, drift: @trial.drift, seen }
+}
+
+// A clock that's been set back can't say how long the gap was, so that counts too.
+pub fn has_frozen(last_frame: Int, now: Int) -> Bool { not 0 <= now - last_frame <= longest_frame }
+
+fn Session.end_phase(edit self) {
+  proved require @time_in_phase >= @phase_length()
+
+  match @phase {
+    :staring => @phase = if @trial.wait == :at_once { :watching } else { :waiting }
+    :waiting => @phase = :watching
+    :watching => @phase = :asking
+    :asking | :paused(_) => @pause(:no_answer)
+  }
+
+  @time_in_phase = 0
+}

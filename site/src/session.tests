@@ -1,0 +1,70 @@
+import ./answer { Wait }
+
+fn begin(wait: Wait) -> Session { Session(:counterclockwise, Trial { wait, drift: 22 }, 0) }
+
+// Draws a frame every tenth of a second until the phase changes, and returns how long that took.
+fn finish_phase(edit session: Session) -> Int {
+  (phase, start) = (session.phase, session.last_frame)
+  while session.phase == phase { session.next_frame(session.last_frame + 100) }
+
+  session.last_frame - start
+}
+
+fn run_until(edit session: Session, phase: Phase) {
+  while session.phase != phase { _ = finish_phase(edit session) }
+}
+
+test "a full stare, the wait and the rings lead to an answer, and then a top-up" {
+  var session = begin(:medium)
+  expect finish_phase(edit session) == 20_000 and session.phase == :waiting
+  expect finish_phase(edit session) == 4_000 and session.phase == :watching
+  expect finish_phase(edit session) == 1_000 and session.phase == :asking
+  expect session.answer(:shrinking, 25_050)
+    == Answer { spin: :counterclockwise, wait: :medium, drift: 22, seen: :shrinking }
+  expect session.answer(:shrinking, 25_060) is none
+
+  session.plan(Trial { wait: :at_once, drift: 54 })
+  expect finish_phase(edit session) == 8_000 and session.phase == :watching
+}
+
+test "a pause in any phase brings back the full stare" {
+  var session = begin(:short)
+  run_until(edit session, :asking)
+  expect session.answer(:swelling, session.last_frame) is not none
+  run_until(edit session, each(Phase.staring, Phase.waiting, Phase.watching, Phase.asking))
+
+  session.pause(:hidden_tab)
+  session.pause(:lost_focus)
+  expect session.phase == :paused(:hidden_tab)
+  expect session.answer(:swelling, session.last_frame) is none
+  session.resume(900_000)
+  expect finish_phase(edit session) == 20_000
+}
+
+test "eight seconds without an answer are a pause" {
+  var session = begin(:at_once)
+  run_until(edit session, :asking)
+  expect finish_phase(edit session) == 8_000 and session.phase == :paused(:no_answer)
+}
+
+test "a gap between frames is a pause, and so is a clock that goes back" {
+  var session = begin(:long)
+  session.next_frame(400)
+  expect session.phase == :staring
+  session.next_frame(each(801, 399, 86_400_000))
+  expect session.phase == :paused(:frozen)
+}
+
+test "an answer that comes after a gap, and before any frame, doesn't count" {
+  var session = begin(:at_once)
+  run_until(edit session, :asking)
+  expect session.answer(:swelling, session.last_frame + 401) is none
+  expect session.phase == :paused(:frozen)
+}
+
+test "resuming a session that isn't paused changes nothing" {
+  var session = begin(:at_once)
+  session.next_frame(300)
+  session.resume(350)
+  expect session.stared == 300
+}
