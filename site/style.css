@@ -11,7 +11,57 @@
 .disc {
   display: block;
   width: 100%;
-  max-width: 480px;
   aspect-ratio: 1;
   border-radius: 50%;
+}
+
+/* The stage fills the window, and its disc is as large as the room between its bars allows. */
+.stage {
+  display: grid;
+  grid-template: auto minmax(0, 1fr) auto / minmax(0, 1fr);
+  gap: 0.75rem;
+  height: 100dvh;
+  padding: 0.75rem 1rem 1.25rem;
+  outline: none;
+  user-select: none;
+
+  > header {
+    display: flex;
+    align-items: center;
+    justify-content: space-between;
+    gap: 0.5rem;
+  }
+
+  > footer {
+    display: grid;
+    justify-items: center;
+    gap: 0.75rem;
+    color: var(--muted-foreground);
+    text-align: center;
+
+    /* A second line would resize the disc, which is a motion of its own. */
+    [role="status"] { white-space: nowrap }
+  }
+
+  .window {
+    display: grid;
+    place-items: center;
+    container-type: size;
+
+    > * { grid-area: 1 / 1 }
+  }
+
+  .disc { width: 100cqmin }
+  .window:has(.notice) .disc { opacity: 0.12 }
+
+  .notice {
+    z-index: 1;
+    display: grid;
+    justify-items: center;
+    gap: 1rem;
+    max-width: min(22rem, 85cqw);
+    text-align: center;
+
+    h2 { font-size: 1.75rem }
+  }
 }

@@ -2,7 +2,10 @@
 import json { Json }
 
 // What a pattern does, or seems to do.
-pub type Motion = swelling | shrinking
+pub table Motion | label: Str {
+  swelling       | "Swelling"
+  shrinking      | "Shrinking"
+}
 
 // The snake coils outward clockwise. Turned clockwise, it seems to pour into its center, and the
 // aftereffect goes the other way.

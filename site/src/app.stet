@@ -1,9 +1,19 @@
-import ./disc { Disc }
-import ./picture { Picture }
+import ./answer { Spin }
+import ./lab
+import ./stage { Stage }
 
 view Page() {
-  <main class="flow dark">
+  match lab.screen {
+    :home => <Home/>
+    :measuring(session) => <Stage session={session}/>
+  }
+}
+
+view Home() {
+  <main class="flow">
     <h1>"Hold the Snake Still"</h1>
-    <Disc picture={Picture { pattern: :snake(0.0, 0.0), mark: :eye(0.0) }} label="A snake"/>
+    for spin in Spin.all {
+      <button on.click={lab.start_session(spin)}>"Measure {spin.name}"</button>
+    }
   </main>
 }

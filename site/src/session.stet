@@ -13,7 +13,7 @@ const answer_time = 8_000
 // So is a longer gap than this between two frames, when the page froze or the device slept.
 const longest_frame = 400
 
-pub type Interruption = asked_for | hidden_tab | lost_focus | frozen | no_answer
+pub type Interruption = asked_for | left_page | frozen | no_answer
 pub type Phase = staring | waiting | watching | asking | paused(Interruption)
 
 pub type Session {

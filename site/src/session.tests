@@ -33,9 +33,9 @@ test "a pause in any phase brings back the full stare" {
   expect session.answer(:swelling, session.last_frame) is not none
   run_until(edit session, each(Phase.staring, Phase.waiting, Phase.watching, Phase.asking))
 
-  session.pause(:hidden_tab)
-  session.pause(:lost_focus)
-  expect session.phase == :paused(:hidden_tab)
+  session.pause(:left_page)
+  session.pause(:asked_for)
+  expect session.phase == :paused(:left_page)
   expect session.answer(:swelling, session.last_frame) is none
   session.resume(900_000)
   expect finish_phase(edit session) == 20_000

@@ -1,0 +1,71 @@
+// The page's state: what's been saved, which screen is up, and the session that's running.
+import storage
+import ./answer { Answer, Motion, Spin, Trial }
+import ./notebook { Notebook }
+import ./session { Interruption, Session }
+
+pub type Screen = home | measuring(Session)
+
+pub var screen = Screen.home
+
+live saved = storage.slot("notebook", Notebook())
+pub live notebook = @saved.value
+
+live is_measuring = @screen is :measuring(session) and not session.is_paused()
+
+pub fn go_home() { @screen = :home }
+
+pub fn start_session(spin: Spin) { @screen = :measuring(Session(spin, next_trial(spin), now())) }
+
+pub fn pause(cause: Interruption) {
+  if edit @screen is :measuring(session) { session.pause(cause) }
+}
+
+pub fn resume() {
+  if edit @screen is :measuring(session) { session.resume(now()) }
+
+  // Another tab may have added to the tally during the pause.
+  plan_next_trial()
+}
+
+// Each answer is saved as it's given, so a session can be left and taken up again.
+pub fn answer(seen: Motion) {
+  given = take_answer(seen) else return
+  is_finished = @saved.change(it => it.record(given))
+  if is_finished { go_home() } else { plan_next_trial() }
+}
+
+fn take_answer(seen: Motion) -> Answer? {
+  if edit @screen is :measuring(session) { return session.answer(seen, now()) }
+  none
+}
+
+fn plan_next_trial() {
+  :measuring(current) = @screen else return
+  trial = next_trial(current.spin)
+  if edit @screen is :measuring(session) { session.plan(trial) }
+}
+
+// Twelve rolls divide evenly among the four, three or two waits that a round has left.
+fn next_trial(spin: Spin) -> Trial { @notebook.tally(spin).next_trial(Random.below(12)) }
+
+// Unlike a frame's own time, the clock keeps going while the device sleeps.
+fn now() -> Int { Clock.now().ms() }
+
+task run_session {
+  run while @is_measuring
+
+  loop {
+    _ = await Window.next_frame()
+    if edit @screen is :measuring(session) { session.next_frame(now()) }
+  }
+}
+
+// A hidden tab may be shown again before a frame has been missed, so any change of visibility
+// counts.
+task pause_when_left {
+  loop {
+    await Window.wait_for(["visibilitychange", "blur"])
+    pause(:left_page)
+  }
+}

@@ -1,0 +1,141 @@
+import test_tabs { BrowserTab, css, open_tab, role, wait }
+import ./answer { Spin }
+import ./notebook { Notebook }
+import ./visitor {
+  growth_during, open_with, saved_in, seconds_showing, seconds_staring, wait_for_question,
+}
+
+with test_tabs
+
+fn start(spin: Spin) -> BrowserTab {
+  tab = open_with(Notebook())
+  tab.click("Measure {spin.name}")
+  tab
+}
+
+fn progress(tab: BrowserTab) -> List<Text> { tab.texts(css(".progress")) }
+
+test "the answer that's saved has the wait and the drift that were really shown" {
+  spin = each(Spin.clockwise, Spin.counterclockwise)
+  tab = start(spin)
+  for round in 0..2 {
+    _ = seconds_staring(tab)
+    waited = seconds_showing(tab, "Still scales")
+    per_second = growth_during(tab, css(".disc"), 500ms).ln() / 0.5
+    wait_for_question(tab)
+    tab.click("Shrinking")
+
+    given = saved_in(tab).tally(spin).answers[round]
+    expect given.wait.seconds == waited and given.seen == :shrinking
+    expect given.drift == if spin == :clockwise { -22 } else { 22 }
+    expect per_second.is_near(F64(given.drift) / 1000.0, 0.006)
+  }
+
+  expect saved_in(tab).tally(spin.opposite()).answers.is_empty()
+}
+
+test "a clockwise snake pours inward, and a counterclockwise one outward" {
+  spin = each(Spin.clockwise, Spin.counterclockwise)
+  tab = start(spin)
+  tab.set_frame_rate(20)
+  wait(2s)
+  growth = growth_during(tab, css(".disc"), 100ms)
+  expect growth.is_near(if spin == :clockwise { 0.94 } else { 1.06 }, 0.02)
+}
+
+test "the first stare is twenty seconds, and the next is eight" {
+  tab = start(:clockwise)
+  expect seconds_staring(tab) == 20
+  wait_for_question(tab)
+  tab.press("up")
+  expect progress(tab) == ["Clockwise · 2 of 20"]
+  expect seconds_staring(tab) == 8
+  expect saved_in(tab).tally(:clockwise).answers[0].seen == :swelling
+}
+
+test "an answer counts only once, and only when it's asked for" {
+  tab = start(:clockwise)
+  tab.press("up")
+  tab.key_down("down")
+  wait_for_question(tab)
+  tab.key_repeat("down")
+  tab.key_up("down")
+  expect progress(tab) == ["Clockwise · 1 of 20"]
+  tab.double_click("Swelling")
+  tab.press("down")
+  expect progress(tab) == ["Clockwise · 2 of 20"]
+
+  // The keys still work after a button has been used.
+  wait_for_question(tab)
+  tab.press("down")
+  expect saved_in(tab).tally(:clockwise).answers.map(it => it.seen) == [:swelling, :shrinking]
+}
+
+test "every kind of pause drops the question, and forces a fresh stare" {
+  (how, notice) = each(
+    ("button", "Rest your eyes"),
+    ("key", "Rest your eyes"),
+    ("hidden", "You left the page"),
+    ("silence", "No answer came"),
+    ("slow", "The picture froze"),
+  )
+  tab = start(:clockwise)
+  wait_for_question(tab)
+  match how {
+    "button" => tab.click("Pause")
+    "key" => tab.press("escape")
+    "hidden" => {
+      tab.hide()
+      tab.show()
+    }
+    "silence" => wait(8500ms)
+    else => {
+      tab.set_frame_rate(1)
+      wait(2s)
+      tab.set_frame_rate(4)
+    }
+  }
+
+  expect tab.texts(css("h2")) == [notice] and tab.is_disabled("Swelling")
+  tab.press("up")
+  wait(1m)
+  tab.press("enter")
+  expect seconds_staring(tab) == 20
+  expect progress(tab) == ["Clockwise · 1 of 20"]
+  wait_for_question(tab)
+  tab.press("up")
+  expect progress(tab) == ["Clockwise · 2 of 20"]
+}
+
+test "staring that was done before the tab was hidden doesn't count" {
+  tab = start(:clockwise)
+  wait(19s)
+  tab.hide()
+  wait(5s)
+  tab.show()
+  tab.click("Stare again")
+  expect seconds_staring(tab) == 20
+}
+
+test "a session goes on after a reload, with a fresh stare" {
+  tab = start(:counterclockwise)
+  wait_for_question(tab)
+  tab.press("down")
+  tab.reload()
+  tab.set_frame_rate(4)
+  tab.click("Measure counterclockwise")
+  expect progress(tab) == ["Counterclockwise · 2 of 20"]
+  expect seconds_staring(tab) == 20
+}
+
+test "two tabs that are answered in turn keep each other's answers" {
+  first = start(:clockwise)
+  second = open_tab("/")
+  second.set_frame_rate(4)
+  second.click("Measure counterclockwise")
+  wait_for_question(first)
+  wait_for_question(second)
+  first.press("up")
+  second.press("down")
+  expect Spin.all.all(spin => saved_in(first).tally(spin).answers.size == 1)
+}

@@ -1,0 +1,51 @@
+// What a visitor does and sees, for the page tests to share.
+import json
+import test_tabs { BrowserTab, becomes_true, open_blank_tab, role, wait }
+import ./notebook { Notebook }
+
+// Frames come four times a second, which makes minutes of staring quick to test.
+pub fn open_with(book: Notebook) -> BrowserTab {
+  tab = open_blank_tab()
+  tab.store(:local, "notebook", json.encode(book))
+  tab.visit("/")
+  tab.set_frame_rate(4)
+  tab
+}
+
+pub fn saved_in(tab: BrowserTab) -> Notebook {
+  json.decode<Notebook>(tab.stored(:local, "notebook") else panic("nothing was saved"))
+}
+
+// Waits for the disc with this label to go, and returns the whole seconds that it took.
+pub fn seconds_showing(tab: BrowserTab, label: Str) -> Int {
+  start = Clock.now()
+  expect becomes_true(30s, () => tab.count(role(:img, label)) == 0)
+  ((Clock.now() - start).ms() + 400) / 1000
+}
+
+pub fn seconds_staring(tab: BrowserTab) -> Int {
+  seconds_showing(tab, "A snake coiled in a spiral")
+}
+
+pub fn wait_for_question(tab: BrowserTab) {
+  expect becomes_true(40s, () => tab.is_enabled("Swelling"))
+}
+
+// How many times wider one band of a disc gets in this time, as measured in the painted pixels.
+pub fn growth_during(tab: BrowserTab, disc: Str, time: Duration) -> F64 {
+  center = (tab.bounding_box(disc).width / 2.0).floor()
+  before = edge_beyond(tab, disc, center, center * 0.5)
+  wait(time)
+  edge_beyond(tab, disc, center, before * 0.9) / before
+}
+
+// The first radius past `from`, to the right of the center, at which dark gives way to light.
+fn edge_beyond(tab: BrowserTab, disc: Str, center: F64, from: F64) -> F64 {
+  var radius = from.floor()
+  var inner = tab.color_at(disc, center + radius, center).g
+  loop {
+    outer = tab.color_at(disc, center + radius + 1.0, center).g
+    if inner < 160 <= outer { return radius + F64(160 - inner) / F64(outer - inner) }
+    (radius, inner) = (radius + 1.0, outer)
+  }
+}
