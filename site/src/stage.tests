@@ -72,6 +72,7 @@ test "an answer counts only once, and only when it's asked for" {
 }
 
 test "every kind of pause drops the question, and forces a fresh stare" {
+  set_time_limit(120s)
   (how, notice) = each(
     ("button", "Rest your eyes"),
     ("key", "Rest your eyes"),

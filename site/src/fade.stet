@@ -1,0 +1,87 @@
+// Fits a fading curve to the canceling speeds. An illusion's speed is the opposite of the drift
+// that cancels it, and has the same units: tenths of a percent a second, where shrinking is
+// negative.
+import ./answer { Motion, Wait }
+import ./tally { Tally }
+
+// The half-lives that the waits can tell apart, in tenths of a second.
+pub const shortest_half_life = 5
+pub const longest_half_life = 200
+
+// A curve that starts slower than this is within a step or so of no illusion at all.
+const faintest_speed = 5.0
+
+// How many seconds of a curve are drawn and played.
+pub const seconds_shown = 16.0
+
+// An illusion that starts at `speed`, and loses half of what's left in each half-life.
+pub data Fade { speed: F64, half_life: Int }
+
+pub type Finding = incomplete | faint | scattered | fading(Fade)
+
+data Point { seconds: F64, speed: F64 }
+
+pub fn find(tally: Tally) -> Finding {
+  // A curve implies a speed at every wait, so there's none until each has answers on both sides.
+  claim (result == :incomplete) == any wait in Wait.all { tally.bracket_at(wait) is none }
+
+  var points = List<Point>()
+  for wait in Wait.all {
+    found = tally.bracket_at(wait) else return :incomplete
+    points.push(Point { seconds: F64(wait.seconds), speed: -F64(found.canceling) })
+  }
+
+  judge(points)
+}
+
+pub fn Fade.motion(self) -> Motion {
+  if @speed > 0.0 { :swelling } else { :shrinking }
+}
+
+pub fn Fade.half_life_seconds(self) -> F64 { F64(@half_life) / 10.0 }
+
+// The seconds until only a tenth of the speed is left.
+pub fn Fade.lifetime(self) -> F64 { @half_life_seconds() * F64(10).log2() }
+
+pub fn Fade.speed_at(self, seconds: F64) -> F64 {
+  @speed * (-seconds / @half_life_seconds()).exp2()
+}
+
+// The area under the curve so far, which is the natural logarithm of how much larger a still thing
+// has seemed to get.
+pub fn Fade.growth_at(self, seconds: F64) -> F64 {
+  (@speed - @speed_at(seconds)) / 1000.0 * @half_life_seconds() / F64(2).ln()
+}
+
+fn judge(points: [Point]) -> Finding {
+  if points.all(point => point.speed.abs() < faintest_speed) { return :faint }
+  best = best_fit(points)
+
+  // A curve has to account for three quarters of what was measured.
+  if squared_error(best, points) > points.sum(point => point.speed * point.speed) / 4.0 {
+    return :scattered
+  }
+
+  if best.speed.abs() < faintest_speed { :faint } else { :fading(best) }
+}
+
+// The least-squares fit. There are few enough half-lives to try them all.
+fn best_fit(points: [Point]) -> Fade {
+  var best = fit_speed(shortest_half_life, points)
+  for half_life in shortest_half_life..=longest_half_life {
+    candidate = fit_speed(half_life, points)
+    if squared_error(candidate, points) < squared_error(best, points) { best = candidate }
+  }
+
+  best
+}
+
+fn fit_speed(half_life: Int, points: [Point]) -> Fade {
+  shape = Fade { speed: 1.0, half_life }
+  overlap = points.sum(point => point.speed * shape.speed_at(point.seconds))
+  Fade { speed: overlap / points.sum(point => shape.speed_at(point.seconds).powi(2)), half_life }
+}
+
+fn squared_error(fade: Fade, points: [Point]) -> F64 {
+  points.sum(point => (point.speed - fade.speed_at(point.seconds)).powi(2))
+}

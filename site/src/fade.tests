@@ -1,0 +1,64 @@
+import random
+import ./answer { Answer }
+import ./notebook { Notebook }
+import ./players { play_session }
+
+fn judged(speeds: [F64]) -> Finding {
+  judge(Wait.all.map(wait => Point { seconds: F64(wait.seconds), speed: speeds[Int(wait)] }))
+}
+
+test "speeds that halve every two seconds are fitted exactly, in either direction" {
+  sign = each(1.0, -1.0)
+  :fading(fade) = judged([80.0 * sign, 40.0 * sign, 20.0 * sign, 5.0 * sign]) else panic("no curve")
+  expect fade.half_life == 20 and fade.speed.is_near(80.0 * sign, 0.001)
+  expect fade.motion() == if sign > 0.0 { :swelling } else { :shrinking }
+  expect fade.lifetime().is_near(6.644, 0.001)
+}
+
+test "the growth is the speed added up over time" {
+  fade = Fade { speed: 80.0, half_life: 35 }
+  var total = 0.0
+  for millisecond in 0..5000 {
+    total += fade.speed_at(F64(millisecond) / 1000.0) / 1_000_000.0
+  }
+
+  expect fade.growth_at(0.0) == 0.0 and fade.growth_at(5.0).is_near(total, 0.0001)
+}
+
+test "speeds that don't fade, or that vanish at once, get the limits of the half-life" {
+  expect judged([40.0, 40.0, 44.0, 48.0]) is :fading(Fade { half_life: 200, .. })
+  expect judged([40.0, 0.0, 0.0, 0.0]) is :fading(Fade { half_life: 5, .. })
+}
+
+test "tiny or erratic speeds get no curve" {
+  expect judged([0.0, 0.0, 0.0, 0.0]) == :faint
+  expect judged([4.0, -4.0, 0.0, 2.0]) == :faint
+  expect judged([60.0, -60.0, 50.0, -40.0]) == :scattered
+}
+
+test "a wait with answers on one side only leaves no curve" {
+  var book = Notebook()
+  play_session(edit book, :clockwise, [81, 49, 33, 999])
+  expect find(book.tally(:clockwise)) == :incomplete
+}
+
+// Each player's judgment wobbles by up to 1.5% a second, and one press in 25 is the wrong key.
+test "one session measures four in five unsteady players fairly" {
+  truth = Fade { speed: 60.0, half_life: 40 }
+  var rng = random.new(7), fair = 0
+  for _ in 0..200 {
+    var tally = Tally(:clockwise)
+    while tally.finished_sessions == 0 {
+      trial = tally.next_trial(rng.below(12))
+      felt = F64(trial.drift) + truth.speed_at(F64(trial.wait.seconds)) + 30.0 * (rng.float() - 0.5)
+      seen: Motion = if (felt > 0.0) != (rng.below(25) == 0) { :swelling } else { :shrinking }
+      _ = tally.record(Answer { spin: :clockwise, wait: trial.wait, drift: trial.drift, seen })
+    }
+
+    if find(tally) is :fading(fade) and 40.0 < fade.speed < 80.0 and 20 <= fade.half_life <= 80 {
+      fair += 1
+    }
+  }
+
+  expect fair >= 160
+}
