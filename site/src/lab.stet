@@ -1,10 +1,11 @@
 // The page's state: what's been saved, which screen is up, and the session that's running.
 import storage
+import widgets/dialog
 import ./answer { Answer, Motion, Spin, Trial }
 import ./notebook { Notebook }
 import ./session { Interruption, Session }
 
-pub type Screen = home | measuring(Session)
+pub type Screen = home | measuring(Session) | results(Spin)
 
 pub var screen = Screen.home
 
@@ -14,6 +15,8 @@ pub live notebook = @saved.value
 live is_measuring = @screen is :measuring(session) and not session.is_paused()
 
 pub fn go_home() { @screen = :home }
+
+pub fn show_results(spin: Spin) { @screen = :results(spin) }
 
 pub fn start_session(spin: Spin) { @screen = :measuring(Session(spin, next_trial(spin), now())) }
 
@@ -32,7 +35,17 @@ pub fn resume() {
 pub fn answer(seen: Motion) {
   given = take_answer(seen) else return
   is_finished = @saved.change(it => it.record(given))
-  if is_finished { go_home() } else { plan_next_trial() }
+  if is_finished { show_results(given.spin) } else { plan_next_trial() }
+}
+
+pub action ask_to_erase(spin: Spin) {
+  skip if running
+
+  question = "Erase your {spin.name} answers?"
+  detail = "The {spin.opposite().name} ones are kept."
+  if await dialog.confirm(question, detail, accept: "Erase", is_destructive: true) {
+    @saved.change(it => it.erase(spin))
+  }
 }
 
 fn take_answer(seen: Motion) -> Answer? {

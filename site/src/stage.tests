@@ -124,7 +124,7 @@ test "a session goes on after a reload, with a fresh stare" {
   tab.press("down")
   tab.reload()
   tab.set_frame_rate(4)
-  tab.click("Measure counterclockwise")
+  tab.click("Continue counterclockwise")
   expect progress(tab) == ["Counterclockwise · 2 of 20"]
   expect seconds_staring(tab) == 20
 }
@@ -139,4 +139,15 @@ test "two tabs that are answered in turn keep each other's answers" {
   first.press("up")
   second.press("down")
   expect Spin.all.all(spin => saved_in(first).tally(spin).answers.size == 1)
+}
+
+test "answers still add up when the browser's storage is full" {
+  tab = start(:clockwise)
+  tab.set_storage_full(true)
+  for _ in 0..2 {
+    wait_for_question(tab)
+    tab.press("up")
+  }
+
+  expect progress(tab) == ["Clockwise · 3 of 20"]
 }

@@ -2,6 +2,7 @@
 import json
 import test_tabs { BrowserTab, becomes_true, open_blank_tab, role, wait }
 import ./notebook { Notebook }
+import ./players { play_session }
 
 // Frames come four times a second, which makes minutes of staring quick to test.
 pub fn open_with(book: Notebook) -> BrowserTab {
@@ -48,4 +49,13 @@ fn edge_beyond(tab: BrowserTab, disc: Str, center: F64, from: F64) -> F64 {
     if inner < 160 <= outer { return radius + F64(160 - inner) / F64(outer - inner) }
     (radius, inner) = (radius + 1.0, outer)
   }
+}
+
+// After a clockwise spin, this player's speeds come out as 8.2, 5.0, 3.4 and 1.0% a second. After a
+// counterclockwise one they're −4.0, −1.8, −1.0 and 0.0.
+pub fn measured_both_ways() -> Notebook {
+  var book = Notebook()
+  play_session(edit book, :clockwise, [81, 49, 33, 11])
+  play_session(edit book, :counterclockwise, [-41, -19, -9, -1])
+  book
 }

@@ -1,0 +1,116 @@
+// Puts a tally's findings into words and figures.
+import fields
+import ./answer { Spin, Wait }
+import ./fade { Fade, Finding, longest_half_life, shortest_half_life }
+import ./tally { Tally }
+
+// One line of the table of waits.
+pub data Reading { wait: Text, answers: Text, bracket: Text, canceling: Text }
+
+pub Reading is fields.Fields
+
+pub fn reading(tally: Tally, wait: Wait) -> Reading {
+  // No speed is printed unless answers have fallen on both sides of it.
+  claim result.canceling == match tally.bracket_at(wait) {
+    some(found) => signed_rate(found.canceling)
+    none => "Not found yet"
+  }
+
+  answers = tally.answers_at(wait)
+  shrinking = answers.count(given => given.seen == :shrinking)
+  swelling = answers.size - shrinking
+  (bracket, canceling) = match tally.bracket_at(wait) {
+    some(found) =>
+      ("{signed_rate(found.low)} and {signed_rate(found.high)}", signed_rate(found.canceling))
+    none => (Text(what_is_missing(shrinking, swelling)), "Not found yet")
+  }
+
+  Reading {
+    wait: "{wait.seconds} s",
+    answers: "{shrinking} shrinking, {swelling} swelling",
+    bracket,
+    canceling,
+  }
+}
+
+table what_is_missing(shrinking: Int, swelling: Int) -> Str {
+  0 | 0 => "Nothing asked yet"
+  0 | _ => "Only “swelling” so far"
+  _ | 0 => "Only “shrinking” so far"
+  _ | _ => "The answers disagree"
+}
+
+pub fn headline(finding: Finding) -> Str {
+  match finding {
+    :incomplete => "There’s no curve yet"
+    :faint => "The snake didn’t fool you"
+    :scattered => "Your answers don’t make a curve"
+    :fading(fade) if fade.motion() == :swelling => "You saw still things swell"
+    :fading(_) => "You saw still things shrink"
+  }
+}
+
+pub fn explanation(finding: Finding, spin: Spin) -> Text {
+  match finding {
+    :incomplete => "A curve needs a canceling drift at all four waits, and each of those needs "
+      + "answers on both sides of it."
+    :faint => "Any illusion was too slow to measure. Try sitting closer, and not letting your gaze "
+      + "leave the eye."
+    :scattered => "The four speeds don’t follow a steady fading. Another session adds to these "
+      + "answers, and may settle them."
+    :fading(fade) if fade.motion() == spin.aftereffect => "Nothing on the screen moved that way. "
+      + "It was your own vision, leaning against the {spin.name} spin."
+    :fading(_) => "That’s the opposite of what most people see after a {spin.name} spin. Another "
+      + "session would tell whether it holds."
+  }
+}
+
+// The illusion's speed as the spiral stops. It's the measured one, and not the curve's.
+pub fn first_speed(tally: Tally) -> Text? {
+  claim (result is none) == (tally.bracket_at(:at_once) is none)
+
+  found = try tally.bracket_at(:at_once)
+  "{tenths(found.canceling.abs())}%/s"
+}
+
+pub fn half_life(fade: Fade) -> Text { "{bound(fade)}{tenths(fade.half_life)} s" }
+
+pub fn lifetime(fade: Fade) -> Text { "{bound(fade)}{fade.lifetime().to_fixed(0)} s" }
+
+// A fit that ran into one of its limits only gives a bound.
+fn bound(fade: Fade) -> Str {
+  if fade.half_life == shortest_half_life { return "≤ " }
+  if fade.half_life == longest_half_life { "≥ " } else { "" }
+}
+
+pub fn status(tally: Tally) -> Text {
+  if tally.answers.is_empty() { return "Not measured yet" }
+  answers = tally.answers.size.with_noun("answer", "answers")
+  if tally.finished_sessions == 0 { return "{answers} so far" }
+  sessions = tally.finished_sessions.with_noun("session", "sessions")
+  if tally.session_size() == 0 {
+    "{answers} in {sessions}"
+  } else {
+    "{answers} in {sessions} and a bit"
+  }
+}
+
+// What the button that starts a session says.
+pub fn invitation(tally: Tally) -> Text {
+  if tally.session_size() > 0 { return "Continue {tally.spin.name}" }
+  if tally.finished_sessions > 0 { "Refine {tally.spin.name}" } else { "Measure {tally.spin.name}" }
+}
+
+pub fn signed_rate(speed: Int) -> Text {
+  sign = if speed < 0 { "−" } else if speed > 0 { "+" } else { "" }
+  "{sign}{tenths(speed.abs())}%/s"
+}
+
+fn tenths(count: Int) -> Text { "{count / 10}.{count % 10}" }
+
+expect signed_rate(-6) == "−0.6%/s"
+  and signed_rate(0) == "0.0%/s"
+  and signed_rate(250) == "+25.0%/s"
+
+expect half_life(Fade { speed: 40.0, half_life: 5 }) == "≤ 0.5 s"
+expect lifetime(Fade { speed: 40.0, half_life: 200 }) == "≥ 66 s"

@@ -1,0 +1,35 @@
+.results { max-width: 72rem }
+.findings { display: grid; grid-template-columns: minmax(0, 1fr); gap: 1.75rem }
+
+.verdict {
+  display: flex;
+  flex-wrap: wrap;
+  align-items: end;
+  justify-content: space-between;
+  gap: 1.25rem 3rem;
+
+  hgroup { flex: 1 1 20rem; max-width: 34rem }
+  h1 { margin-block: 0.25rem 0.5rem; font-size: clamp(1.9rem, 4vw, 2.6rem); line-height: 1.1 }
+  .status-line { color: var(--primary-text); font-size: 0.875rem }
+}
+
+.figures {
+  display: flex;
+  gap: clamp(1rem, 4vw, 2.5rem);
+
+  dt, dd { margin: 0; color: var(--muted-foreground); font-size: 0.8125rem }
+
+  dt + dd {
+    color: var(--foreground);
+    font: 600 clamp(1.4rem, 4vw, 2.25rem) / 1.2 var(--font-heading);
+    white-space: nowrap;
+  }
+}
+
+.readings {
+  display: grid;
+  grid-template-columns: minmax(0, 1fr);
+  gap: 0.75rem;
+
+  p { max-width: 46rem }
+}

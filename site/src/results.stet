@@ -1,0 +1,90 @@
+// The screen that shows what's been measured, for one direction of spin at a time.
+import icons { Icon }
+import extra/data_table
+import widgets/dialog
+import widgets/tabs
+import ./answer { Spin, Wait }
+import ./fade { Fade, Finding }
+import ./lab
+import ./report
+import ./tally { Tally }
+
+pub view Results(spin: Spin) {
+  <main class="flow results">
+    <header>
+      <button class="ghost" on.click={lab.go_home()}>
+        <Icon name={icons.arrow_left}/>"Hold the Snake Still"
+      </button>
+    </header>
+    <tabs.Tabs
+      id="spins"
+      aria-label="Direction of spin"
+      items={Spin.all}
+      selected={spin}
+      on.select={lab.show_results(value)}
+    >
+      view label(choice) { {choice.label} }
+    </tabs.Tabs>
+    <tabs.Panel id="spins">
+      <Findings key={spin.name} tally={lab.notebook.tally(spin)}/>
+    </tabs.Panel>
+    <dialog.ConfirmDialog/>
+  </main>
+}
+
+view Findings(tally: Tally) {
+  live finding = fade.find(tally)
+
+  <div class="findings">
+    <div class="verdict">
+      <hgroup>
+        <p class="status-line">{report.status(tally)}</p>
+        <h1>{report.headline(@finding)}</h1>
+        <p>{report.explanation(@finding, tally.spin)}</p>
+      </hgroup>
+      if @finding is :fading(curve) { <Figures tally={tally} curve={curve}/> }
+    </div>
+    <div class="row">
+      <button class="primary" on.click={lab.start_session(tally.spin)}>
+        {report.invitation(tally)}
+      </button>
+      if not tally.answers.is_empty() {
+        <button class="ghost end" on.click={lab.ask_to_erase(tally.spin)}>
+          <Icon name={icons.trash}/>"Erase these answers"
+        </button>
+      }
+    </div>
+    <Readings tally={tally}/>
+  </div>
+}
+
+view Figures(tally: Tally, curve: Fade) {
+  <dl class="figures">
+    <div>
+      <dt>"Speed"</dt><dd>{report.first_speed(tally) else ""}</dd><dd>"as the spin stops"</dd>
+    </div>
+    <div><dt>"Half-life"</dt><dd>{report.half_life(curve)}</dd><dd>"until half is left"</dd></div>
+    <div><dt>"Lifetime"</dt><dd>{report.lifetime(curve)}</dd><dd>"until a tenth is left"</dd></div>
+  </dl>
+}
+
+view Readings(tally: Tally) {
+  live rows = Wait.all.map(wait => report.reading(tally, wait))
+  live columns = [
+    data_table.column("wait", "Wait", sortable: false),
+    data_table.column("answers", "You said", sortable: false),
+    data_table.column("bracket", "Answers on each side", sortable: false),
+    data_table.column("canceling", "Canceling drift", sortable: false, numeric: true),
+  ]
+  live table = data_table.table(@rows, row => row.wait, @columns)
+
+  <section class="readings">
+    <h2>"The drift that held the rings still"</h2>
+    <p class="muted">
+      "At −3%/s the rings really shrink by 3% a second. If that makes them look still, you’re seeing "
+      "a swelling of the same speed. A drift is only given once a lower one has looked like "
+      "shrinking and a higher one like swelling."
+    </p>
+    <data_table.Table table={@table} label="Canceling drifts"/>
+  </section>
+}

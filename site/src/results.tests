@@ -1,0 +1,107 @@
+import test_tabs { BrowserTab, css, open_blank_tab }
+import ./notebook { Notebook }
+import ./players { play_session }
+import ./visitor {
+  measured_both_ways, open_with, saved_in, seconds_showing, seconds_staring, wait_for_question,
+}
+
+with test_tabs
+
+fn results_of(book: Notebook) -> BrowserTab {
+  tab = open_with(book)
+  tab.click("Clockwise results")
+  tab
+}
+
+fn headline(tab: BrowserTab) -> List<Text> { tab.texts(css("h1")) }
+fn figures(tab: BrowserTab) -> List<Text> { tab.texts(css(".figures dt + dd")) }
+fn rows(tab: BrowserTab) -> List<Text> { tab.texts(css("tbody tr")) }
+
+// The brackets were worked out by hand, and the fits by a separate search over speed and half-life.
+const clockwise_figures: List<Text> = ["8.2%/s", "2.9 s", "10 s"]
+
+const clockwise_rows: List<Text> = [
+  "0 s 1 shrinking, 4 swelling −8.6%/s and −7.8%/s −8.2%/s",
+  "2 s 2 shrinking, 3 swelling −5.4%/s and −4.6%/s −5.0%/s",
+  "4 s 2 shrinking, 3 swelling −3.8%/s and −3.0%/s −3.4%/s",
+  "8 s 3 shrinking, 2 swelling −1.4%/s and −0.6%/s −1.0%/s",
+]
+
+test "a whole session, played from the first screen, ends at its results" {
+  set_time_limit(180s)
+  var keys = Map<Int, List<Text>>()
+  keys[0] = ["up", "up", "down", "up", "up"]
+  keys[2] = ["up", "down", "up", "up", "down"]
+  keys[4] = ["up", "down", "down", "up", "up"]
+  keys[8] = ["down", "up", "up", "down", "down"]
+
+  tab = open_with(Notebook())
+  tab.click("Measure clockwise")
+  for _ in 0..20 {
+    _ = seconds_staring(tab)
+    waited = seconds_showing(tab, "Still scales")
+    wait_for_question(tab)
+    tab.press(keys.get_or_insert(waited, []).remove(0))
+  }
+
+  expect tab.is_visible("20 answers in 1 session")
+  expect figures(tab) == clockwise_figures and rows(tab) == clockwise_rows
+  tab.click("Counterclockwise")
+  expect tab.is_visible("Not measured yet") and figures(tab).is_empty()
+  expect rows(tab)[0] == "0 s 0 shrinking, 0 swelling Nothing asked yet Not found yet"
+}
+
+test "each direction has its own results" {
+  tab = results_of(measured_both_ways())
+  expect headline(tab) == ["You saw still things swell"] and figures(tab) == clockwise_figures
+  tab.click("Counterclockwise")
+  expect headline(tab) == ["You saw still things shrink"]
+  expect figures(tab) == ["4.0%/s", "1.8 s", "6 s"]
+  expect rows(tab)[1] == "2 s 3 shrinking, 2 swelling +1.4%/s and +2.2%/s +1.8%/s"
+  tab.click("Refine counterclockwise")
+  expect tab.is_visible("Counterclockwise · 1 of 20")
+}
+
+test "a wait with answers on one side has no speed, and then there's no curve" {
+  var book = Notebook()
+  play_session(edit book, :clockwise, [999, 49, 33, -999])
+  tab = results_of(book)
+  expect headline(tab) == ["There’s no curve yet"] and figures(tab).is_empty()
+  expect rows(tab) == [
+    "0 s 0 shrinking, 8 swelling Only “swelling” so far Not found yet",
+    clockwise_rows[1],
+    clockwise_rows[2],
+    "8 s 8 shrinking, 0 swelling Only “shrinking” so far Not found yet",
+  ]
+}
+
+test "no illusion, an erratic one and a backward one are each told plainly" {
+  (illusion, words) = each(
+    ([1, 1, 1, 1], "Any illusion was too slow to measure."),
+    ([61, -61, 51, -41], "The four speeds don’t follow a steady fading."),
+    ([-41, -19, -9, -1], "That’s the opposite of what most people see after a clockwise spin."),
+  )
+  var book = Notebook()
+  play_session(edit book, :clockwise, illusion)
+  expect results_of(book).has_text(css("hgroup"), words)
+}
+
+test "erasing asks first, and keeps the other direction" {
+  book = measured_both_ways()
+  tab = results_of(book)
+  tab.click("Erase these answers")
+  tab.press("escape")
+  expect saved_in(tab) == book
+  tab.click("Erase these answers")
+  tab.click("Erase")
+  expect tab.is_visible("Not measured yet") and saved_in(tab).tally(:clockwise).answers.is_empty()
+  expect saved_in(tab).tally(:counterclockwise) == book.tally(:counterclockwise)
+}
+
+test "a notebook that can't be read is treated as empty" {
+  tab = open_blank_tab()
+  tab.store(:local, "notebook", `{"clockwise": 3}`)
+  tab.visit("/")
+  tab.click("Clockwise results")
+  expect tab.is_visible("Not measured yet")
+}
