@@ -4,7 +4,8 @@ import extra/data_table
 import widgets/dialog
 import widgets/tabs
 import ./answer { Spin, Wait }
-import ./fade { Fade, Finding }
+import ./chart { Chart }
+import ./fade { Fade }
 import ./lab
 import ./report
 import ./tally { Tally }
@@ -44,6 +45,11 @@ view Findings(tally: Tally) {
       </hgroup>
       if @finding is :fading(curve) { <Figures tally={tally} curve={curve}/> }
     </div>
+    if @finding is :fading(curve) {
+      <Chart tally={tally} curve={curve}/>
+    } else if not tally.answers.is_empty() {
+      <Chart tally={tally} curve={none}/>
+    }
     <div class="row">
       <button class="primary" on.click={lab.start_session(tally.spin)}>
         {report.invitation(tally)}

@@ -1,0 +1,33 @@
+.chart { margin: 0; max-width: 44rem }
+svg { display: block; width: 100%; height: auto }
+
+text { fill: var(--muted-foreground); font-size: 13px }
+.speed { text-anchor: end; dominant-baseline: central }
+.second { text-anchor: middle }
+.arrow { font-size: 10px; text-anchor: middle; dominant-baseline: central }
+
+.rule { stroke: var(--border) }
+.zero { stroke: var(--muted-foreground) }
+.area { fill: var(--primary); opacity: 0.1 }
+.curve { fill: none; stroke: var(--primary); stroke-width: 3; stroke-linecap: round }
+.projected { stroke-width: 2; stroke-dasharray: 5 7 }
+.reading { fill: var(--foreground); stroke: var(--background); stroke-width: 2 }
+
+figcaption {
+  display: flex;
+  flex-wrap: wrap;
+  justify-content: center;
+  gap: 0.25rem 1.25rem;
+  margin-top: 0.5rem;
+  color: var(--muted-foreground);
+  font-size: 0.8125rem;
+
+  b { color: var(--primary) }
+  .dot { color: var(--foreground) }
+}
+
+/* The picture is scaled down on a phone, so its words start larger. */
+@media (max-width: 36rem) {
+  text { font-size: 20px }
+  .arrow { font-size: 13px }
+}
