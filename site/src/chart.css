@@ -8,6 +8,7 @@ text { fill: var(--muted-foreground); font-size: 13px }
 
 .rule { stroke: var(--border) }
 .zero { stroke: var(--muted-foreground) }
+.playhead { stroke: var(--primary); opacity: 0.6 }
 .area { fill: var(--primary); opacity: 0.1 }
 .curve { fill: none; stroke: var(--primary); stroke-width: 3; stroke-linecap: round }
 .projected { stroke-width: 2; stroke-dasharray: 5 7 }

@@ -6,7 +6,7 @@ import ./tally { Tally }
 
 const last_wait = F64(Wait.long.seconds)
 
-pub view Chart(tally: Tally, curve: Fade?) {
+pub view Chart(tally: Tally, curve: Fade? = none, playhead: F64? = none) {
   live axis = plot.axis_for(tally, curve)
 
   <figure class="chart">
@@ -16,6 +16,9 @@ pub view Chart(tally: Tally, curve: Fade?) {
       aria-label="The illusion’s speed at each wait"
     >
       <Grid axis={@axis}/>
+      if playhead is some(seconds) {
+        <line class="playhead" x1={plot.x(seconds)} x2={plot.x(seconds)} y1={top} y2={bottom}/>
+      }
       if curve is some(fade) { <Curve axis={@axis} fade={fade}/> }
       for at, arrow in @axis.arrows(tally) key at {
         <text class="arrow" x={arrow.x} y={arrow.y}>

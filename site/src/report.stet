@@ -58,7 +58,7 @@ pub fn explanation(finding: Finding, spin: Spin) -> Text {
       + "leave the eye."
     :scattered => "The four speeds don’t follow a steady fading. Another session adds to these "
       + "answers, and may settle them."
-    :fading(fade) if fade.motion() == spin.aftereffect => "Nothing on the screen moved that way. "
+    :fading(fade) if fade.motion() == spin.aftereffect => "That motion was never on the screen. "
       + "It was your own vision, leaning against the {spin.name} spin."
     :fading(_) => "That’s the opposite of what most people see after a {spin.name} spin. Another "
       + "session would tell whether it holds."
@@ -99,6 +99,13 @@ pub fn status(tally: Tally) -> Text {
 pub fn invitation(tally: Tally) -> Text {
   if tally.session_size() > 0 { return "Continue {tally.spin.name}" }
   if tally.finished_sessions > 0 { "Refine {tally.spin.name}" } else { "Measure {tally.spin.name}" }
+}
+
+// `growth` is the natural logarithm of how much larger something has got.
+pub fn change(growth: F64) -> Text {
+  percent = (100.0 * growth.expm1()).round().to_int_clamped()
+  if percent == 0 { return "no change" }
+  if percent > 0 { "{percent}% larger" } else { "{-percent}% smaller" }
 }
 
 pub fn signed_rate(speed: Int) -> Text {

@@ -31,5 +31,5 @@
   grid-template-columns: minmax(0, 1fr);
   gap: 0.75rem;
 
-  p { max-width: 46rem }
+  p { margin: 0; max-width: 46rem }
 }

@@ -7,6 +7,7 @@ import ./answer { Spin, Wait }
 import ./chart { Chart }
 import ./fade { Fade }
 import ./lab
+import ./replay { Replay }
 import ./report
 import ./tally { Tally }
 
@@ -46,9 +47,9 @@ view Findings(tally: Tally) {
       if @finding is :fading(curve) { <Figures tally={tally} curve={curve}/> }
     </div>
     if @finding is :fading(curve) {
-      <Chart tally={tally} curve={curve}/>
+      <Replay tally={tally} fade={curve}/>
     } else if not tally.answers.is_empty() {
-      <Chart tally={tally} curve={none}/>
+      <Chart tally={tally}/>
     }
     <div class="row">
       <button class="primary" on.click={lab.start_session(tally.spin)}>
