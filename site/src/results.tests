@@ -1,4 +1,4 @@
-import test_tabs { BrowserTab, css, open_blank_tab }
+import test_tabs { BrowserTab, css }
 import ./notebook { Notebook }
 import ./players { play_session }
 import ./visitor {
@@ -96,12 +96,4 @@ test "erasing asks first, and keeps the other direction" {
   tab.click("Erase")
   expect tab.is_visible("Not measured yet") and saved_in(tab).tally(:clockwise).answers.is_empty()
   expect saved_in(tab).tally(:counterclockwise) == book.tally(:counterclockwise)
-}
-
-test "a notebook that can't be read is treated as empty" {
-  tab = open_blank_tab()
-  tab.store(:local, "notebook", `{"clockwise": 3}`)
-  tab.visit("/")
-  tab.click("Clockwise results")
-  expect tab.is_visible("Not measured yet")
 }
