@@ -1,4 +1,5 @@
 // Hold the Snake Still measures the motion that's seen after staring at a turning spiral.
+import ./demo_stage { DemoStage }
 import ./home { Home }
 import ./lab
 import ./results { Results }
@@ -9,5 +10,6 @@ view Page() {
     :home => <Home/>
     :measuring(session) => <Stage session={session}/>
     :results(spin) => <Results spin={spin}/>
+    :watching(demo) => <DemoStage demo={demo}/>
   }
 }

@@ -21,6 +21,7 @@ h1 {
 
 p { margin: 0; color: var(--muted-foreground) }
 .lead { color: var(--foreground); font-size: 1.125rem; line-height: 1.55 }
+.taste { min-height: 2.5rem }
 .caution { font-size: 0.8125rem }
 
 .spins { display: grid; grid-template-columns: repeat(auto-fit, minmax(15rem, 1fr)); gap: 1rem }

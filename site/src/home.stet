@@ -16,6 +16,12 @@ pub view Home() {
           "swell or shrink. That motion isn’t there, but it has a speed and a lifetime. You can "
           "measure yours in about five minutes."
         </p>
+        <div class="row">
+          <button class="taste" on.click={lab.start_demo(:clockwise, none)}>
+            <Icon name={icons.eye}/>"See the illusion first"
+          </button>
+          <p>"It takes half a minute."</p>
+        </div>
         <div class="spins">
           for spin in Spin.all { <SpinCard tally={lab.notebook.tally(spin)}/> }
         </div>

@@ -2,23 +2,31 @@
 import storage
 import widgets/dialog
 import ./answer { Answer, Motion, Spin, Trial }
+import ./demo { Demo }
+import ./fade { Fade }
 import ./notebook { Notebook }
 import ./session { Interruption, Session }
 
-pub type Screen = home | measuring(Session) | results(Spin)
+pub type Screen = home | measuring(Session) | results(Spin) | watching(Demo)
 
 pub var screen = Screen.home
 
 live saved = storage.slot("notebook", Notebook())
 pub live notebook = @saved.value
 
-live is_measuring = @screen is :measuring(session) and not session.is_paused()
+live is_running = match @screen {
+  :measuring(session) => not session.is_paused()
+  :watching(demo) => demo.part() != :over
+  :home | :results(_) => false
+}
 
 pub fn go_home() { @screen = :home }
 
 pub fn show_results(spin: Spin) { @screen = :results(spin) }
 
 pub fn start_session(spin: Spin) { @screen = :measuring(Session(spin, next_trial(spin), now())) }
+
+pub fn start_demo(spin: Spin, cancel: Fade?) { @screen = :watching(Demo(spin, cancel, now())) }
 
 pub fn pause(cause: Interruption) {
   if edit @screen is :measuring(session) { session.pause(cause) }
@@ -65,12 +73,13 @@ fn next_trial(spin: Spin) -> Trial { @notebook.tally(spin).next_trial(Random.bel
 // Unlike a frame's own time, the clock keeps going while the device sleeps.
 fn now() -> Int { Clock.now().ms() }
 
-task run_session {
-  run while @is_measuring
+task count_frames {
+  run while @is_running
 
   loop {
     _ = await Window.next_frame()
     if edit @screen is :measuring(session) { session.next_frame(now()) }
+    if edit @screen is :watching(demo) { demo.next_frame(now()) }
   }
 }
 

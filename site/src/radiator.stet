@@ -143,10 +143,7 @@ fn place(along: F64, across: F64, turn: F64) -> (F64, F64) {
   offset = across * 17.0 * min(along * 6.0 + 0.05, 1.0).sqrt()
   radius = max(150.0 * along.pow(0.8) + offset, 0.0)
   angle = angle_at(along, turn)
-  (
-    middle + radius * angle.cos(),
-    60.0 + 280.0 * along + offset * 0.1 + tilt * radius * angle.sin(),
-  )
+  (middle + radius * angle.cos(), 60.0 + 280.0 * along + offset * 0.1 + tilt * radius * angle.sin())
 }
 
 // The outline is stroked too, which closes the hairline gaps between neighboring shapes.

@@ -15,7 +15,7 @@ pub view Results(spin: Spin) {
   <main class="flow results">
     <header>
       <button class="ghost" on.click={lab.go_home()}>
-        <Icon name={icons.arrow_left}/>"Hold the Snake Still"
+        <Icon name={icons.arrow_left}/>"Back to the start"
       </button>
     </header>
     <tabs.Tabs
@@ -52,7 +52,12 @@ view Findings(tally: Tally) {
       <Chart tally={tally}/>
     }
     <div class="row">
-      <button class="primary" on.click={lab.start_session(tally.spin)}>
+      if @finding is :fading(curve) {
+        <button class="primary" on.click={lab.start_demo(tally.spin, curve)}>
+          "Hold the snake still"
+        </button>
+      }
+      <button class.primary={@finding is not :fading(_)} on.click={lab.start_session(tally.spin)}>
         {report.invitation(tally)}
       </button>
       if not tally.answers.is_empty() {

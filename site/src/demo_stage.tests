@@ -1,0 +1,51 @@
+import json
+import test_tabs { css, wait }
+import ./notebook { Notebook }
+import ./visitor { growth_during, measured_both_ways, open_with }
+
+with test_tabs
+
+test "the snake stops dead after twenty seconds, and the page offers to measure what's seen" {
+  tab = open_with(Notebook())
+  tab.click("See the illusion first")
+  wait(19s)
+  expect tab.is_visible("Look the snake in the eye until it stops.")
+  wait(1500ms)
+  expect tab.is_visible("It has stopped. Keep looking.")
+  expect growth_during(tab, css(".disc"), 10s) == 1.0
+  wait(2s)
+  expect tab.is_visible("It never moved")
+    and tab.stored(:local, "notebook") == json.encode(Notebook())
+  tab.click("Measure it")
+  expect tab.is_visible("Clockwise · 1 of 20")
+}
+
+test "a hidden tab starts the stare again, and Escape leaves" {
+  tab = open_with(Notebook())
+  tab.click("See the illusion first")
+  wait(15s)
+  tab.hide()
+  wait(10s)
+  tab.show()
+  wait(19s)
+  expect tab.is_visible("Look the snake in the eye until it stops.")
+  tab.press("escape")
+  expect tab.is_visible("See the illusion first")
+}
+
+test "a snake that's held still really moves against the player's curve" {
+  // The first figure undoes the curve's growth from 2 to 3 seconds, and the second all 12 of them.
+  (spin, expected, total) =
+    each(("Clockwise", 0.956, "28% smaller"), ("Counterclockwise", 1.015, "11% larger"))
+  tab = open_with(measured_both_ways())
+  tab.click("{spin} results")
+  tab.click("Hold the snake still")
+  wait(22s)
+  expect growth_during(tab, css(".disc"), 1s).is_near(expected, 0.006)
+  wait(10s)
+  expect tab.has_text(css(".notice"), "really got {total}.")
+  tab.click("Watch again")
+  expect tab.is_visible("Look the snake in the eye until it stops.")
+  tab.click("Leave")
+  expect tab.texts(css("[aria-selected=true]")) == [spin]
+}
