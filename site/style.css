@@ -25,6 +25,8 @@
   outline: none;
   user-select: none;
 
+  h2, p { margin: 0 }
+
   > header {
     display: flex;
     align-items: center;
@@ -52,7 +54,7 @@
   }
 
   .disc { width: 100cqmin }
-  .window:has(.notice) .disc { opacity: 0.12 }
+  .window:has(.notice) .disc { opacity: 0.08 }
 
   .notice {
     z-index: 1;
@@ -62,6 +64,18 @@
     max-width: min(22rem, 85cqw);
     text-align: center;
 
-    h2 { font-size: 1.75rem }
+    h2 { font: 600 2rem / 1.1 var(--font-heading) }
+  }
+}
+
+/* On a phone that's held sideways, the bars go beside the disc. */
+@media (max-height: 30rem) and (orientation: landscape) {
+  .stage {
+    grid-template: minmax(0, 1fr) / 10rem minmax(0, 1fr) 10rem;
+    padding: 0.75rem;
+
+    > header { flex-direction: column }
+    > footer { align-content: end }
+    > footer [role="status"] { white-space: normal }
   }
 }

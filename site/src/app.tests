@@ -1,5 +1,28 @@
-import test_tabs { css, open_tab }
+import test_tabs { css, wait }
+import ./visitor { measured_both_ways, open_with, wait_for_question }
 
-test "the page has its title" with test_tabs {
-  expect open_tab("/").texts(css("h1")) == ["Hold the Snake Still"]
+with test_tabs
+
+test "every screen fits a phone, and the disc keeps its place all through a question" {
+  (width, height) = each((360, 640), (740, 360))
+  tab = open_with(measured_both_ways())
+  tab.resize(width, height)
+  expect not tab.overflows_horizontally(css("html"))
+  tab.click("Counterclockwise results")
+  expect not tab.overflows_horizontally(css("html"))
+  expect tab.bounding_box("Back to the start").y >= 0.0
+
+  tab.click("Refine counterclockwise")
+  wait(1s)
+  disc = tab.bounding_box(css(".disc"))
+  expect disc.width >= 320.0 and not tab.overflows_horizontally(css("html"))
+  wait_for_question(tab)
+  expect tab.bounding_box(css(".disc")) == disc
+  button = tab.bounding_box("Swelling")
+  expect button.y + button.height <= F64(height) and not button.overlaps(disc)
+}
+
+test "nothing that's pressed at random breaks the page" {
+  set_time_limit(120s)
+  open_with(measured_both_ways()).run_random_steps(60)
 }

@@ -39,7 +39,8 @@ view Ending(demo: Demo) {
       <h2>"It never moved"</h2>
       <p>
         "For the last {seconds_stopped} seconds, not one pixel changed. Any "
-        "{demo.spin.aftereffect.name} was yours, and you can find out how fast it was."
+        "{demo.spin.aftereffect.name} was yours. To find its speed, you’ll stare again "
+        "and say whether some rings seem to swell or shrink."
       </p>
       <button class="primary" autofocus on.click={lab.start_session(demo.spin)}>
         "Measure it"

@@ -3,7 +3,7 @@ import browser
 import math { pi, tau }
 import ./picture { Mark, Picture }
 
-const canvas_size = 1200
+const most_pixels = 1600
 const eye_radius = 0.055
 
 // Each coil, and each ring, is this much wider than the one inside it. So turning the snake or
@@ -23,27 +23,36 @@ data Shapes { body: Path2D, stripe: Path2D, scales: Path2D }
 
 pub view Disc(picture: Picture, label: Str) {
   var pen: CanvasRenderingContext2D? = none
+  var pixels = 0
   var shapes = Shapes { body: coil(0.27), stripe: coil(0.035), scales: scales() }
 
-  task repaint {
-    run while @pen is not none
-    restart on picture
-
-    if @pen is some(pen) { paint(pen, @shapes, picture) }
+  // A canvas that the browser has to scale gets jagged edges, which shimmer as the snake turns.
+  fn fit_to_screen(canvas: HTMLCanvasElement) {
+    @pixels = (F64(canvas.client_width) * window.device_pixel_ratio).to_int_clamped(1, most_pixels)
   }
 
-  <canvas
-    class="disc"
-    width={canvas_size}
-    height={canvas_size}
-    role="img"
-    aria-label={label}
-    on.mount={@pen = element.get_context("2d")}
-  ></canvas>
+  fn set_up(canvas: HTMLCanvasElement) {
+    @pen = canvas.get_context("2d")
+    fit_to_screen(canvas)
+    ResizeObserver(_ => fit_to_screen(canvas)).observe(canvas)
+  }
+
+  task repaint {
+    restart on picture, @pixels
+
+    if @pen is some(pen) { paint(pen, @pixels, @shapes, picture) }
+  }
+
+  <canvas class="disc" role="img" aria-label={label} on.mount={set_up(element)}></canvas>
 }
 
-fn paint(pen: CanvasRenderingContext2D, shapes: Shapes, picture: Picture) {
-  radius = canvas_size / 2
+fn paint(pen: CanvasRenderingContext2D, pixels: Int, shapes: Shapes, picture: Picture) {
+  if pen.canvas.width != pixels or pen.canvas.height != pixels {
+    pen.canvas.width = pixels
+    pen.canvas.height = pixels
+  }
+
+  radius = F64(pixels) / 2.0
   pen.set_transform(radius, 0, 0, radius, radius, radius)
   match picture.pattern {
     :snake(turns, growth) => paint_snake(pen, shapes, turns, growth)
@@ -144,7 +153,7 @@ fn paint_eye(pen: CanvasRenderingContext2D, left: F64) {
   pen.ellipse(0, 0, eye_radius * 0.2, eye_radius * 0.7, 0, 0, tau)
   pen.fill()
 
-  pen.stroke_style = paper
+  pen.stroke_style = amber
   pen.line_width = eye_radius * 0.14
   pen.begin_path()
   pen.arc(0, 0, eye_radius * 1.13, -pi / 2.0, -pi / 2.0 + tau * left)
@@ -154,8 +163,8 @@ fn paint_eye(pen: CanvasRenderingContext2D, left: F64) {
 fn paint_question(pen: CanvasRenderingContext2D) {
   fill_circle(pen, eye_radius * 1.45, ink)
 
-  // A browser won't draw a font that's a fraction of a pixel high, so this is in pixels.
-  pen.set_transform(1, 0, 0, 1, canvas_size / 2, canvas_size / 2)
+  // A browser won't draw a font that's a fraction of a pixel high, so this uses smaller units.
+  pen.scale(1.0 / 600.0, 1.0 / 600.0)
   pen.font = "bold 72px Georgia, serif"
   pen.text_align = :center
   pen.fill_style = amber

@@ -1,4 +1,16 @@
 .results { max-width: 72rem }
+
+nav {
+  display: flex;
+  flex-wrap: wrap;
+  align-items: center;
+  justify-content: space-between;
+  gap: 0.75rem;
+  scroll-margin-top: 4rem;
+
+  > button { margin-inline-start: -0.75rem }
+}
+
 .findings { display: grid; grid-template-columns: minmax(0, 1fr); gap: 1.75rem }
 
 .verdict {
@@ -26,10 +38,18 @@
   }
 }
 
+.actions button { min-height: 2.5rem }
+.actions p { margin: 0 0.5rem; font-size: 0.875rem }
+
+@media (max-width: 36rem) {
+  .actions button { width: 100% }
+}
+
 .readings {
   display: grid;
   grid-template-columns: minmax(0, 1fr);
   gap: 0.75rem;
 
   p { margin: 0; max-width: 46rem }
+  > button { justify-self: end }
 }

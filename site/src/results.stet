@@ -12,21 +12,24 @@ import ./report
 import ./tally { Tally }
 
 pub view Results(spin: Spin) {
+  // The screen before this one may have been scrolled.
+  task start_at_top { Window.scroll_into_view("top") }
+
   <main class="flow results">
-    <header>
+    <nav id="top">
       <button class="ghost" on.click={lab.go_home()}>
         <Icon name={icons.arrow_left}/>"Back to the start"
       </button>
-    </header>
-    <tabs.Tabs
-      id="spins"
-      aria-label="Direction of spin"
-      items={Spin.all}
-      selected={spin}
-      on.select={lab.show_results(value)}
-    >
-      view label(choice) { {choice.label} }
-    </tabs.Tabs>
+      <tabs.Tabs
+        id="spins"
+        aria-label="Direction of spin"
+        items={Spin.all}
+        selected={spin}
+        on.select={lab.show_results(value)}
+      >
+        view label(choice) { {choice.label} }
+      </tabs.Tabs>
+    </nav>
     <tabs.Panel id="spins">
       <Findings key={spin.name} tally={lab.notebook.tally(spin)}/>
     </tabs.Panel>
@@ -48,24 +51,21 @@ view Findings(tally: Tally) {
     </div>
     if @finding is :fading(curve) {
       <Replay tally={tally} fade={curve}/>
-    } else if not tally.answers.is_empty() {
-      <Chart tally={tally}/>
-    }
-    <div class="row">
-      if @finding is :fading(curve) {
+      <div class="row actions">
         <button class="primary" on.click={lab.start_demo(tally.spin, curve)}>
           "Hold the snake still"
         </button>
-      }
-      <button class.primary={@finding is not :fading(_)} on.click={lab.start_session(tally.spin)}>
-        {report.invitation(tally)}
-      </button>
-      if not tally.answers.is_empty() {
-        <button class="ghost end" on.click={lab.ask_to_erase(tally.spin)}>
-          <Icon name={icons.trash}/>"Erase these answers"
+        <button on.click={lab.start_session(tally.spin)}>{report.invitation(tally)}</button>
+        <p class="muted">"Put your curve to the test, or sharpen it with another session."</p>
+      </div>
+    } else {
+      <div class="row actions">
+        <button class="primary" on.click={lab.start_session(tally.spin)}>
+          {report.invitation(tally)}
         </button>
-      }
-    </div>
+      </div>
+      if not tally.answers.is_empty() { <Chart tally={tally}/> }
+    }
     <Readings tally={tally}/>
   </div>
 }
@@ -98,5 +98,10 @@ view Readings(tally: Tally) {
       "shrinking and a higher one like swelling."
     </p>
     <data_table.Table table={@table} label="Canceling drifts"/>
+    if not tally.answers.is_empty() {
+      <button class="ghost" on.click={lab.ask_to_erase(tally.spin)}>
+        <Icon name={icons.trash}/>"Erase these answers"
+      </button>
+    }
   </section>
 }

@@ -6,6 +6,7 @@
   font-size: 0.875rem;
   text-align: center;
 
+  p { white-space: nowrap }
   progress { width: min(14rem, 36vw); height: 4px; margin: 0 }
 }
 
@@ -20,4 +21,10 @@
 
 @media (hover: none) {
   .answers :global(kbd) { display: none }
+}
+
+@media (max-height: 30rem) and (orientation: landscape) {
+  .progress p { white-space: normal }
+  .progress progress { width: 8rem }
+  .answers { display: flex; flex-direction: column-reverse }
 }

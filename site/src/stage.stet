@@ -55,10 +55,17 @@ pub view Stage(session: Session) {
     on.keydown={hear_key(event)}
   >
     <header>
-      <button class="ghost" on.click={lab.go_home()}><Icon name={icons.arrow_left}/>"Leave"</button>
+      <button class="ghost" aria-label="Leave" on.click={lab.go_home()}>
+        <Icon name={icons.arrow_left}/><span class="wide-only">"Leave"</span>
+      </button>
       <Progress spin={session.spin.label} answered={@answered}/>
-      <button class="ghost" disabled={session.is_paused()} on.click={lab.pause(:asked_for)}>
-        <Icon name={icons.pause}/>"Pause"
+      <button
+        class="ghost"
+        aria-label="Pause"
+        disabled={session.is_paused()}
+        on.click={lab.pause(:asked_for)}
+      >
+        <Icon name={icons.pause}/><span class="wide-only">"Pause"</span>
       </button>
     </header>
     <div class="window">
@@ -100,7 +107,7 @@ view Progress(spin: Str, answered: Int) {
       if answered < usual_session_size {
         "{spin} · {answered + 1} of {usual_session_size}"
       } else {
-        "{spin} · extra question {answered + 1 - usual_session_size}"
+        "{spin} · extra {answered + 1 - usual_session_size}"
       }
     </p>
     <progress aria-label="Answers given" max={usual_session_size} value={answered}></progress>
