@@ -6,6 +6,7 @@ import ./demo { Demo }
 import ./fade { Fade }
 import ./notebook { Notebook }
 import ./session { Interruption, Session }
+import ./wake_lock
 
 pub type Screen = home | measuring(Session) | results(Spin) | watching(Demo)
 
@@ -89,5 +90,14 @@ task pause_when_left {
   loop {
     await Window.wait_for(["visibilitychange", "blur"])
     pause(:left_page)
+  }
+}
+
+task keep_screen_awake {
+  loop {
+    await until @is_running
+    lock = await wake_lock.request()
+    await until not @is_running
+    if lock is some(held) { await wake_lock.release(held) }
   }
 }
