@@ -1,5 +1,5 @@
 // A proof about whole sessions, which is never run. It follows a session with a stopwatch of its
-// own, so it doesn't rely on the session's count of the staring.
+// own, so it doesn't rely on the session's own timekeeping.
 import ./answer { Motion, Spin, Trial }
 import ./session { Interruption, Session }
 
@@ -16,29 +16,36 @@ pub type Event =
 pub fn counts_a_stale_answer(spin: Spin, first: Trial, start: Int, events: [Event]) -> Bool {
   claim not result
 
-  var session = Session(spin, first, start), stopwatch = 0
+  var session = Session(spin, first, start), stopwatch = 0, last_tick = start
   for event in events {
     invariant 0 <= stopwatch and session.stared <= stopwatch
+    invariant session.is_paused() or session.last_frame == last_tick
 
     match event {
       :frame(now) => {
-        gap = now - session.last_frame
-        if not 0 <= gap <= 400 {
+        if not 0 <= now - last_tick <= 400 {
           stopwatch = 0
         } else if session.phase == :staring {
-          stopwatch += gap
+          stopwatch += now - last_tick
         }
 
+        last_tick = now
         session.next_frame(now)
       }
       :pause(cause) => {
         stopwatch = 0
         session.pause(cause)
       }
-      :resume(now) => session.resume(now)
+      :resume(now) => {
+        if session.is_paused() { last_tick = now }
+        session.resume(now)
+      }
       :plan(trial) => session.plan(trial)
       :answer(seen, now) => {
-        if session.answer(seen, now) is not none and stopwatch < 20_000 { return true }
+        if session.answer(seen, now) is not none {
+          if stopwatch < 20_000 or not 0 <= now - last_tick <= 400 { return true }
+          last_tick = now
+        }
       }
     }
 
