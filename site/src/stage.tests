@@ -1,8 +1,11 @@
+import json
 import test_tabs { BrowserTab, css, open_tab, role, wait }
-import ./answer { Spin }
+import ./answer { Answer, Spin }
 import ./notebook { Notebook }
+import ./staircase
 import ./visitor {
-  growth_during, open_with, saved_in, seconds_showing, seconds_staring, wait_for_question,
+  growth_during, measured_both_ways, open_with, saved_in, seconds_showing, seconds_staring,
+  wait_for_question,
 }
 
 with test_tabs
@@ -150,4 +153,34 @@ test "answers still add up when the browser's storage is full" {
   }
 
   expect progress(tab) == ["Clockwise · 3 of 20"]
+}
+
+test "a question goes on from answers that another tab gave during a pause" {
+  tab = start(:clockwise)
+  tab.click("Pause")
+  book = measured_both_ways()
+  tab.store(:local, "notebook", json.encode(book))
+  tab.click("Stare again")
+  wait_for_question(tab)
+  tab.press("up")
+  given = saved_in(tab).tally(:clockwise).answers[20]
+  earlier = book.tally(:clockwise).answers_at(given.wait)
+  expect given.drift == staircase.next_drift(:clockwise, earlier) and given.drift != -22
+}
+
+test "twenty answers on one side lead to extra questions" {
+  var book = Notebook()
+  for _ in 0..20 {
+    trial = book.tally(:clockwise).next_trial(0)
+    _ = book.record(Answer {
+      spin: :clockwise,
+      wait: trial.wait,
+      drift: trial.drift,
+      seen: :swelling,
+    })
+  }
+
+  tab = open_with(book)
+  tab.click("Continue clockwise")
+  expect progress(tab) == ["Clockwise · extra 1"]
 }
