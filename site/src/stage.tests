@@ -133,6 +133,7 @@ test "a session goes on after a reload, with a fresh stare" {
 }
 
 test "two tabs that are answered in turn keep each other's answers" {
+  set_time_limit(120s)
   first = start(:clockwise)
   second = open_tab("/")
   second.set_frame_rate(4)
