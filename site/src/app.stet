@@ -1,13 +1,44 @@
 // Hold the Snake Still measures the motion that's seen after staring at a turning spiral.
 import site
+import widgets/dialog
+import ./answer { Spin }
 import ./demo_stage { DemoStage }
 import ./home { Home }
 import ./lab
+import ./notebook { Notebook }
 import ./results { Results }
+import ./session { Session }
 import ./stage { Stage }
 
 // The released site works from any folder.
 const config = site.Config { base: "./" }
+
+// The claims in this file cover every handler, action and task, including any that's added later.
+
+// An answer is recorded only if a session has just counted it, with that very spin, wait and drift.
+claim before Notebook.record(_, given) { Session.answer returned some(given) }
+
+// A tally is erased only after a yes to a question that names its direction.
+claim before Notebook.erase(_, spin) {
+  any dialog.confirm(question) returned true { asks_to_erase(question, spin) }
+}
+
+spec fn asks_to_erase(question: Str, spin: Spin) -> Bool {
+  question == "Erase your {spin.name} answers?"
+}
+
+// Nothing else is saved, and a notebook is never swapped for a blank one.
+claim never uses Storage.set except [lab.save_answer, lab.erase_answers]
+claim never uses Notebook.new except [lab.saved]
+
+// A session is only ever told the clock's time, so staring can't be made up or a gap hidden.
+claim before Session.new(_, _, now) { was_read_from_clock(now) }
+claim before Session.next_frame(_, now) { was_read_from_clock(now) }
+claim before Session.answer(_, _, now) { was_read_from_clock(now) }
+
+spec fn was_read_from_clock(now: Int) -> Bool {
+  any Clock.now() returned time { time.ms() == now }
+}
 
 view Page() {
   match lab.screen {

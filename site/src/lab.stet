@@ -25,11 +25,17 @@ pub fn go_home() { @screen = :home }
 
 pub fn show_results(spin: Spin) { @screen = :results(spin) }
 
-pub fn start_session(spin: Spin) { @screen = :measuring(Session(spin, next_trial(spin), now())) }
+pub fn start_session(spin: Spin) {
+  claim @screen is :measuring(session) and session.spin == spin and session.stared == 0
+
+  @screen = :measuring(Session(spin, next_trial(spin), now()))
+}
 
 pub fn start_demo(spin: Spin, cancel: Fade?) { @screen = :watching(Demo(spin, cancel, now())) }
 
 pub fn pause(cause: Interruption) {
+  claim if @screen is :measuring(session) { session.is_paused() }
+
   if edit @screen is :measuring(session) { session.pause(cause) }
 }
 
@@ -43,8 +49,7 @@ pub fn resume() {
 // Each answer is saved as it's given, so a session can be left and taken up again.
 pub fn answer(seen: Motion) {
   given = take_answer(seen) else return
-  is_finished = @saved.change(it => it.record(given))
-  if is_finished { show_results(given.spin) } else { plan_next_trial() }
+  if save_answer(given) { show_results(given.spin) } else { plan_next_trial() }
 }
 
 pub action ask_to_erase(spin: Spin) {
@@ -53,9 +58,18 @@ pub action ask_to_erase(spin: Spin) {
   question = "Erase your {spin.name} answers?"
   detail = "The {spin.opposite().name} ones are kept."
   if await dialog.confirm(question, detail, accept: "Erase", is_destructive: true) {
-    @saved.change(it => it.erase(spin))
+    erase_answers(spin)
   }
 }
+
+// Returns true if this answer finishes a session.
+fn save_answer(given: Answer) -> Bool {
+  claim Notebook.record(_, given) called
+
+  @saved.change(it => it.record(given))
+}
+
+fn erase_answers(spin: Spin) { @saved.change(it => it.erase(spin)) }
 
 fn take_answer(seen: Motion) -> Answer? {
   if edit @screen is :measuring(session) { return session.answer(seen, now()) }

@@ -10,7 +10,8 @@ import ./tally { usual_session_size }
 
 type Action = swelling | shrinking | pause
 
-const commands = [
+// As a constant, this would leave the page's claims to prove the library's check on `keys`.
+live commands = [
   Command { id: Action.swelling, label: "Swelling", keys: "up" },
   Command { id: Action.shrinking, label: "Shrinking", keys: "down" },
   Command { id: Action.pause, label: "Pause", keys: "escape" },
@@ -38,7 +39,7 @@ pub view Stage(session: Session) {
   live answered = lab.notebook.tally(session.spin).session_size()
 
   fn hear_key(event: KeyEvent) {
-    match @listener.press(event, commands) else return {
+    match @listener.press(event, @commands) else return {
       // A key that's being held down was pressed before the question was asked.
       _ if event.repeat => {}
       :swelling => lab.answer(:swelling)

@@ -37,6 +37,19 @@ test "the answer that's saved has the wait and the drift that were really shown"
   expect saved_in(tab).tally(spin.opposite()).answers.is_empty()
 }
 
+test "an answer adds one to its own direction's tally, and leaves the other as it was" {
+  spin = each(Spin.clockwise, Spin.counterclockwise)
+  book = measured_both_ways()
+  tab = open_with(book)
+  tab.click("Refine {spin.name}")
+  wait_for_question(tab)
+  tab.press("down")
+
+  answers = saved_in(tab).tally(spin).answers
+  expect answers.size == 21 and answers[..20] == book.tally(spin).answers
+  expect saved_in(tab).tally(spin.opposite()) == book.tally(spin.opposite())
+}
+
 test "a clockwise snake pours inward, and a counterclockwise one outward" {
   spin = each(Spin.clockwise, Spin.counterclockwise)
   tab = start(spin)
