@@ -75,7 +75,9 @@ pub fn Session.plan(edit self, trial: Trial) {
 
 // Returns the answer to record, or none if it doesn't count.
 pub fn Session.answer(edit self, seen: Motion, now: Int) -> Answer? {
-  claim (result is not none) == (old @phase == :asking and 0 <= now - old @last_frame <= 400)
+  spec gap = now - old @last_frame
+  claim (result is not none)
+    == (old @phase == :asking and 0 <= gap <= 400 and old @time_in_phase + gap < 8_000)
   claim if result is some(given) {
     given == Answer { spin: old @spin, wait: old @trial.wait, drift: old @trial.drift, seen }
   }
@@ -85,13 +87,11 @@ pub fn Session.answer(edit self, seen: Motion, now: Int) -> Answer? {
 
   if @phase != :asking { return none }
 
-  // When a device wakes, a key can arrive before the frame that would have noticed the gap.
-  if has_frozen(@last_frame, now) {
-    @pause(:frozen)
-    return none
-  }
+  // A key can arrive before the frame that would have noticed a gap, or that the time is up.
+  @next_frame(now)
+  if @is_paused() { return none }
 
-  (@phase, @time_in_phase, @last_frame) = (:staring, 0, now)
+  (@phase, @time_in_phase) = (:staring, 0)
   Answer { spin: @spin, wait: @trial.wait, drift: @trial.drift, seen }
 }
 

@@ -47,6 +47,17 @@ test "eight seconds without an answer are a pause" {
   expect finish_phase(edit session) == 8_000 and session.phase == :paused(:no_answer)
 }
 
+test "an answer that's late doesn't count, even if no frame has noticed yet" {
+  (delay, counts) = each((7_999, true), (8_000, false), (8_300, false))
+  var session = begin(:at_once)
+  run_until(edit session, :asking)
+  asked = session.last_frame
+  for frame in 1..=79 { session.next_frame(asked + frame * 100) }
+
+  expect (session.answer(:swelling, asked + delay) is not none) == counts
+  expect session.phase == if counts { :staring } else { :paused(:no_answer) }
+}
+
 test "a gap between frames is a pause, and so is a clock that goes back" {
   var session = begin(:long)
   session.next_frame(400)
