@@ -27,6 +27,18 @@ pub type Session {
   claim if @phase is :waiting | :watching | :asking { @stared >= full_stare }
   claim if @phase is :paused(_) { @stared == 0 }
 
+  // This covers a method that's added later too, which the proofs about whole sessions wouldn't.
+  claim every pub method { @spin == old @spin and earns_its_staring(old self, self) }
+
+// Staring adds up only by the time between two close frames of the snake, and starts from nothing
+// after a pause.
+spec fn earns_its_staring(earlier: Session, later: Session) -> Bool {
+  if earlier.is_paused() or later.is_paused() { return later.stared == 0 }
+  gap = later.last_frame - earlier.last_frame
+  0 <= gap <= 400
+    and later.stared == earlier.stared + if earlier.phase == :staring { gap } else { 0 }
+}
+
 pub fn Session.new(spin: Spin, trial: Trial, now: Int) -> Session {
   Session { spin, trial, phase: :staring, time_in_phase: 0, stared: 0, last_frame: now }
 }
@@ -45,6 +57,12 @@ pub fn Session.phase_length(self) -> Int {
 }
 
 pub fn Session.next_frame(edit self, now: Int) {
+  // A session pauses by itself after a gap, or eight seconds without an answer, and never
+  // otherwise.
+  spec gap = now - old @last_frame
+  spec is_overdue = old @phase == :asking and old @time_in_phase + gap >= 8_000
+  claim @is_paused() == (old @is_paused() or not 0 <= gap <= 400 or is_overdue)
+
   if @is_paused() { return }
   if has_frozen(@last_frame, now) { return @pause(:frozen) }
   elapsed = now - @last_frame
@@ -63,12 +81,15 @@ pub fn Session.pause(edit self, cause: Interruption) {
 }
 
 pub fn Session.resume(edit self, now: Int) {
+  claim if old @is_paused() { @phase == :staring } else { identical(self, old self) }
+
   if @is_paused() { self = Session(@spin, @trial, now) }
 }
 
 // Sets the question that follows this stare. Once the spiral has stopped, it can't be changed.
 pub fn Session.plan(edit self, trial: Trial) {
   claim @trial == if old @phase == :staring { trial } else { old @trial }
+  claim @phase == old @phase
 
   if @phase == :staring { @trial = trial }
 }
@@ -82,8 +103,10 @@ pub fn Session.answer(edit self, seen: Motion, now: Int) -> Answer? {
     given == Answer { spin: old @spin, wait: old @trial.wait, drift: old @trial.drift, seen }
   }
 
-  // One showing of the rings gets one answer.
+  // One showing of the rings gets one answer, and a key that's pressed too soon changes nothing.
   claim @phase != :asking
+  claim if result is not none { @phase == :staring }
+  claim if old @phase != :asking { identical(self, old self) }
 
   if @phase != :asking { return none }
 
