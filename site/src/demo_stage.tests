@@ -1,7 +1,7 @@
 import json
 import test_tabs { css, wait }
 import ./notebook { Notebook }
-import ./visitor { growth_during, measured_both_ways, open_with }
+import ./visitor { growth_during, measured_both_ways, open_with, turn_during }
 
 with test_tabs
 
@@ -48,4 +48,13 @@ test "a snake that's held still really moves against the player's curve" {
   expect tab.is_visible("Look the snake in the eye until it stops.")
   tab.click("Leave")
   expect tab.texts(css("[aria-selected=true]")) == [spin]
+}
+
+test "a curve is put to the test after the spin that it was measured with" {
+  (spin, degrees) = each(("Clockwise", 135), ("Counterclockwise", -135))
+  tab = open_with(measured_both_ways())
+  tab.click("{spin} results")
+  tab.click("Hold the snake still")
+  wait(2s)
+  expect (turn_during(tab, 250ms) - degrees).abs() <= 10
 }

@@ -1,6 +1,6 @@
-// A proof about whole sessions, which is never run. It follows a session with a stopwatch of its
-// own, so it doesn't rely on the session's own timekeeping.
+// Proofs about staring, which are never run.
 import ./answer { Motion, Spin, Trial }
+import ./picture { year }
 import ./session { Interruption, Session }
 
 // Everything that the page can do to a session.
@@ -12,7 +12,8 @@ pub type Event =
   | answer(seen: Motion, now: Int)
 
 // Whatever happens, in whatever order, an answer counts only if the spiral has turned for twenty
-// seconds since the session began, was paused, or went 0.4 seconds without a frame.
+// seconds since the session began, was paused, or went 0.4 seconds without a frame. This has a
+// stopwatch of its own, so it doesn't rely on the session's timekeeping.
 pub fn counts_a_stale_answer(spin: Spin, first: Trial, start: Int, events: [Event]) -> Bool {
   claim not result
 
@@ -53,4 +54,18 @@ pub fn counts_a_stale_answer(spin: Spin, first: Trial, start: Int, events: [Even
   }
 
   false
+}
+
+// Nobody is credited with staring at a snake that stands still, or that turns the other way. This
+// is how far clockwise it turns between two frames that both show it.
+pub fn turn_between_frames(earlier: Session, now: Int) -> F64? {
+  claim if result is some(turn) and earlier.last_frame < now and earlier.stared + 400 <= year {
+    if earlier.spin == :clockwise { turn > 0.0 } else { turn < 0.0 }
+  }
+
+  var later = earlier
+  later.next_frame(now)
+  :snake(from, _) = picture.of_session(earlier).pattern else return none
+  :snake(to, _) = picture.of_session(later).pattern else return none
+  to - from
 }

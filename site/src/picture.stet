@@ -5,6 +5,9 @@ import ./session { Session }
 // Each point of the disc goes dark and light once a turn, so a faster snake would flicker.
 const turns_per_second = 1.5
 
+// Rounding grows with a session's length, so the claims about angles and sizes stop at a year.
+pub const year = 366 * 86_400_000
+
 // `turns` are clockwise. `growth` is the natural logarithm of how much larger the pattern has got.
 pub type Pattern = snake(turns: F64, growth: F64) | scales | rings(growth: F64) | blank
 
@@ -18,6 +21,19 @@ pub fn of_session(session: Session) -> Picture {
   // The snake is on show just when the session counts the time as staring.
   claim (result.pattern is :snake(_, _)) == (session.phase == :staring)
   claim (result.pattern is :rings(_)) == (session.phase == :watching)
+  claim (result.pattern == :scales) == (session.phase == :waiting)
+  claim (result.mark == :question) == (session.phase == :asking)
+
+  // It has made one and a half turns for each second of staring, the session's way, and not grown.
+  claim if result.pattern is :snake(turns, growth) and session.stared <= year {
+    clockwise_turns = if session.spin == :clockwise { turns } else { -turns }
+    (clockwise_turns - 0.0015 * F64(session.stared)).abs() <= 1e-6 and growth == 0.0
+  }
+
+  // The rings have grown at the drift that will be saved with the answer.
+  claim if result.pattern is :rings(growth) and session.time_in_phase <= year {
+    (growth - F64(session.trial.drift) * F64(session.time_in_phase) / 1e6).abs() <= 1e-6
+  }
 
   match session.phase {
     :staring => {

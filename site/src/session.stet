@@ -26,6 +26,7 @@ pub type Session {
 }
   claim if @phase is :waiting | :watching | :asking { @stared >= full_stare }
   claim if @phase is :paused(_) { @stared == 0 }
+  claim @stared >= 0 and @time_in_phase >= 0
 
   // This covers a method that's added later too, which the proofs about whole sessions wouldn't.
   claim every pub method { @spin == old @spin and earns_its_staring(old self, self) }

@@ -5,7 +5,7 @@ import ./notebook { Notebook }
 import ./staircase
 import ./visitor {
   growth_during, measured_both_ways, open_with, saved_in, seconds_showing, seconds_staring,
-  wait_for_question,
+  turn_during, wait_for_question,
 }
 
 with test_tabs
@@ -57,6 +57,18 @@ test "a clockwise snake pours inward, and a counterclockwise one outward" {
   wait(2s)
   growth = growth_during(tab, css(".disc"), 100ms)
   expect growth.is_near(if spin == :clockwise { 0.94 } else { 1.06 }, 0.02)
+}
+
+// A snake that was drawn in a mirror would pour the same way, but turn the wrong one.
+test "the snake turns the way that's being measured, in the first stare and in a later one" {
+  (spin, degrees) = each((Spin.clockwise, 135), (Spin.counterclockwise, -135))
+  tab = start(spin)
+  wait(2s)
+  expect (turn_during(tab, 250ms) - degrees).abs() <= 10
+  wait_for_question(tab)
+  tab.press("up")
+  wait(2s)
+  expect (turn_during(tab, 250ms) - degrees).abs() <= 10
 }
 
 test "the first stare is twenty seconds, and the next is eight" {

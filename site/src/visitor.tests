@@ -1,6 +1,7 @@
 // What a visitor does and sees, for the page tests to share.
 import json
-import test_tabs { BrowserTab, becomes_true, open_blank_tab, role, wait }
+import math { tau }
+import test_tabs { BrowserTab, becomes_true, css, open_blank_tab, role, wait }
 import ./notebook { Notebook }
 import ./players { play_session }
 
@@ -49,6 +50,29 @@ fn edge_beyond(tab: BrowserTab, disc: Str, center: F64, from: F64) -> F64 {
     if inner < 160 <= outer { return radius + F64(160 - inner) / F64(outer - inner) }
     (radius, inner) = (radius + 1.0, outer)
   }
+}
+
+// How many degrees clockwise the snake turns in this time, as measured in the painted pixels.
+pub fn turn_during(tab: BrowserTab, time: Duration) -> Int {
+  before = edge_angle(tab)
+  wait(time)
+  (edge_angle(tab) - before + 180).floor_mod(360) - 180
+}
+
+// Going clockwise round the disc, the angle at which the snake gives way to the paper.
+fn edge_angle(tab: BrowserTab) -> Int {
+  center = tab.bounding_box(css(".disc")).width / 2.0
+  is_light = List.filled_by(36, step => {
+    angle = tau * F64(step) / 36.0
+    (x, y) = (center * (1.0 + 0.6 * angle.cos()), center * (1.0 + 0.6 * angle.sin()))
+    tab.color_at(css(".disc"), x.floor(), y.floor()).g >= 160
+  })
+
+  for step in 0..36 {
+    if is_light[step] and not is_light[(step + 35) % 36] { return step * 10 }
+  }
+
+  panic("there's no snake on the disc")
 }
 
 // After a clockwise spin, this player's speeds come out as 8.2, 5.0, 3.4 and 1.0% a second. After a
