@@ -34,3 +34,25 @@ test "answers that are the wrong way round give no speed" {
 test "one wild answer hardly moves the speed" {
   expect found_among([-86, -78, 250], [-70, -62, -22]) == some((-78, -70, -62))
 }
+
+test "contradictions are set aside a pair at a time, until one kind runs out" {
+  expect found_among([-50, 10, 30], [-30, -10, 50]) == some((-50, 0, 50))
+  expect found_among([10, 30], [-30, -10, 50]) is none
+}
+
+// Everything below zero is honestly called shrinking, and everything above it swelling.
+test "one slip can't lose the speed, or move it past the second honest answer on either side" (
+  below: List<u8>,
+  above: List<u8>,
+  slip: Drift,
+  slipped_as: Motion,
+) {
+  var shrinking: List<Drift> = [-250, -249], swelling: List<Drift> = [249, 250]
+  for size in below { shrinking.push(-1 - Int(size) % 250) }
+  for size in above { swelling.push(1 + Int(size) % 250) }
+  (lowest, highest) = (shrinking.sorted()[shrinking.size - 2], swelling.sorted()[1])
+
+  if slipped_as == :shrinking { shrinking.push(slip) } else { swelling.push(slip) }
+  (_, canceling, _) = found_among(shrinking, swelling) else panic("the speed was lost")
+  expect lowest < canceling < highest
+}
