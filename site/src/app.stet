@@ -2,6 +2,7 @@
 import site
 import widgets/dialog
 import ./answer { Spin }
+import ./bracket
 import ./demo_stage { DemoStage }
 import ./home { Home }
 import ./lab
@@ -9,6 +10,7 @@ import ./notebook { Notebook }
 import ./results { Results }
 import ./session { Session }
 import ./stage { Stage }
+import ./tally { Tally }
 
 // The released site works from any folder.
 const config = site.Config { base: "./" }
@@ -30,6 +32,9 @@ spec fn asks_to_erase(question: Str, spin: Spin) -> Bool {
 // Nothing else is saved, and a notebook is never swapped for a blank one.
 claim never uses Storage.set except [lab.save_answer, lab.erase_answers]
 claim never uses Notebook.new except [lab.saved]
+
+// No screen finds a speed by itself, where it could mix the answers of two spins or two waits.
+claim never uses bracket.find except [Tally.bracket_at]
 
 // A session is only ever told the clock's time, so staring can't be made up or a gap hidden.
 claim before Session.new(_, _, now) { was_read_from_clock(now) }

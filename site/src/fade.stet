@@ -25,6 +25,15 @@ pub fn find(tally: Tally) -> Finding {
   // A curve implies a speed at every wait, so there's none until each has answers on both sides.
   claim (result == :incomplete) == any wait in Wait.all { tally.bracket_at(wait) is none }
 
+  // It's fitted to the speed that was found at each wait, and to nothing else.
+  claim before judge(fitted) {
+    fitted.size == Wait.all.size and every at, wait in Wait.all {
+      tally.bracket_at(wait) is some(found)
+        and fitted[at].seconds == F64(wait.seconds)
+        and fitted[at].speed == -F64(found.canceling)
+    }
+  }
+
   var points = List<Point>()
   for wait in Wait.all {
     found = tally.bracket_at(wait) else return :incomplete

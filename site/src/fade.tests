@@ -36,6 +36,22 @@ test "tiny or erratic speeds get no curve" {
   expect judged([60.0, -60.0, 50.0, -40.0]) == :scattered
 }
 
+// The large speed has no sign, and takes its direction from the headline, which is the curve's.
+test "a curve never goes the other way from the speed that was measured at once" {
+  speeds = [-250.0, -40.0, 0.0, 6.0, 200.0, 250.0]
+  for first in [-250.0, -2.0, 0.0] {
+    for short in speeds {
+      for medium in speeds {
+        for long in speeds {
+          if judged([first, short, medium, long]) is :fading(fade) {
+            expect first < 0.0 and fade.motion() == :shrinking
+          }
+        }
+      }
+    }
+  }
+}
+
 test "a wait with answers on one side only leaves no curve" {
   var book = Notebook()
   play_session(edit book, :clockwise, [81, 49, 33, 999])

@@ -16,6 +16,12 @@ pub fn reading(tally: Tally, wait: Wait) -> Reading {
     none => "Not found yet"
   }
 
+  // Its row names its own wait, and the two answers that it lies between.
+  claim result.wait == "{wait.seconds} s"
+  claim if tally.bracket_at(wait) is some(found) {
+    result.bracket == "{signed_rate(found.low)} and {signed_rate(found.high)}"
+  }
+
   answers = tally.answers_at(wait)
   shrinking = answers.count(given => given.seen == :shrinking)
   swelling = answers.size - shrinking
@@ -68,6 +74,9 @@ pub fn explanation(finding: Finding, spin: Spin) -> Text {
 // The illusion's speed as the spiral stops. It's the measured one, and not the curve's.
 pub fn first_speed(tally: Tally) -> Text? {
   claim (result is none) == (tally.bracket_at(:at_once) is none)
+  claim if tally.bracket_at(:at_once) is some(found) {
+    result == "{in_percent(found.canceling)}%/s"
+  }
 
   found = try tally.bracket_at(:at_once)
   "{tenths(found.canceling.abs())}%/s"
@@ -109,11 +118,18 @@ pub fn change(growth: F64) -> Text {
 }
 
 pub fn signed_rate(speed: Int) -> Text {
+  claim if speed < 0 { result == "−{in_percent(speed)}%/s" }
+  claim if speed == 0 { result == "0.0%/s" }
+  claim if speed > 0 { result == "+{in_percent(speed)}%/s" }
+
   sign = if speed < 0 { "−" } else if speed > 0 { "+" } else { "" }
   "{sign}{tenths(speed.abs())}%/s"
 }
 
 fn tenths(count: Int) -> Text { "{count / 10}.{count % 10}" }
+
+// The size of a speed in percent, to one decimal place.
+spec fn in_percent(speed: Int) -> Text { "{speed.abs() / 10}.{speed.abs() % 10}" }
 
 expect signed_rate(-6) == "−0.6%/s"
   and signed_rate(0) == "0.0%/s"

@@ -1,4 +1,6 @@
 import test_tabs { BrowserTab, css }
+import ./answer { Answer }
+import ./fade
 import ./notebook { Notebook }
 import ./players { play_session }
 import ./visitor {
@@ -62,6 +64,15 @@ test "each direction has its own results" {
   expect tab.is_visible("Counterclockwise · 1 of 20")
 }
 
+// This illusion peaks late, so its curve starts well above the speed that was measured at first.
+test "the large speed is the one that was measured at once, and not the curve's or the fastest" {
+  var book = Notebook()
+  play_session(edit book, :clockwise, [49, 81, 33, 11])
+  tab = results_of(book)
+  expect figures(tab)[0] == "5.0%/s" and rows(tab)[0].ends_with(" −5.0%/s")
+  expect fade.find(book.tally(:clockwise)) is :fading(curve) and curve.speed > 60.0
+}
+
 test "a wait with answers on one side has no speed, and then there's no curve" {
   var book = Notebook()
   play_session(edit book, :clockwise, [999, 49, 33, -999])
@@ -73,6 +84,15 @@ test "a wait with answers on one side has no speed, and then there's no curve" {
     clockwise_rows[2],
     "8 s 8 shrinking, 0 swelling Only “shrinking” so far Not found yet",
   ]
+}
+
+test "a wait whose answers are the wrong way round has no speed" {
+  var book = Notebook()
+  _ = book.record(Answer { spin: :clockwise, wait: :at_once, drift: -22, seen: :shrinking })
+  _ = book.record(Answer { spin: :clockwise, wait: :at_once, drift: -54, seen: :swelling })
+  tab = results_of(book)
+  expect rows(tab)[0] == "0 s 1 shrinking, 1 swelling The answers disagree Not found yet"
+  expect figures(tab).is_empty() and tab.count(css(".reading")) == 0
 }
 
 test "no illusion, an erratic one and a backward one are each told plainly" {

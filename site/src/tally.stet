@@ -36,6 +36,9 @@ pub fn Tally.bracket_at(self, wait: Wait) -> Bracket? {
       and @answers.has(Answer { spin: @spin, wait, drift: found.high, seen: :swelling })
   }
 
+  // It rests on all the answers at that wait, so `find`'s claims say which speed it is.
+  claim result == bracket.find(@answers.filter(given => given.wait == wait))
+
   bracket.find(@answers_at(wait))
 }
 
