@@ -6,6 +6,11 @@ import ./tally { Tally }
 pub type Notebook { clockwise: Tally, counterclockwise: Tally }
   claim @clockwise.spin == :clockwise and @counterclockwise.spin == :counterclockwise
 
+  // No change, even one that's added later, touches both tallies.
+  claim every method {
+    identical(@clockwise, old @clockwise) or identical(@counterclockwise, old @counterclockwise)
+  }
+
 pub Notebook is Json
 
 pub fn Notebook.new() -> Notebook {

@@ -60,3 +60,10 @@ test "a saved notebook is read back, unless an answer is in the wrong tally" {
   mixed = saved.replace(`"spin":"clockwise","wait"`, `"spin":"counterclockwise","wait"`)
   expect mixed != saved and json.try_decode<Notebook>(mixed) is none
 }
+
+test "a saved notebook isn't read if its tallies have changed places" {
+  (right, left) = (json.encode(Tally(:clockwise)), json.encode(Tally(:counterclockwise)))
+  expect json.try_decode<Notebook>("\{\"clockwise\":{right},\"counterclockwise\":{left}}")
+    == Notebook()
+  expect json.try_decode<Notebook>("\{\"clockwise\":{left},\"counterclockwise\":{right}}") is none
+}

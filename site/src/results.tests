@@ -1,5 +1,6 @@
+import json
 import test_tabs { BrowserTab, css }
-import ./answer { Answer }
+import ./answer { Answer, Spin }
 import ./fade
 import ./notebook { Notebook }
 import ./players { play_session }
@@ -107,13 +108,26 @@ test "no illusion, an erratic one and a backward one are each told plainly" {
 }
 
 test "erasing asks first, and keeps the other direction" {
+  spin = each(Spin.clockwise, Spin.counterclockwise)
   book = measured_both_ways()
-  tab = results_of(book)
+  tab = open_with(book)
+  tab.click("{spin.label} results")
   tab.click("Erase these answers")
   tab.press("escape")
   expect saved_in(tab) == book
   tab.click("Erase these answers")
   tab.click("Erase")
-  expect tab.is_visible("Not measured yet") and saved_in(tab).tally(:clockwise).answers.is_empty()
+  expect tab.is_visible("Not measured yet") and saved_in(tab).tally(spin).answers.is_empty()
+  expect saved_in(tab).tally(spin.opposite()) == book.tally(spin.opposite())
+}
+
+test "erasing keeps the other direction's answers, even those that this tab hasn't heard of" {
+  var book = measured_both_ways()
+  tab = results_of(book)
+  tab.click("Erase these answers")
+  _ = book.record(Answer { spin: :counterclockwise, wait: :long, drift: 2, seen: :swelling })
+  tab.store(:local, "notebook", json.encode(book), is_heard: false)
+  tab.click("Erase")
+  expect saved_in(tab).tally(:clockwise).answers.is_empty()
   expect saved_in(tab).tally(:counterclockwise) == book.tally(:counterclockwise)
 }

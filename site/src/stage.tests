@@ -170,6 +170,16 @@ test "two tabs that are answered in turn keep each other's answers" {
   expect Spin.all.all(spin => saved_in(first).tally(spin).answers.size == 1)
 }
 
+test "an answer is added to the newest notebook, even if this tab hasn't heard of it" {
+  tab = start(:clockwise)
+  wait_for_question(tab)
+  book = measured_both_ways()
+  tab.store(:local, "notebook", json.encode(book), is_heard: false)
+  tab.press("up")
+  expect saved_in(tab).tally(:clockwise).answers.size == 21
+  expect saved_in(tab).tally(:counterclockwise) == book.tally(:counterclockwise)
+}
+
 test "answers still add up when the browser's storage is full" {
   tab = start(:clockwise)
   tab.set_storage_full(true)
