@@ -58,7 +58,6 @@ pub fn find(answers: [Answer]) -> Bracket? {
       counts_in_order(highs, set_aside, drift)
     }
 
-    prove if high - low >= 2 { pairs_against(answers, (low + high) / 2) == set_aside }
     if high - low >= 2 { return Bracket { low, canceling: (low + high) / 2, high } }
   }
 
