@@ -28,17 +28,51 @@ Each answer is saved in the browser as it's given, so you can leave a session an
 
 The brief doesn't say what a pause is. Here it's the Pause button or key, a hidden tab, leaving the window, 8 seconds without an answer, or over 0.4 seconds without a frame. A reload starts afresh too. A fresh stare is 20 seconds, where the usual one between questions is 8.
 
+An open question is whether 0.4 seconds is too generous. The snake makes half a turn in a third of a second, so on a device that stays between 2.5 and 3 frames a second it could seem to turn backward, and the stare would still count.
+
 ## The rules, and what's proved
 
-**The two directions are tallied separately** (notebook.stet, tally.stet). It's proved that a tally holds only answers from its own direction, that recording an answer adds it to that tally, and that neither recording nor erasing changes the other one. That the snake really turns the way that's recorded, and that each screen shows the right tally, is only tested.
+The claims in app.stet cover every handler, action and task, including any that's added later. They rest on Stet's experimental model of a page. No claim can say what a view draws, so that's always only tested.
 
-**A canceling speed is reported only when answers have fallen on both sides of it** (bracket.stet, tally.stet, report.stet, fade.stet). It's proved that any speed that's found lies strictly between a "shrinking" below it and a "swelling" above it, given after the same spin and the same wait. It's also proved that answers of both kinds do give a speed if there's room for one that agrees with them all, that the table's text has a canceling drift only where one was found, and that there's no curve until all four waits have one. Which answers are set aside, how figures are formatted, and where the chart's dots go are only tested.
+### The two directions are tallied separately
 
-**Any pause or hidden tab forces a fresh stare before the next answer counts** (session.stet, fresh_stare.stet). It's proved, for any order of frames, pauses and answers, that an answer counts only after 20 seconds of staring since the last pause or gap between frames. It's also proved that a prompt answer to an open question does count, and closes the question. That the page reports a hidden tab, a button or a key as a pause is only tested, and so is the 8-second limit on answering. Leaving the window goes through the same code as hiding the tab, and has no test of its own.
+**Proved** (notebook, tally, app):
+- A tally holds only answers from its own direction. Recording an answer adds it to that tally, and neither recording nor erasing changes the other one. No method of a notebook can change both.
+- The page records an answer only if a session has just counted it, with that session's spin. It erases a tally only after a yes to a question that names that direction.
+- The page saves only through `save_answer` and `erase_answers` in lab.stet, and makes a blank notebook only as the default for when none can be read.
 
-It's proved too that each drift moves against the last answer, until it reaches its limit of 25% a second.
+**Checked at run time:** a saved notebook that has an answer in the wrong tally isn't read.
 
-The fitted curve, the replay, the two demonstrations and everything that's painted are only tested. Those tests measure the motion in the canvas's pixels, and read the chart against its own axes. Keeping a phone's screen awake, and the picture on the first screen, have no tests.
+**Only tested:** that those two one-line functions do nothing but record and erase, that a counted answer is saved and saved just once, that another tab's answers are kept, and that each button and screen has the right direction. If two tabs save within a few milliseconds, the browser can lose one of the changes.
+
+### A canceling speed is reported only when answers have fallen on both sides of it
+
+**Proved** (bracket, tally, report, fade, app):
+- Any speed that's found lies strictly between a "shrinking" below it and a "swelling" above it, given after the same spin and the same wait. The page finds speeds only in that way, from all of one wait's answers.
+- However the answers disagree, the speed is in the middle of the drifts that need the fewest pairs set aside. There's no speed just when every drift would use up all the answers of one kind.
+- The text of a table's row has its own wait's speed and the answer on each side, or else "Not found yet". The text of the large "Speed" figure is the size of the speed at 0 seconds.
+- There's no curve until all four waits have a speed, and it's fitted to those four.
+
+**Only tested:** that the screen shows those texts, where the chart's dots go, the fit itself with its half-life and lifetime, and that the headline goes the same way as the "Speed" figure.
+
+### Any pause or hidden tab forces a fresh stare before the next answer counts
+
+**Proved** (session, fresh_stare, timetable, picture, lab, app):
+- For any order of frames, pauses and answers, an answer counts only after 20 seconds of staring since the last pause or gap between frames. Every method of a session, even a new one, can add staring only by the time between two close frames of the snake.
+- The first stare and any after a pause last 20 seconds, the others 8, the wait its 0, 2, 4 or 8, and the rings 1. Each ends at the first frame after its time, so it can run up to 0.4 seconds over.
+- An answer counts just when the question is open, is less than 8 seconds old, and has had a frame in the last 0.4 seconds. It closes the question, and has the wait that was timed and the drift that was shown. A frame pauses a session only after a gap, or at the 8-second limit.
+- While the time counts as staring, the picture to paint is the snake, turning the session's way at one and a half turns a second. The rings in it grow at the drift that's saved. These two allow for rounding, and cover a session of up to a year.
+- The page tells a session only times that it has read from the clock, starts a session with no staring, and its `pause` always leaves a session paused.
+
+**Where that stops:** the two proofs about whole sessions follow a list of events that's written by hand, so a new method of a session has to be added there for the timetable to cover it. No claim stops lab.stet from keeping a copy of a session and putting it back after a pause.
+
+**Only tested:** that the page passes on each frame, and calls `pause` for the button, Escape, P, a hidden tab and leaving the window. Each of those, and slow frames, is tried in a later stare, the wait, the rings and the question.
+
+### The rest
+
+It's proved that each drift moves against the last answer, until it reaches its limit of 25% a second. The order of the waits, and how many questions a session asks, are only tested.
+
+The replay, the two demonstrations and everything that's painted are only tested. Those tests measure the motion and the direction of turning in the canvas's pixels, and read the chart against its own axes. Keeping a phone's screen awake, and the picture on the first screen, have no tests.
 
 ## The code
 
@@ -46,7 +80,8 @@ It's all in site/src.
 
 | | |
 |-|-|
-| Rules | answer, bracket, staircase, tally, notebook, session, fresh_stare, fade, demo |
+| Rules | answer, bracket, staircase, tally, notebook, session, fade, demo |
+| Proofs about sessions, which never run | fresh_stare, timetable |
 | What to show, as plain values | picture, plot, report |
 | State | lab, wake_lock |
 | Views | app, home, stage, demo_stage, results, chart, replay |
