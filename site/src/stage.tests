@@ -71,6 +71,14 @@ test "the snake turns the way that's being measured, in the first stare and in a
   expect (turn_during(tab, 250ms) - degrees).abs() <= 10
 }
 
+// At this rate the snake would jump half a turn in each frame, which looks the same both ways.
+test "a stare doesn't count at three frames a second" {
+  tab = start(:clockwise)
+  tab.set_frame_rate(3)
+  wait(5s)
+  expect tab.texts(css("h2")) == ["The picture froze"]
+}
+
 test "the first stare is twenty seconds, and the next is eight" {
   tab = start(:clockwise)
   expect seconds_staring(tab) == 20
