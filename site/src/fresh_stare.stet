@@ -56,11 +56,12 @@ pub fn counts_a_stale_answer(spin: Spin, first: Trial, start: Int, events: [Even
   false
 }
 
-// Nobody is credited with staring at a snake that stands still, or that turns the other way. This
-// is how far clockwise it turns between two frames that both show it.
+// Nobody is credited with staring at a snake that stands still, or that seems to turn the other
+// way, as it would if it jumped half a turn or more. This is how far clockwise it turns between two
+// frames that both show it.
 pub fn turn_between_frames(earlier: Session, now: Int) -> F64? {
   claim if result is some(turn) and earlier.last_frame < now and earlier.stared + 400 <= year {
-    if earlier.spin == :clockwise { turn > 0.0 } else { turn < 0.0 }
+    if earlier.spin == :clockwise { 0.0 < turn < 0.5 } else { -0.5 < turn < 0.0 }
   }
 
   var later = earlier
