@@ -26,9 +26,7 @@ Each answer is saved in the browser as it's given, so you can leave a session an
 - The curve is a least-squares exponential through the four speeds, and is a projection past 8 seconds. The lifetime is when a tenth of it is left. There's no curve if the speeds are tiny or erratic.
 - It's a toy and not an instrument. Five answers a wait give a rough figure, and the page can't tell where you're looking.
 
-The brief doesn't say what a pause is. Here it's the Pause button or key, a hidden tab, leaving the window, 8 seconds without an answer, or over 0.4 seconds without a frame. A reload starts afresh too. A fresh stare is 20 seconds, where the usual one between questions is 8.
-
-An open question is whether 0.4 seconds is too generous. The snake makes half a turn in a third of a second, so on a device that stays between 2.5 and 3 frames a second it could seem to turn backward, and the stare would still count.
+The brief doesn't say what a pause is. Here it's the Pause button or key, a hidden tab, leaving the window, 8 seconds without an answer, or over 0.3 seconds without a frame. A reload starts afresh too. A fresh stare is 20 seconds, where the usual one between questions is 8.
 
 ## The rules, and what's proved
 
@@ -59,9 +57,9 @@ The claims in app.stet cover every handler, action and task, including any that'
 
 **Proved** (session, fresh_stare, timetable, picture, lab, app):
 - For any order of frames, pauses and answers, an answer counts only after 20 seconds of staring since the last pause or gap between frames. Every method of a session, even a new one, can add staring only by the time between two close frames of the snake.
-- The first stare and any after a pause last 20 seconds, the others 8, the wait its 0, 2, 4 or 8, and the rings 1. Each ends at the first frame after its time, so it can run up to 0.4 seconds over.
-- An answer counts just when the question is open, is less than 8 seconds old, and has had a frame in the last 0.4 seconds. It closes the question, and has the wait that was timed and the drift that was shown. A frame pauses a session only after a gap, or at the 8-second limit.
-- While the time counts as staring, the picture to paint is the snake, turning the session's way at one and a half turns a second. The rings in it grow at the drift that's saved. These two allow for rounding, and cover a session of up to a year.
+- The first stare and any after a pause last 20 seconds, the others 8, the wait its 0, 2, 4 or 8, and the rings 1. Each ends at the first frame after its time, so it can run up to 0.3 seconds over.
+- An answer counts just when the question is open, is less than 8 seconds old, and has had a frame in the last 0.3 seconds. It closes the question, and has the wait that was timed and the drift that was shown. A frame pauses a session only after a gap, or at the 8-second limit.
+- While the time counts as staring, the picture to paint is the snake, turning the session's way at one and a half turns a second, and by less than half a turn between frames, so it can't seem to go backward. The rings in it grow at the drift that's saved. These two allow for rounding, and cover a session of up to a year.
 - The page tells a session only times that it has read from the clock, starts a session with no staring, and its `pause` always leaves a session paused.
 
 **Where that stops:** the two proofs about whole sessions follow a list of events that's written by hand, so a new method of a session has to be added there for the timetable to cover it. No claim stops lab.stet from keeping a copy of a session and putting it back after a pause.

@@ -12,7 +12,7 @@ pub type Event =
   | answer(seen: Motion, now: Int)
 
 // Whatever happens, in whatever order, an answer counts only if the spiral has turned for twenty
-// seconds since the session began, was paused, or went 0.4 seconds without a frame. This has a
+// seconds since the session began, was paused, or went 0.3 seconds without a frame. This has a
 // stopwatch of its own, so it doesn't rely on the session's timekeeping.
 pub fn counts_a_stale_answer(spin: Spin, first: Trial, start: Int, events: [Event]) -> Bool {
   claim not result
@@ -24,7 +24,7 @@ pub fn counts_a_stale_answer(spin: Spin, first: Trial, start: Int, events: [Even
 
     match event {
       :frame(now) => {
-        if not 0 <= now - last_tick <= 400 {
+        if not 0 <= now - last_tick <= 300 {
           stopwatch = 0
         } else if session.phase == :staring {
           stopwatch += now - last_tick
@@ -44,7 +44,7 @@ pub fn counts_a_stale_answer(spin: Spin, first: Trial, start: Int, events: [Even
       :plan(trial) => session.plan(trial)
       :answer(seen, now) => {
         if session.answer(seen, now) is not none {
-          if stopwatch < 20_000 or not 0 <= now - last_tick <= 400 { return true }
+          if stopwatch < 20_000 or not 0 <= now - last_tick <= 300 { return true }
           last_tick = now
         }
       }
@@ -60,7 +60,7 @@ pub fn counts_a_stale_answer(spin: Spin, first: Trial, start: Int, events: [Even
 // way, as it would if it jumped half a turn or more. This is how far clockwise it turns between two
 // frames that both show it.
 pub fn turn_between_frames(earlier: Session, now: Int) -> F64? {
-  claim if result is some(turn) and earlier.last_frame < now and earlier.stared + 400 <= year {
+  claim if result is some(turn) and earlier.last_frame < now and earlier.stared + 300 <= year {
     if earlier.spin == :clockwise { 0.0 < turn < 0.5 } else { -0.5 < turn < 0.0 }
   }
 

@@ -10,8 +10,9 @@ const rings_time = 1_000
 // The illusion drains away while the player thinks, so a long silence is a pause too.
 const answer_time = 8_000
 
-// So is a longer gap than this between two frames, when the page froze or the device slept.
-const longest_frame = 400
+// So is a longer gap than this between two frames, when the page froze or the device slept. In a
+// third of a second the snake makes half a turn, and could seem to have gone either way.
+const longest_frame = 300
 
 pub type Interruption = asked_for | left_page | frozen | no_answer
 pub type Phase = staring | waiting | watching | asking | paused(Interruption)
@@ -36,7 +37,7 @@ pub type Session {
 spec fn earns_its_staring(earlier: Session, later: Session) -> Bool {
   if earlier.is_paused() or later.is_paused() { return later.stared == 0 }
   gap = later.last_frame - earlier.last_frame
-  0 <= gap <= 400
+  0 <= gap <= 300
     and later.stared == earlier.stared + if earlier.phase == :staring { gap } else { 0 }
 }
 
@@ -62,7 +63,7 @@ pub fn Session.next_frame(edit self, now: Int) {
   // otherwise.
   spec gap = now - old @last_frame
   spec is_overdue = old @phase == :asking and old @time_in_phase + gap >= 8_000
-  claim @is_paused() == (old @is_paused() or not 0 <= gap <= 400 or is_overdue)
+  claim @is_paused() == (old @is_paused() or not 0 <= gap <= 300 or is_overdue)
 
   if @is_paused() { return }
   if has_frozen(@last_frame, now) { return @pause(:frozen) }
@@ -99,7 +100,7 @@ pub fn Session.plan(edit self, trial: Trial) {
 pub fn Session.answer(edit self, seen: Motion, now: Int) -> Answer? {
   spec gap = now - old @last_frame
   claim (result is not none)
-    == (old @phase == :asking and 0 <= gap <= 400 and old @time_in_phase + gap < 8_000)
+    == (old @phase == :asking and 0 <= gap <= 300 and old @time_in_phase + gap < 8_000)
   claim if result is some(given) {
     given == Answer { spin: old @spin, wait: old @trial.wait, drift: old @trial.drift, seen }
   }

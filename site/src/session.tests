@@ -48,7 +48,7 @@ test "eight seconds without an answer are a pause" {
 }
 
 test "an answer that's late doesn't count, even if no frame has noticed yet" {
-  (delay, counts) = each((7_999, true), (8_000, false), (8_300, false))
+  (delay, counts) = each((7_999, true), (8_000, false), (8_200, false))
   var session = begin(:at_once)
   run_until(edit session, :asking)
   asked = session.last_frame
@@ -60,16 +60,16 @@ test "an answer that's late doesn't count, even if no frame has noticed yet" {
 
 test "a gap between frames is a pause, and so is a clock that goes back" {
   var session = begin(:long)
-  session.next_frame(400)
+  session.next_frame(300)
   expect session.phase == :staring
-  session.next_frame(each(801, 399, 86_400_000))
+  session.next_frame(each(601, 299, 86_400_000))
   expect session.phase == :paused(:frozen)
 }
 
 test "an answer that comes after a gap, and before any frame, doesn't count" {
   var session = begin(:at_once)
   run_until(edit session, :asking)
-  expect session.answer(:swelling, session.last_frame + 401) is none
+  expect session.answer(:swelling, session.last_frame + 301) is none
   expect session.phase == :paused(:frozen)
 }
 
