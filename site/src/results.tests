@@ -107,6 +107,15 @@ test "no illusion, an erratic one and a backward one are each told plainly" {
   expect results_of(book).has_text(css("hgroup"), words)
 }
 
+test "speeds that rise with the wait get no fading curve, and no lifetime" {
+  var book = Notebook()
+  play_session(edit book, :clockwise, [21, 41, 61, 77])
+  tab = results_of(book)
+  expect rows(tab)[0].ends_with(" −1.8%/s") and rows(tab)[3].ends_with(" −7.4%/s")
+  expect headline(tab) == ["Your answers don’t make a curve"]
+  expect figures(tab).is_empty() and tab.count(css(".curve")) == 0
+}
+
 test "erasing asks first, and keeps the other direction" {
   spin = each(Spin.clockwise, Spin.counterclockwise)
   book = measured_both_ways()
