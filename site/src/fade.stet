@@ -25,6 +25,14 @@ pub fn find(tally: Tally) -> Finding {
   // A curve implies a speed at every wait, so there's none until each has answers on both sides.
   claim (result == :incomplete) == any wait in Wait.all { tally.bracket_at(wait) is none }
 
+  // Nobody is told that their illusion faded, if it was over a quarter faster at the last wait than
+  // at the first.
+  claim if result is :fading(_) {
+    tally.bracket_at(:at_once) is some(first)
+      and tally.bracket_at(:long) is some(last)
+      and 4 * last.canceling.abs() <= 5 * first.canceling.abs()
+  }
+
   // It's fitted to the speed that was found at each wait, and to nothing else.
   claim before judge(fitted) {
     fitted.size == Wait.all.size and every at, wait in Wait.all {

@@ -36,6 +36,31 @@ test "tiny or erratic speeds get no curve" {
   expect judged([60.0, -60.0, 50.0, -40.0]) == :scattered
 }
 
+type Speed = Int where 10 <= it <= 240
+type HalfLife = Int where shortest_half_life <= it <= longest_half_life
+
+test "any illusion that really fades gets its own curve" (
+  speed: Speed,
+  half_life: HalfLife,
+  is_swelling: Bool,
+) {
+  truth = Fade { speed: F64(if is_swelling { speed } else { -speed }), half_life }
+  finding = judged(Wait.all.map(wait => truth.speed_at(F64(wait.seconds))))
+  expect finding is :fading(fade)
+    and fade.half_life == half_life
+    and fade.speed.is_near(truth.speed, 0.001)
+}
+
+// Each of these grows by at least 30% in eight seconds.
+test "no illusion that steadily grows gets a curve" (
+  speed: Speed,
+  doubling: HalfLife,
+  is_swelling: Bool,
+) {
+  growing = Fade { speed: F64(if is_swelling { speed } else { -speed }), half_life: -doubling }
+  expect judged(Wait.all.map(wait => growing.speed_at(F64(wait.seconds)))) == :scattered
+}
+
 // The large speed has no sign, and takes its direction from the headline, which is the curve's.
 test "a curve never goes the other way from the speed that was measured at once" {
   speeds = [-250.0, -40.0, 0.0, 6.0, 200.0, 250.0]
