@@ -23,7 +23,7 @@ Each answer is saved in the browser as it's given, so you can leave a session an
 - Speeds are in percent of growth a second, which doesn't depend on the screen's size or distance.
 - A session asks five times at each wait, in shuffled rounds, and up to three more times at a wait that has no speed yet. Each drift steps against the last answer at that wait.
 - The canceling drift is midway between the closest "shrinking" below it and "swelling" above it, once answers that contradict each other have been set aside in pairs.
-- The curve is a least-squares exponential through the four speeds, and is a projection past 8 seconds. The lifetime is when a tenth of it is left. There's no curve if the speeds are tiny or erratic.
+- The curve is a least-squares exponential through the four speeds, and is a projection past 8 seconds. The lifetime is when a tenth of it is left. There's no curve if the speeds are tiny or erratic, or if the last is over a quarter faster than the first.
 - It's a toy and not an instrument. Five answers a wait give a rough figure, and the page can't tell where you're looking.
 
 The brief doesn't say what a pause is. Here it's the Pause button or key, a hidden tab, leaving the window, 8 seconds without an answer, or over 0.3 seconds without a frame. A reload starts afresh too. A fresh stare is 20 seconds, where the usual one between questions is 8.
@@ -49,7 +49,7 @@ The claims in app.stet cover every handler, action and task, including any that'
 - Any speed that's found lies strictly between a "shrinking" below it and a "swelling" above it, given after the same spin and the same wait. The page finds speeds only in that way, from all of one wait's answers.
 - However the answers disagree, the speed is in the middle of the drifts that need the fewest pairs set aside. There's no speed just when every drift would use up all the answers of one kind.
 - The text of a table's row has its own wait's speed and the answer on each side, or else "Not found yet". The text of the large "Speed" figure is the size of the speed at 0 seconds.
-- There's no curve until all four waits have a speed, and it's fitted to those four.
+- There's no curve until all four waits have a speed, and it's fitted to those four. There's none if the speed at 8 seconds is over a quarter faster than at 0.
 
 **Only tested:** that the screen shows those texts, where the chart's dots go, the fit itself with its half-life and lifetime, and that the headline goes the same way as the "Speed" figure.
 

@@ -1,7 +1,7 @@
 // Fits a fading curve to the canceling speeds. An illusion's speed is the opposite of the drift
 // that cancels it, and has the same units: tenths of a percent a second, where shrinking is
 // negative.
-import ./answer { Motion, Wait }
+import ./answer { Drift, Motion, Wait }
 import ./tally { Tally }
 
 // The half-lives that the waits can tell apart, in tenths of a second.
@@ -10,6 +10,9 @@ pub const longest_half_life = 200
 
 // A curve that starts slower than this is within a step or so of no illusion at all.
 const faintest_speed = 5.0
+
+// An illusion that hardly fades can be measured this many times faster at the end, just by chance.
+const most_growth = 1.25
 
 // How many seconds of a curve are drawn and played.
 pub const seconds_shown = 16.0
@@ -48,7 +51,16 @@ pub fn find(tally: Tally) -> Finding {
     points.push(Point { seconds: F64(wait.seconds), speed: -F64(found.canceling) })
   }
 
+  proof if tally.bracket_at(:at_once) is some(first) and tally.bracket_at(:long) is some(last) {
+    growth_shows(first.canceling, last.canceling)
+  }
+
   judge(points)
+}
+
+// Rounding can't hide a speed that has grown by over a quarter.
+proof fn growth_shows(first: Drift, last: Drift) {
+  claim if 4 * last.abs() > 5 * first.abs() { (-F64(last)).abs() > 1.25 * (-F64(first)).abs() }
 }
 
 pub fn Fade.motion(self) -> Motion {
@@ -79,7 +91,11 @@ fn judge(points: [Point]) -> Finding {
     return :scattered
   }
 
-  if best.speed.abs() < faintest_speed { :faint } else { :fading(best) }
+  if best.speed.abs() < faintest_speed { return :faint }
+
+  // A nearly flat curve passes that test even if the speeds rose, which isn't a fading.
+  (first, last) = (points[0], points[points.size - 1])
+  if last.speed.abs() > most_growth * first.speed.abs() { :scattered } else { :fading(best) }
 }
 
 // The least-squares fit. There are few enough half-lives to try them all.
