@@ -1,0 +1,38 @@
+// What the player is told when the browser won't save.
+import test_tabs { BrowserTab, css, role }
+import ./notebook { Notebook }
+import ./visitor { open_with, wait_for_question }
+
+with test_tabs
+
+// Returns a session on a phone, whose first answer couldn't be saved.
+fn after_a_failed_save() -> BrowserTab {
+  tab = open_with(Notebook())
+  tab.resize(360, 640)
+  tab.set_storage_full(true)
+  tab.click("Measure clockwise")
+  wait_for_question(tab)
+  tab.press("up")
+  tab
+}
+
+test "the warning about a failed save covers neither the answer buttons nor the disc" {
+  tab = after_a_failed_save()
+  wait_for_question(tab)
+  warning = tab.bounding_box(role(:alert))
+  expect not warning.overlaps(tab.bounding_box(css(".answers")))
+  expect not warning.overlaps(tab.bounding_box(css(".disc")))
+}
+
+test "a pause doesn't say that answers are kept when they couldn't be saved" {
+  tab = after_a_failed_save()
+  tab.press("escape")
+  expect not tab.has_text(css(".notice"), "Your answers are kept.")
+
+  tab.set_storage_full(false)
+  tab.click("Stare again")
+  wait_for_question(tab)
+  tab.press("up")
+  tab.press("escape")
+  expect tab.has_text(css(".notice"), "Your answers are kept.")
+}
