@@ -1,7 +1,7 @@
 // What the player is told when the browser won't save.
 import test_tabs { BrowserTab, css, role }
 import ./notebook { Notebook }
-import ./visitor { open_with, wait_for_question }
+import ./visitor { open_with, saved_in, wait_for_question }
 
 with test_tabs
 
@@ -22,6 +22,23 @@ test "the warning about a failed save covers neither the answer buttons nor the 
   warning = tab.bounding_box(role(:alert))
   expect not warning.overlaps(tab.bounding_box(css(".answers")))
   expect not warning.overlaps(tab.bounding_box(css(".disc")))
+}
+
+test "each screen that counts answers has a warning, just while a reload would lose some" {
+  tab = after_a_failed_save()
+  for is_full in [true, false, true] {
+    tab.set_storage_full(is_full)
+    wait_for_question(tab)
+    tab.press("up")
+    for next in ["Pause", "Leave", "Clockwise results", "Continue clockwise"] {
+      expect tab.count(css("main [role=alert]"), showing: "Not saved")
+        == if is_full { 1 } else { 0 }
+      tab.click(next)
+    }
+  }
+
+  expect tab.has_text(css(".progress"), "5 of 20")
+  expect saved_in(tab).tally(:clockwise).answers.size == 3
 }
 
 test "a pause doesn't say that answers are kept when they couldn't be saved" {
