@@ -16,7 +16,7 @@ It's written in Stet, whose pages are experimental. It has been tried only in Ch
 - **The results** have your fading curve, its half-life and lifetime, and a replay of what you saw.
 - **Hold the snake still** is one more stare, after which the snake really moves against your curve. If the curve is right, it looks still.
 
-Each answer is saved in the browser as it's given, so you can leave a session and continue it. Later sessions add to the same tally, so erase it before a friend has a turn.
+Each answer is saved in the browser as it's given, so you can leave a session and continue it. If the browser refuses, the page says "Not saved", and keeps the answers for as long as it's open. Later sessions add to the same tally, so erase it before a friend has a turn.
 
 ## How it measures
 
@@ -82,7 +82,7 @@ It's all in site/src.
 | Proofs about sessions, which never run | fresh_stare, timetable |
 | What to show, as plain values | picture, plot, report |
 | State | lab, wake_lock |
-| Views | app, home, stage, demo_stage, results, chart, replay |
+| Views | app, home, stage, demo_stage, results, chart, replay, save_warning |
 | Canvases | disc, radiator |
 
 It uses Stet's look, icons, tabs, dialog, shortcuts and data table. Stet has no part for charts, so that's drawn by hand in SVG. It leaves out toasts, since a pause has to stay on the screen until the player is back.

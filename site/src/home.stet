@@ -4,6 +4,7 @@ import ./answer { Spin }
 import ./lab
 import ./radiator { Radiator }
 import ./report
+import ./save_warning { SaveWarning }
 import ./tally { Tally }
 
 pub view Home() {
@@ -22,6 +23,7 @@ pub view Home() {
           </button>
           <p>"It takes half a minute."</p>
         </div>
+        <SaveWarning/>
         <div class="spins">
           for spin in Spin.all { <SpinCard tally={lab.notebook.tally(spin)}/> }
         </div>

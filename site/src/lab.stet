@@ -12,8 +12,10 @@ pub type Screen = home | measuring(Session) | results(Spin) | watching(Demo)
 
 pub var screen = Screen.home
 
-live saved = storage.slot("notebook", Notebook())
+// The screens say when a save has failed, since Stet's own notice would hide the answer buttons.
+live saved = storage.slot("notebook", Notebook(), shows_notice: false)
 pub live notebook = @saved.value
+pub live is_unsaved = @saved.has_failed
 
 live is_running = match @screen {
   :measuring(session) => not session.is_paused()

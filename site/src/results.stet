@@ -9,6 +9,7 @@ import ./fade { Fade }
 import ./lab
 import ./replay { Replay }
 import ./report
+import ./save_warning { SaveWarning }
 import ./tally { Tally }
 
 pub view Results(spin: Spin) {
@@ -30,6 +31,7 @@ pub view Results(spin: Spin) {
         view label(choice) { {choice.label} }
       </tabs.Tabs>
     </nav>
+    <SaveWarning/>
     <tabs.Panel id="spins">
       <Findings key={spin.name} tally={lab.notebook.tally(spin)}/>
     </tabs.Panel>

@@ -111,7 +111,11 @@ view Progress(spin: Str, answered: Int) {
         "{spin} · extra {answered + 1 - usual_session_size}"
       }
     </p>
-    <progress aria-label="Answers given" max={usual_session_size} value={answered}></progress>
+    if lab.is_unsaved {
+      <p class="warning" role="alert">"Not saved"</p>
+    } else {
+      <progress aria-label="Answers given" max={usual_session_size} value={answered}></progress>
+    }
   </div>
 }
 
@@ -119,7 +123,11 @@ view PauseNotice(cause: Interruption) {
   <section class="notice">
     <h2>{reason(cause)}</h2>
     <p>
-      "Your answers are kept. The illusion isn’t, so you’ll stare for a fresh "
+      if lab.is_unsaved {
+        "This browser won’t save your answers, so keep the page open. You’ll stare for a fresh "
+      } else {
+        "Your answers are kept. The illusion isn’t, so you’ll stare for a fresh "
+      }
       "{full_stare / 1000} seconds before the next one counts."
     </p>
     <button class="primary" autofocus on.click={lab.resume()}>"Stare again"</button>

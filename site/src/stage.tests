@@ -196,7 +196,7 @@ test "answers still add up when the browser's storage is full" {
     tab.press("up")
   }
 
-  expect progress(tab) == ["Clockwise · 3 of 20"]
+  expect progress(tab) == ["Clockwise · 3 of 20 Not saved"]
 }
 
 test "a question goes on from answers that another tab gave during a pause" {
