@@ -22,6 +22,13 @@ test "every screen fits a phone, and the disc keeps its place all through a ques
   expect button.y + button.height <= F64(height) and not button.overlaps(disc)
 }
 
+test "the snake shows in a laptop's window at 400% zoom" {
+  tab = open_with(measured_both_ways())
+  tab.resize(320, 256)
+  tab.click("Refine counterclockwise")
+  expect tab.is_visible(css(".disc")) and tab.bounding_box(css(".disc")).width >= 160.0
+}
+
 test "nothing that's pressed at random breaks the page" {
   set_time_limit(120s)
   open_with(measured_both_ways()).run_random_steps(60)
