@@ -29,6 +29,28 @@ test "the snake shows in a laptop's window at 400% zoom" {
   expect tab.is_visible(css(".disc")) and tab.bounding_box(css(".disc")).width >= 160.0
 }
 
+test "in a window of any shape, the whole disc shows, and nothing is cut off or covered" {
+  set_time_limit(120s)
+  tab = open_with(measured_both_ways())
+  tab.click("Refine counterclockwise")
+  wait_for_question(tab)
+  for is_paused in [false, true] {
+    if is_paused { tab.press("escape") }
+    for width in [320, 360, 430, 540, 568, 740, 1280] {
+      for height in [256, 320, 480, 481, 800] {
+        tab.resize(width, height)
+        expect not tab.overflows_horizontally(css("html"))
+        middle = tab.bounding_box(css(if is_paused { ".notice" } else { ".disc" }))
+        for bar in tab.bounding_boxes(css("header, footer")) { expect not bar.overlaps(middle) }
+        if not is_paused {
+          expect middle.width >= 160.0 and middle.y >= 0.0
+          expect middle.y + middle.height <= F64(height)
+        }
+      }
+    }
+  }
+}
+
 test "nothing that's pressed at random breaks the page" {
   set_time_limit(120s)
   open_with(measured_both_ways()).run_random_steps(60)
