@@ -15,12 +15,13 @@
   border-radius: 50%;
 }
 
-/* The stage fills the window, and its disc is as large as the room between its bars allows. */
+/* The stage fills the window, and its disc is as large as the room between its bars allows. If that
+   would be too small to stare at, the page scrolls. */
 .stage {
   display: grid;
-  grid-template: auto minmax(0, 1fr) auto / minmax(0, 1fr);
+  grid-template: auto minmax(11rem, 1fr) auto / minmax(0, 1fr);
   gap: 0.75rem;
-  height: 100dvh;
+  min-height: 100dvh;
   padding: 0.75rem 1rem 1.25rem;
   outline: none;
   user-select: none;
@@ -53,6 +54,8 @@
     > * { grid-area: 1 / 1 }
   }
 
+  &:has(.notice) { grid-template-rows: auto minmax(20rem, 1fr) auto }
+
   .disc { width: 100cqmin }
   .window:has(.notice) .disc { opacity: 0.08 }
 
@@ -69,11 +72,12 @@
 }
 
 /* On a phone that's held sideways, the bars go beside the disc. */
-@media (max-height: 30rem) and (orientation: landscape) {
+@media (max-height: 30rem) and (min-width: 35rem) {
   .stage {
     grid-template: minmax(0, 1fr) / 10rem minmax(0, 1fr) 10rem;
     padding: 0.75rem;
 
+    &:has(.notice) { grid-template-rows: minmax(18rem, 1fr) }
     > header { flex-direction: column }
     > footer { align-content: end }
     > footer [role="status"] { white-space: normal }

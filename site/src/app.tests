@@ -26,7 +26,12 @@ test "the snake shows in a laptop's window at 400% zoom" {
   tab = open_with(measured_both_ways())
   tab.resize(320, 256)
   tab.click("Refine counterclockwise")
-  expect tab.is_visible(css(".disc")) and tab.bounding_box(css(".disc")).width >= 160.0
+  for _ in 0..2 {
+    disc = tab.bounding_box(css(".disc"))
+    expect disc.width >= 160.0 and disc.y >= 0.0 and disc.y + disc.height <= 256.0
+    tab.press("escape")
+    tab.click("Stare again")
+  }
 }
 
 test "in a window of any shape, the whole disc shows, and nothing is cut off or covered" {

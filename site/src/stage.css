@@ -19,11 +19,11 @@
   button { height: 3.25rem; font-size: 1.05rem; touch-action: manipulation }
 }
 
-@media (hover: none) {
+@media (hover: none) or (width < 22.5rem) {
   .answers :global(kbd) { display: none }
 }
 
-@media (max-height: 30rem) and (orientation: landscape) {
+@media (max-height: 30rem) and (min-width: 35rem) {
   .progress p { white-space: normal }
   .progress progress { width: 8rem }
   .answers { display: flex; flex-direction: column-reverse }

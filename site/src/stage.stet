@@ -38,6 +38,14 @@ pub view Stage(session: Session) {
   live shown = picture.of_session(session)
   live answered = lab.notebook.tally(session.spin).session_size()
 
+  // A small window has to scroll, and the last screen or the pause may have left it anywhere.
+  task show_disc {
+    run while not session.is_paused()
+
+    await next_draw()
+    Window.scroll_into_view("window")
+  }
+
   fn hear_key(event: KeyEvent) {
     match @listener.press(event, @commands) else return {
       // A key that's being held down was pressed before the question was asked.
@@ -69,7 +77,7 @@ pub view Stage(session: Session) {
         <Icon name={icons.pause}/><span class="wide-only">"Pause"</span>
       </button>
     </header>
-    <div class="window">
+    <div id="window" class="window">
       <Disc picture={@shown} label={@shown.pattern.label()}/>
       if session.phase is :paused(cause) { <PauseNotice cause={cause}/> }
     </div>
