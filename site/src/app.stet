@@ -11,6 +11,9 @@ import ./results { Results }
 import ./session { Session }
 import ./stage { Stage }
 import ./tally { Tally }
+import ./wake_lock { BrowserWakeLock, WakeLock }
+
+with WakeLock = BrowserWakeLock {}
 
 // The released site works from any folder.
 const config = site.Config { base: "./" }

@@ -6,7 +6,7 @@ import ./demo { Demo }
 import ./fade { Fade }
 import ./notebook { Notebook }
 import ./session { Interruption, Session }
-import ./wake_lock
+import ./wake_lock { WakeLock }
 
 pub type Screen = home | measuring(Session) | results(Spin) | watching(Demo)
 
@@ -112,8 +112,8 @@ task pause_when_left {
 task keep_screen_awake {
   loop {
     await until @is_running
-    lock = await wake_lock.request()
+    _ = await WakeLock.request()
     await until not @is_running
-    if lock is some(held) { await wake_lock.release(held) }
+    _ = await WakeLock.release()
   }
 }

@@ -1,12 +1,29 @@
 // Keeps a phone's screen from dimming while the player stares and touches nothing.
 import browser
 
-// Returns none if the browser has no such lock or won't grant it, and the page works without one.
-pub fn request() -> WakeLockSentinel? {
-  if not window.supports("WakeLock") { return none }
-  await navigator.wake_lock.request(:screen) catch _ { return none }
+// The browser lets go of the lock by itself whenever the tab is hidden.
+pub port WakeLock {
+  request() within forever -> granted | refused
+  release() within forever
 }
 
-pub fn release(lock: WakeLockSentinel) {
-  await lock.release() catch _ {}
+var held: WakeLockSentinel? = none
+
+// The page works without a lock, if the browser has none or won't grant it.
+pub data BrowserWakeLock {}
+
+pub BrowserWakeLock is WakeLock {
+  fn request(self) -> WakeLock.request {
+    if not window.supports("WakeLock") { return :refused }
+    wake_lock.held = await navigator.wake_lock.request(:screen) catch _ { return :refused }
+    :granted
+  }
+
+  fn release(self) -> WakeLock.release {
+    if wake_lock.held.take() is some(lock) {
+      await lock.release() catch _ {}
+    }
+
+    :ok
+  }
 }
