@@ -28,3 +28,14 @@ test "the screen is kept awake during a session, and not while it's paused" {
   tab.click("Leave")
   expect requests_and_releases() == (2, 2)
 }
+
+test "a demonstration asks for the lock again when its tab comes back" {
+  tab = open_with(Notebook())
+  tab.click("See the illusion first")
+  tab.hide()
+  wait(5s)
+  tab.show()
+  wait(1s)
+  expect tab.is_visible("Look the snake in the eye until it stops.")
+  expect WakeLock.request.calls.size == 2
+}
