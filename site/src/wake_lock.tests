@@ -1,6 +1,6 @@
-import test_tabs { wait }
+import test_tabs { role, wait }
 import ./notebook { Notebook }
-import ./visitor { open_with }
+import ./visitor { measured_both_ways, open_with }
 
 type FakeWakeLock {}
 
@@ -38,4 +38,25 @@ test "a demonstration asks for the lock again when its tab comes back" {
   wait(1s)
   expect tab.is_visible("Look the snake in the eye until it stops.")
   expect WakeLock.request.calls.size == 2
+}
+
+test "whenever the snake is on show, a lock has been asked for since the tab was last hidden" {
+  start = each("See the illusion first", "Refine clockwise", "Hold the snake still")
+  tab = open_with(measured_both_ways())
+  if start == "Hold the snake still" { tab.click("Clockwise results") }
+  tab.click(start)
+  for time_away in [0s, 200ms, 5s] {
+    (asked, _) = requests_and_releases()
+    tab.hide()
+    wait(time_away)
+    tab.show()
+    if tab.is_visible("Stare again") { tab.click("Stare again") }
+    wait(1s)
+    expect tab.count(role(:img, "A snake coiled in a spiral")) == 1
+    expect requests_and_releases() == (asked + 1, asked)
+  }
+
+  // By now the demonstration is over, or the question has gone unanswered.
+  wait(40s)
+  expect requests_and_releases() == (4, 4)
 }
