@@ -11,6 +11,7 @@ import ./wake_lock { WakeLock }
 pub type Screen = home | measuring(Session) | results(Spin) | watching(Demo)
 
 pub var screen = Screen.home
+var is_visible = Window.is_visible()
 
 // The screens say when a save has failed, since Stet's own notice would hide the answer buttons.
 live saved = storage.slot("notebook", Notebook(), shows_notice: false)
@@ -105,15 +106,17 @@ task count_frames {
 task pause_when_left {
   loop {
     await Window.wait_for(["visibilitychange", "blur"])
+    @is_visible = Window.is_visible()
     pause(:left_page)
   }
 }
 
+// A hidden tab loses its lock, so a demonstration has to ask again when the tab comes back.
 task keep_screen_awake {
   loop {
-    await until @is_running
+    await until @is_running and @is_visible
     _ = await WakeLock.request()
-    await until not @is_running
+    await until not (@is_running and @is_visible)
     _ = await WakeLock.release()
   }
 }
