@@ -1,5 +1,6 @@
 import json
 import test_tabs { css, wait }
+import ./answer { Answer, Wait }
 import ./notebook { Notebook }
 import ./visitor { growth_during, measured_both_ways, open_with, turn_during }
 
@@ -57,4 +58,19 @@ test "a curve is put to the test after the spin that it was measured with" {
   tab.click("Hold the snake still")
   wait(2s)
   expect (turn_during(tab, 250ms) - degrees).abs() <= 10
+}
+
+test "a snake that moved only a little isn't said to have not changed" {
+  var book = Notebook()
+  for delay in Wait.all {
+    (low, high) = if delay == :at_once { (-10, -2) } else { (-2, 2) }
+    _ = book.record(Answer { spin: :clockwise, wait: delay, drift: low, seen: :shrinking })
+    _ = book.record(Answer { spin: :clockwise, wait: delay, drift: high, seen: :swelling })
+  }
+
+  tab = open_with(book)
+  tab.click("Clockwise results")
+  tab.click("Hold the snake still")
+  wait(33s)
+  expect tab.has_text(css(".notice"), "really got under 1% smaller.")
 }
