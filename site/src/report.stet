@@ -112,9 +112,10 @@ pub fn invitation(tally: Tally) -> Text {
 
 // `growth` is the natural logarithm of how much larger something has got.
 pub fn change(growth: F64) -> Text {
-  percent = (100.0 * growth.expm1()).round().to_int_clamped()
-  if percent == 0 { return "no change" }
-  if percent > 0 { "{percent}% larger" } else { "{-percent}% smaller" }
+  if growth == 0.0 { return "no change" }
+  percent = (100.0 * growth.expm1()).abs().round().to_int_clamped()
+  direction = if growth > 0.0 { "larger" } else { "smaller" }
+  if percent == 0 { "under 1% {direction}" } else { "{percent}% {direction}" }
 }
 
 pub fn signed_rate(speed: Int) -> Text {
