@@ -29,8 +29,9 @@ pub type Session {
   claim if @phase is :paused(_) { @stared == 0 }
   claim @stared >= 0 and @time_in_phase >= 0
 
-  // This covers a method that's added later too, which the proofs about whole sessions wouldn't.
+  // These cover a method that's added later too, which the proofs about whole sessions wouldn't.
   claim every pub method { @spin == old @spin and earns_its_staring(old self, self) }
+  claim every pub method { cuts_no_corners(old self, self) }
 
 // Staring adds up only by the time between two close frames of the snake, and starts from nothing
 // after a pause.
@@ -39,6 +40,25 @@ spec fn earns_its_staring(earlier: Session, later: Session) -> Bool {
   gap = later.last_frame - earlier.last_frame
   0 <= gap <= 300
     and later.stared == earlier.stared + if earlier.phase == :staring { gap } else { 0 }
+}
+
+// Short of a pause, the wait and the rings are never skipped or cut short, and the question that
+// they belong to stays the same.
+spec fn cuts_no_corners(earlier: Session, later: Session) -> Bool {
+  if later.phase is :staring | :paused(_) {
+    return later.is_paused() or earlier.phase is not :waiting | :watching
+  }
+
+  time = earlier.time_in_phase + later.last_frame - earlier.last_frame
+  if later.trial != earlier.trial { return false }
+  if later.phase == earlier.phase { return later.time_in_phase == time }
+  later.time_in_phase == 0 and match (earlier.phase, later.phase) {
+    (:staring, :waiting) => time >= 8_000
+    (:staring, :watching) => time >= 8_000 and earlier.trial.wait == :at_once
+    (:waiting, :watching) => time >= earlier.trial.wait.seconds * 1000
+    (:watching, :asking) => time >= 1_000
+    else => false
+  }
 }
 
 pub fn Session.new(spin: Spin, trial: Trial, now: Int) -> Session {
