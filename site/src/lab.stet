@@ -43,6 +43,10 @@ pub fn pause(cause: Interruption) {
 }
 
 pub fn resume() {
+  claim if old @screen is :measuring(paused) and paused.is_paused() {
+    @screen is :measuring(session) and session.spin == paused.spin and session.stared == 0
+  }
+
   if edit @screen is :measuring(session) { session.resume(now()) }
 
   // Another tab may have added to the tally during the pause.
