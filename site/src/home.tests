@@ -1,4 +1,4 @@
-import test_tabs { css, open_blank_tab }
+import test_tabs { BrowserTab, css, open_blank_tab, wait }
 import ./answer { Answer }
 import ./notebook { Notebook }
 import ./players { play_session }
@@ -33,4 +33,23 @@ test "a notebook that can't be read is treated as empty" {
   tab.store(:local, "notebook", `{"clockwise": 3}`)
   tab.visit("/")
   expect tab.count(css(".spin"), showing: "Not measured yet") == 2
+}
+
+// How opaque the first screen's picture is, along a line through the paper snake's coils.
+fn across_the_snake(tab: BrowserTab) -> List<Int> {
+  box = tab.bounding_box(css("canvas"))
+  List.filled_by(20, at => {
+    tab.color_at(css("canvas"), (box.width * F64(at) / 20.0).floor(), (box.height * 0.4).floor()).a
+  })
+}
+
+test "the paper snake turns, unless less motion is asked for" {
+  is_reduced = each(false, true)
+  tab = open_blank_tab()
+  tab.set_reduced_motion(is_reduced)
+  tab.visit("/")
+  tab.set_frame_rate(4)
+  at_first = across_the_snake(tab)
+  wait(3s)
+  expect at_first.has(255) and (across_the_snake(tab) == at_first) == is_reduced
 }

@@ -61,6 +61,22 @@ test "a saved notebook is read back, unless an answer is in the wrong tally" {
   expect mixed != saved and json.try_decode<Notebook>(mixed) is none
 }
 
+test "a notebook is read from the text that a browser has saved" {
+  saved = `{"clockwise":{"spin":"clockwise","answers":[`
+    + `{"spin":"clockwise","wait":"at_once","drift":-22,"seen":"swelling"},`
+    + `{"spin":"clockwise","wait":"at_once","drift":-54,"seen":"shrinking"}],`
+    + `"finished_sessions":0,"session_start":0},"counterclockwise":`
+    + `{"spin":"counterclockwise","answers":[],"finished_sessions":0,"session_start":0}}`
+  book = json.decode<Notebook>(saved)
+  expect speeds(book.tally(:clockwise)) == [some(-38), none, none, none]
+  expect json.encode(book) == saved
+
+  // A drift or a session that's out of range is refused.
+  for (right, wrong) in [("-54", "-251"), (`"session_start":0`, `"session_start":3`)] {
+    expect json.try_decode<Notebook>(saved.replace(right, wrong)) is none
+  }
+}
+
 test "a saved notebook isn't read if its tallies have changed places" {
   (right, left) = (json.encode(Tally(:clockwise)), json.encode(Tally(:counterclockwise)))
   expect json.try_decode<Notebook>("\{\"clockwise\":{right},\"counterclockwise\":{left}}")
