@@ -28,6 +28,15 @@ Each answer is saved in the browser as it's given, so you can leave a session an
 
 The brief doesn't say what a pause is. Here it's the Pause button or key, a hidden tab, leaving the window, 8 seconds without an answer, or over 0.3 seconds without a frame. A reload starts afresh too. A fresh stare is 20 seconds, where the usual one between questions is 8.
 
+## Open questions
+
+The brief doesn't settle these.
+
+- **How closely should a curve have to fit?** It only has to account for three quarters of the speeds' squared size. So 3.4, 8.2, 8.2 and 3.4% a second get a curve that starts at 6.5, which the replay plays, beside a "Speed" of 3.4. About one session in seven of pure guessing gets a curve too, mostly in the usual direction, since the first drift leans that way. A stricter fit would leave more honest players without one.
+- **Which moment does a speed belong to?** It's put at the start of the rings' one second. If players judge the whole second, the speeds "as the spin stops" are low, by 15% at a half-life of 2 seconds. The curve could be moved half a second later.
+- **Should the page say when it can't read its saved answers?** One damaged answer makes both directions show "Not measured yet". The next answer starts a new notebook, and the old text is kept only under the storage key `notebook.unread`. No version of the page writes such text.
+- **Should a demonstration say when the device is too slow?** It silently starts its stare again after any gap of over 0.3 seconds, so on such a device it never ends. A session says "The picture froze".
+
 ## The rules, and what's proved
 
 The claims in app.stet cover every handler, action and task, including any that's added later. They rest on Stet's experimental model of a page. No claim can say what a view draws, so that's always only tested.
@@ -41,7 +50,7 @@ The claims in app.stet cover every handler, action and task, including any that'
 
 **Checked at run time:** a saved notebook that has an answer in the wrong tally isn't read.
 
-**Only tested:** that those two one-line functions do nothing but record and erase, that a counted answer is saved and saved just once, that another tab's answers are kept, and that each button and screen has the right direction. If two tabs save within a few milliseconds, the browser can lose one of the changes.
+**Only tested:** that those two one-line functions do nothing but record and erase, that a counted answer is saved and saved just once, that another tab's answers are kept, and that each button and screen has the right direction. So is the warning that a save has failed. If two tabs save within a few milliseconds, the browser can lose one of the changes, and a browser that crashes can lose its last minute of saves.
 
 ### A canceling speed is reported only when answers have fallen on both sides of it
 
@@ -56,13 +65,13 @@ The claims in app.stet cover every handler, action and task, including any that'
 ### Any pause or hidden tab forces a fresh stare before the next answer counts
 
 **Proved** (session, fresh_stare, timetable, picture, lab, app):
-- For any order of frames, pauses and answers, an answer counts only after 20 seconds of staring since the last pause or gap between frames. Every method of a session, even a new one, can add staring only by the time between two close frames of the snake.
+- For any order of frames, pauses and answers, an answer counts only after 20 seconds of staring since the last pause or gap between frames. Every method of a session, even a new one, can add staring only by the time between two close frames of the snake. Nor can one skip or shorten the wait or the rings, or change their question, short of a pause.
 - The first stare and any after a pause last 20 seconds, the others 8, the wait its 0, 2, 4 or 8, and the rings 1. Each ends at the first frame after its time, so it can run up to 0.3 seconds over.
 - An answer counts just when the question is open, is less than 8 seconds old, and has had a frame in the last 0.3 seconds. It closes the question, and has the wait that was timed and the drift that was shown. A frame pauses a session only after a gap, or at the 8-second limit.
 - While the time counts as staring, the picture to paint is the snake, turning the session's way at one and a half turns a second, and by less than half a turn between frames, so it can't seem to go backward. The rings in it grow at the drift that's saved. These two allow for rounding, and cover a session of up to a year.
-- The page tells a session only times that it has read from the clock, starts a session with no staring, and its `pause` always leaves a session paused.
+- The page tells a session only times that it has read from the clock. Its `pause` always leaves a session paused, and its `start_session` and `resume` begin with no staring.
 
-**Where that stops:** the two proofs about whole sessions follow a list of events that's written by hand, so a new method of a session has to be added there for the timetable to cover it. No claim stops lab.stet from keeping a copy of a session and putting it back after a pause.
+**Where that stops:** the two proofs about whole sessions follow a list of events that's written by hand, so a new method of a session has to be added there for them to cover the length of a later stare, or the limit on answering. No claim stops a new function in session.stet from making up a whole session, or a new one in lab.stet from putting back a copy from before a pause. A copy that's over 0.3 seconds old would pause at its next frame or answer.
 
 **Only tested:** that the page passes on each frame, and calls `pause` for the button, Escape, P, a hidden tab and leaving the window. Each of those, and slow frames, is tried in a later stare, the wait, the rings and the question.
 
@@ -70,7 +79,7 @@ The claims in app.stet cover every handler, action and task, including any that'
 
 It's proved that each drift moves against the last answer, until it reaches its limit of 25% a second. The order of the waits, and how many questions a session asks, are only tested.
 
-The replay, the two demonstrations and everything that's painted are only tested. Those tests measure the motion and the direction of turning in the canvas's pixels, and read the chart against its own axes. Keeping a phone's screen awake, and the picture on the first screen, have no tests.
+The replay, the two demonstrations and everything that's painted are only tested. Those tests measure the motion and the direction of turning in the canvas's pixels, and read the chart against its own axes. The session's layout is tested in windows from 320 by 256 up. Keeping a phone's screen awake is tested against a fake of the browser's lock.
 
 ## The code
 
