@@ -3,7 +3,7 @@ import test_tabs { BrowserTab, css }
 import ./answer { Answer, Spin }
 import ./fade
 import ./notebook { Notebook }
-import ./players { play_session }
+import ./players { measured_at, play_session }
 import ./visitor {
   measured_both_ways, open_with, saved_in, seconds_showing, seconds_staring, wait_for_question,
 }
@@ -114,6 +114,29 @@ test "speeds that rise with the wait get no fading curve, and no lifetime" {
   expect rows(tab)[0].ends_with(" −1.8%/s") and rows(tab)[3].ends_with(" −7.4%/s")
   expect headline(tab) == ["Your answers don’t make a curve"]
   expect figures(tab).is_empty() and tab.count(css(".curve")) == 0
+}
+
+// The fits start at 6.48, 5.54 and 4.12, where a third allows up to 4.53, up to 5.33 and from 4.13.
+test "a curve that would start over a third from the first speed isn't shown, played or offered" {
+  (spin, illusion, drifts) = each(
+    (Spin.clockwise, [34, 82, 82, 34], "−3.4%/s −8.2%/s −8.2%/s −3.4%/s"),
+    (Spin.counterclockwise, [-40, -74, -40, -26], "+4.0%/s +7.4%/s +4.0%/s +2.6%/s"),
+    (Spin.clockwise, [62, 10, 26, 40], "−6.2%/s −1.0%/s −2.6%/s −4.0%/s"),
+  )
+  tab = open_with(measured_at(spin, illusion))
+  tab.click("{spin.label} results")
+  expect headline(tab) == ["Your answers don’t make a curve"]
+  expect figures(tab).is_empty() and tab.count(css(".curve, .replay")) == 0
+  expect not tab.is_visible("Hold the snake still")
+  expect tab.texts(css("tbody td:last-child")).join(" ") == drifts
+  expect tab.count(css(".reading")) == 4
+}
+
+// The fit starts at 5.10, where a third allows up to 5.33.
+test "a curve that starts within a third of the first speed is shown" {
+  tab = results_of(measured_at(:clockwise, [40, 62, 40, 26]))
+  expect figures(tab) == ["4.0%/s", "11.7 s", "39 s"]
+  expect tab.count(css(".replay")) == 1 and tab.is_visible("Hold the snake still")
 }
 
 test "erasing asks first, and keeps the other direction" {
