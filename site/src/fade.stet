@@ -36,6 +36,13 @@ pub fn find(tally: Tally) -> Finding {
       and 4 * last.canceling.abs() <= 5 * first.canceling.abs()
   }
 
+  // Nor is anybody given a curve that starts over a third above or below the speed that was
+  // measured as the spin stopped. That speed is the opposite of its canceling drift.
+  claim if result is :fading(curve) {
+    tally.bracket_at(:at_once) is some(first)
+      and 3.0 * (curve.speed + F64(first.canceling)).abs() <= F64(first.canceling).abs()
+  }
+
   // It's fitted to the speed that was found at each wait, and to nothing else.
   claim before judge(fitted) {
     fitted.size == Wait.all.size and every at, wait in Wait.all {

@@ -1,7 +1,7 @@
 import random
 import ./answer { Answer }
 import ./notebook { Notebook }
-import ./players { play_session }
+import ./players { measured_at, play_session }
 
 fn judged(speeds: [F64]) -> Finding {
   judge(Wait.all.map(wait => Point { seconds: F64(wait.seconds), speed: speeds[Int(wait)] }))
@@ -74,6 +74,19 @@ test "a curve never goes the other way from the speed that was measured at once"
         }
       }
     }
+  }
+}
+
+test "whatever the four speeds, a curve starts at two to four thirds of the first" (
+  first: Speed,
+  short: Speed,
+  medium: Speed,
+  long: Speed,
+  is_swelling: Bool,
+) {
+  illusion = [first, short, medium, long].map(speed => if is_swelling { speed } else { -speed })
+  if find(measured_at(:clockwise, illusion).tally(:clockwise)) is :fading(curve) {
+    expect 2.0 <= 3.0 * curve.speed / F64(illusion[0]) <= 4.0
   }
 }
 
