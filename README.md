@@ -23,7 +23,8 @@ Each answer is saved in the browser as it's given, so you can leave a session an
 - Speeds are in percent of growth a second, which doesn't depend on the screen's size or distance.
 - A session asks five times at each wait, in shuffled rounds, and up to three more times at a wait that has no speed yet. Each drift steps against the last answer at that wait.
 - The canceling drift is midway between the closest "shrinking" below it and "swelling" above it, once answers that contradict each other have been set aside in pairs.
-- The curve is a least-squares exponential through the four speeds, and is a projection past 8 seconds. The lifetime is when a tenth of it is left. There's no curve if the speeds are tiny or erratic, or if the last is over a quarter faster than the first.
+- The curve is a least-squares exponential through the four speeds, and is a projection past 8 seconds. The lifetime is when a tenth of it is left.
+- There's no curve if the speeds are tiny or erratic, or if the last is over a quarter faster than the first. Nor is there one unless it starts within a third of the speed at 0 seconds, above or below. Exactly a third is within, and they're compared before rounding. The table and the chart's dots stay.
 - It's a toy and not an instrument. Five answers a wait give a rough figure, and the page can't tell where you're looking.
 
 The brief doesn't say what a pause is. Here it's the Pause button or key, a hidden tab, leaving the window, 8 seconds without an answer, or over 0.3 seconds without a frame. A reload starts afresh too. A fresh stare is 20 seconds, where the usual one between questions is 8.
@@ -32,7 +33,6 @@ The brief doesn't say what a pause is. Here it's the Pause button or key, a hidd
 
 The brief doesn't settle these.
 
-- **How closely should a curve have to fit?** It only has to account for three quarters of the speeds' squared size. So 3.4, 8.2, 8.2 and 3.4% a second get a curve that starts at 6.5, which the replay plays, beside a "Speed" of 3.4. About one session in seven of pure guessing gets a curve too, mostly in the usual direction, since the first drift leans that way. A stricter fit would leave more honest players without one.
 - **Which moment does a speed belong to?** It's put at the start of the rings' one second. If players judge the whole second, the speeds "as the spin stops" are low, by 15% at a half-life of 2 seconds. The curve could be moved half a second later.
 - **Should the page say when it can't read its saved answers?** One damaged answer makes both directions show "Not measured yet". The next answer starts a new notebook, and the old text is kept only under the storage key `notebook.unread`. No version of the page writes such text.
 - **Should a demonstration say when the device is too slow?** It silently starts its stare again after any gap of over 0.3 seconds, so on such a device it never ends. A session says "The picture froze".
@@ -59,8 +59,9 @@ The claims in app.stet cover every handler, action and task, including any that'
 - However the answers disagree, the speed is in the middle of the drifts that need the fewest pairs set aside. There's no speed just when every drift would use up all the answers of one kind.
 - The text of a table's row has its own wait's speed and the answer on each side, or else "Not found yet". The text of the large "Speed" figure is the size of the speed at 0 seconds.
 - There's no curve until all four waits have a speed, and it's fitted to those four. There's none if the speed at 8 seconds is over a quarter faster than at 0.
+- Any curve that's found starts within a third of the speed at 0 seconds.
 
-**Only tested:** that the screen shows those texts, where the chart's dots go, the fit itself with its half-life and lifetime, and that the headline goes the same way as the "Speed" figure.
+**Only tested:** that the screen shows those texts, where the chart's dots go, the fit itself with its half-life and lifetime, that a good fit does get its curve, that the chart, the replay and the snake use the curve that was found, and that the headline goes the same way as the "Speed" figure.
 
 ### Any pause or hidden tab forces a fresh stare before the next answer counts
 

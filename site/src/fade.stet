@@ -37,10 +37,10 @@ pub fn find(tally: Tally) -> Finding {
   }
 
   // Nor is anybody given a curve that starts over a third above or below the speed that was
-  // measured as the spin stopped. That speed is the opposite of its canceling drift.
-  claim if result is :fading(curve) {
-    tally.bracket_at(:at_once) is some(first)
-      and 3.0 * (curve.speed + F64(first.canceling)).abs() <= F64(first.canceling).abs()
+  // measured as the spin stopped.
+  claim if result is :fading(curve) and tally.bracket_at(:at_once) is some(first) {
+    measured = -F64(first.canceling)
+    3.0 * (curve.speed - measured).abs() <= measured.abs()
   }
 
   // It's fitted to the speed that was found at each wait, and to nothing else.
@@ -102,7 +102,14 @@ fn judge(points: [Point]) -> Finding {
 
   // A nearly flat curve passes that test even if the speeds rose, which isn't a fading.
   (first, last) = (points[0], points[points.size - 1])
-  if last.speed.abs() > most_growth * first.speed.abs() { :scattered } else { :fading(best) }
+  if last.speed.abs() > most_growth * first.speed.abs() { return :scattered }
+
+  // The curve's start is played as what was seen, beside the speed that was measured then.
+  if is_within_a_third(best.speed, first.speed) { :fading(best) } else { :scattered }
+}
+
+fn is_within_a_third(speed: F64, measured: F64) -> Bool {
+  3.0 * (speed - measured).abs() <= measured.abs()
 }
 
 // The least-squares fit. There are few enough half-lives to try them all.

@@ -36,6 +36,17 @@ test "tiny or erratic speeds get no curve" {
   expect judged([60.0, -60.0, 50.0, -40.0]) == :scattered
 }
 
+// This fit starts at 4.4, which is over twice the first speed.
+test "a curve that's too faint says so, even if it starts far from the first speed" {
+  expect judged([2.0, 6.0, 4.0, 4.0]) == :faint
+}
+
+test "exactly a third above or below is within, and a hair more isn't" {
+  sign = each(1.0, -1.0)
+  for speed in [40.0, 80.0] { expect is_within_a_third(speed * sign, 60.0 * sign) }
+  for speed in [39.999, 80.001, -60.0] { expect not is_within_a_third(speed * sign, 60.0 * sign) }
+}
+
 type Speed = Int where 10 <= it <= 240
 type HalfLife = Int where shortest_half_life <= it <= longest_half_life
 
