@@ -2,7 +2,7 @@ import json
 import test_tabs { css, wait }
 import ./answer { Answer, Wait }
 import ./notebook { Notebook }
-import ./visitor { growth_during, measured_both_ways, open_with, turn_during }
+import ./visitor { growth_during, measured_both_ways, open_with, saved_in, turn_during }
 
 with test_tabs
 
@@ -32,6 +32,51 @@ test "a hidden tab starts the stare again, and Escape leaves" {
   expect tab.is_visible("Look the snake in the eye until it stops.")
   tab.press("escape")
   expect tab.is_visible("See the illusion first")
+}
+
+test "on a slow device it says that the picture froze, until the player stares again" {
+  tab = open_with(Notebook())
+  tab.set_frame_rate(3)
+  tab.click("See the illusion first")
+  wait(1s)
+  expect tab.texts(css("h2")) == ["The picture froze"]
+  wait(1m)
+  expect tab.texts(css("h2")) == ["The picture froze"]
+
+  tab.set_frame_rate(4)
+  tab.click("Stare again")
+  wait(19500ms)
+  expect tab.is_visible("Look the snake in the eye until it stops.")
+  wait(1s)
+  expect tab.is_visible("It has stopped. Keep looking.")
+  expect growth_during(tab, css(".disc"), 11s) == 1.0 and tab.count(css("h2")) == 0
+  wait(1s)
+  expect tab.texts(css("h2")) == ["It never moved"]
+}
+
+test "a hidden tab stops it, and it starts again with the same spin and curve" {
+  tab = open_with(measured_both_ways())
+  tab.click("Counterclockwise results")
+  tab.click("Hold the snake still")
+  wait(25s)
+  tab.hide()
+  tab.show()
+  expect tab.texts(css("h2")) == ["You left the page"]
+
+  tab.click("Stare again")
+  wait(19s)
+  expect (turn_during(tab, 250ms) + 135).abs() <= 10
+  wait(2750ms)
+  expect growth_during(tab, css(".disc"), 1s).is_near(1.015, 0.006)
+  wait(8500ms)
+  expect tab.is_visible("Is it holding still? Keep looking.")
+  wait(1s)
+  expect tab.texts(css("h2")) == ["It never stopped"]
+  expect tab.has_text(css(".notice"), "really got 11% larger.")
+
+  tab.hide()
+  tab.show()
+  expect tab.texts(css("h2")) == ["It never stopped"] and saved_in(tab) == measured_both_ways()
 }
 
 test "a snake that's held still really moves against the player's curve" {
