@@ -10,6 +10,12 @@ pub type Part = staring | stopped | over
 
 // With a curve to `cancel`, the stopped snake really moves against it, and so should look still.
 pub type Demo { pub readonly spin: Spin, pub readonly cancel: Fade?, elapsed: Int, last_frame: Int }
+  // Its time passes only between two close frames. No method, even one that's added later, can skip
+  // ahead, or silently go back to the start.
+  claim every pub method {
+    gap = @last_frame - old @last_frame
+    0 <= gap <= 300 and @elapsed == old @elapsed + gap
+  }
 
 pub fn Demo.new(spin: Spin, cancel: Fade?, now: Int) -> Demo {
   Demo { spin, cancel, elapsed: 0, last_frame: now }

@@ -1,5 +1,5 @@
 import json
-import test_tabs { css, wait }
+import test_tabs { BrowserTab, css, wait }
 import ./answer { Answer, Wait }
 import ./notebook { Notebook }
 import ./visitor { growth_during, measured_both_ways, open_with, saved_in, turn_during }
@@ -118,4 +118,67 @@ test "a snake that moved only a little isn't said to have not changed" {
   tab.click("Hold the snake still")
   wait(33s)
   expect tab.has_text(css(".notice"), "really got under 1% smaller.")
+}
+
+table Kind | button: Str              | ending: Str {
+  illusion | "See the illusion first" | "It never moved"
+  canceled | "Hold the snake still"   | "It never stopped"
+}
+
+table Break    | notice: Str {
+  hidden_tab   | "You left the page"
+  locked_phone | "You left the page"
+  slow_frames  | "The picture froze"
+}
+
+fn watch(kind: Kind) -> BrowserTab {
+  tab = open_with(measured_both_ways())
+  tab.resize(360, 640)  // A small disc is quicker to paint.
+  if kind == :canceled { tab.click("Counterclockwise results") }
+  tab.click(kind.button)
+  tab
+}
+
+fn break_off(tab: BrowserTab, way: Break) {
+  match way {
+    // No time passes, so it isn't a missed frame that stops the demonstration.
+    :hidden_tab => {
+      tab.hide()
+      tab.show()
+    }
+
+    // `hide` takes the focus away too, which a real browser needn't do.
+    :locked_phone => tab.fire_event(css("body"), "visibilitychange")
+    :slow_frames => {
+      tab.set_frame_rate(3)
+      wait(1s)
+      tab.set_frame_rate(4)
+    }
+  }
+}
+
+test "however and whenever it's broken off, it says why, and only an unbroken run ends" {
+  set_time_limit(120s)
+  (kind, way) = (Kind.all[each(0..Kind.all.size)], Break.all[each(0..Break.all.size)])
+  tab = watch(kind)
+  for moment in [0s, 19500ms, 20500ms, 31250ms] {
+    wait(moment)
+    break_off(tab, way)
+    expect tab.texts(css("h2")) == [way.notice]
+
+    // Neither time nor a second break changes the notice.
+    wait(40s)
+    for later in Break.all {
+      break_off(tab, later)
+      expect tab.texts(css("h2")) == [way.notice]
+    }
+
+    tab.click("Stare again")
+  }
+
+  wait(31750ms)
+  expect tab.count(css("h2")) == 0
+  wait(500ms)
+  break_off(tab, way)
+  expect tab.texts(css("h2")) == [kind.ending]
 }
