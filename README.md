@@ -16,6 +16,8 @@ It's written in Stet, whose pages are experimental. It has been tried only in Ch
 - **The results** have your fading curve, its half-life and lifetime, and a replay of what you saw.
 - **Hold the snake still** is one more stare, after which the snake really moves against your curve. If the curve is right, it looks still.
 
+In either demonstration, over 0.3 seconds without a frame stops it with "The picture froze", and a hidden tab with "You left the page". That goes for the 20-second stare and the 12 seconds after it. The first notice stays, and the screen may sleep, until you leave or press "Stare again", which starts the same demonstration from the beginning. One that has ended keeps its ending. Unlike a session, it goes on in a window that has only lost the focus.
+
 Each answer is saved in the browser as it's given, so you can leave a session and continue it. If the browser refuses, the page says "Not saved", and keeps the answers for as long as it's open. Later sessions add to the same tally, so erase it before a friend has a turn.
 
 ## How it measures
@@ -35,7 +37,6 @@ The brief doesn't settle these.
 
 - **Which moment does a speed belong to?** It's put at the start of the rings' one second. If players judge the whole second, the speeds "as the spin stops" are low, by 15% at a half-life of 2 seconds. The curve could be moved half a second later.
 - **Should the page say when it can't read its saved answers?** One damaged answer makes both directions show "Not measured yet". The next answer starts a new notebook, and the old text is kept only under the storage key `notebook.unread`. No version of the page writes such text.
-- **Should a demonstration say when the device is too slow?** It silently starts its stare again after any gap of over 0.3 seconds, so on such a device it never ends. A session says "The picture froze".
 
 ## The rules, and what's proved
 
@@ -76,11 +77,19 @@ The claims in app.stet cover every handler, action and task, including any that'
 
 **Only tested:** that the page passes on each frame, and calls `pause` for the button, Escape, P, a hidden tab and leaving the window. Each of those, and slow frames, is tried in a later stare, the wait, the rings and the question.
 
+### A demonstration ends only after an unbroken run, and says why if it's broken off
+
+**Proved** (demo, app):
+- A demonstration starts from nothing, is a stare for its first 20 seconds, and is over just when 32 have passed without its being broken off. Every method, even a new one, moves it on only by the time between two frames that are at most 0.3 seconds apart. The page tells it only times that it has read from the clock.
+- Any longer gap breaks it off as frozen, and no other frame does. Once it's broken off or over, no method changes it, so it keeps its reason or its ending.
+
+**Only tested:** that the page passes on each frame and each hidden tab, the notice and its button, and what's painted. No claim stops a new function in demo.stet from making up a whole demonstration. The 12 seconds are timed from the stare's twentieth second, which a slow device can draw up to 0.3 seconds late.
+
 ### The rest
 
 It's proved that each drift moves against the last answer, until it reaches its limit of 25% a second. The order of the waits, and how many questions a session asks, are only tested.
 
-The replay, the two demonstrations and everything that's painted are only tested. Those tests measure the motion and the direction of turning in the canvas's pixels, and read the chart against its own axes. The session's layout is tested in windows from 320 by 256 up. Keeping a phone's screen awake is tested against a fake of the browser's lock.
+The replay and everything that's painted are only tested. Those tests measure the motion and the direction of turning in the canvas's pixels, and read the chart against its own axes. The session's layout is tested in windows from 320 by 256 up. Keeping a phone's screen awake is tested against a fake of the browser's lock.
 
 ## The code
 

@@ -3,6 +3,7 @@ import site
 import widgets/dialog
 import ./answer { Spin }
 import ./bracket
+import ./demo { Demo }
 import ./demo_stage { DemoStage }
 import ./home { Home }
 import ./lab
@@ -43,6 +44,10 @@ claim never uses bracket.find except [Tally.bracket_at]
 claim before Session.new(_, _, now) { was_read_from_clock(now) }
 claim before Session.next_frame(_, now) { was_read_from_clock(now) }
 claim before Session.answer(_, _, now) { was_read_from_clock(now) }
+
+// So is a demonstration.
+claim before Demo.new(_, _, now) { was_read_from_clock(now) }
+claim before Demo.next_frame(_, now) { was_read_from_clock(now) }
 
 spec fn was_read_from_clock(now: Int) -> Bool {
   any Clock.now() returned time { time.ms() == now }

@@ -2,14 +2,20 @@
 import ./answer { Spin }
 import ./fade { Fade }
 import ./picture { Picture, turns_after }
-import ./session { full_stare, has_frozen }
+import ./session { Interruption, full_stare, has_frozen }
 
 pub const seconds_stopped = 12
 
-pub type Part = staring | stopped | over
+pub type Part = staring | stopped | over | broken_off(Interruption)
 
 // With a curve to `cancel`, the stopped snake really moves against it, and so should look still.
-pub type Demo { pub readonly spin: Spin, pub readonly cancel: Fade?, elapsed: Int, last_frame: Int }
+pub type Demo {
+  pub readonly spin: Spin,
+  pub readonly cancel: Fade?,
+  elapsed: Int,
+  last_frame: Int,
+  interruption: Interruption?,
+}
   // Its time passes only between two close frames. No method, even one that's added later, can skip
   // ahead, or silently go back to the start.
   claim every pub method {
@@ -17,20 +23,48 @@ pub type Demo { pub readonly spin: Spin, pub readonly cancel: Fade?, elapsed: In
     0 <= gap <= 300 and @elapsed == old @elapsed + gap
   }
 
+  // One that's been broken off keeps its first reason, and one that's over keeps its ending.
+  claim every pub method {
+    if old @part() is :broken_off(_) | :over { identical(self, old self) }
+  }
+
 pub fn Demo.new(spin: Spin, cancel: Fade?, now: Int) -> Demo {
-  Demo { spin, cancel, elapsed: 0, last_frame: now }
+  claim result.elapsed == 0 and result.last_frame == now and result.part() == :staring
+
+  Demo { spin, cancel, elapsed: 0, last_frame: now, interruption: none }
 }
 
 pub fn Demo.part(self) -> Part {
+  claim (result == :staring) == (@interruption is none and @elapsed < 20_000)
+  claim (result == :over) == (@interruption is none and @elapsed >= 32_000)
+
+  if @interruption is some(cause) { return :broken_off(cause) }
   if @elapsed < full_stare { return :staring }
   if @elapsed < full_stare + seconds_stopped * 1000 { :stopped } else { :over }
 }
 
-// Nothing is being measured, so after a gap the stare just begins again.
+pub fn Demo.is_running(self) -> Bool { @part() is :staring | :stopped }
+
 pub fn Demo.next_frame(edit self, now: Int) {
-  if @part() == :over { return }
-  @elapsed = if has_frozen(@last_frame, now) { 0 } else { @elapsed + now - @last_frame }
+  // A gap breaks it off, and any other frame moves it on.
+  claim if old @part() is :staring | :stopped {
+    if 0 <= now - old @last_frame <= 300 {
+      @last_frame == now and @part() is not :broken_off(_)
+    } else {
+      @part() == :broken_off(:frozen)
+    }
+  }
+
+  if not @is_running() { return }
+  if has_frozen(@last_frame, now) { return @break_off(:frozen) }
+  @elapsed += now - @last_frame
   @last_frame = now
+}
+
+pub fn Demo.break_off(edit self, cause: Interruption) {
+  claim if old @part() is :staring | :stopped { @part() == :broken_off(cause) }
+
+  if @is_running() { @interruption = cause }
 }
 
 // How much the snake has really grown since it stopped, as a natural logarithm.
@@ -41,6 +75,7 @@ pub fn Demo.growth(self) -> F64 {
 }
 
 pub fn Demo.picture(self) -> Picture {
+  if @part() is :broken_off(_) { return Picture { pattern: :blank, mark: :nothing } }
   stared = min(@elapsed, full_stare)
   Picture {
     pattern: :snake(turns_after(@spin, stared), @growth()),

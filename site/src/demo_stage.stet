@@ -4,6 +4,8 @@ import ./demo { Demo, seconds_stopped }
 import ./disc { Disc }
 import ./lab
 import ./report
+import ./session { Interruption }
+import ./stage { reason }
 
 pub view DemoStage(demo: Demo) {
   live shown = demo.picture()
@@ -12,13 +14,14 @@ pub view DemoStage(demo: Demo) {
     if demo.cancel is none { lab.go_home() } else { lab.show_results(demo.spin) }
   }
 
-  <main class="stage" tabindex="-1" autofocus on.keydown.escape={leave()}>
+  <main class="stage" tabindex="-1" autofocus={demo.is_running()} on.keydown.escape={leave()}>
     <header>
       <button class="ghost" on.click={leave()}><Icon name={icons.arrow_left}/>"Leave"</button>
     </header>
     <div class="window">
       <Disc picture={@shown} label={@shown.pattern.label()}/>
       if demo.part() == :over { <Ending demo={demo}/> }
+      if demo.part() is :broken_off(cause) { <BreakNotice demo={demo} cause={cause}/> }
     </div>
     <footer><p role="status">{caption(demo)}</p></footer>
   </main>
@@ -30,7 +33,18 @@ fn caption(demo: Demo) -> Str {
     :stopped if demo.cancel is none => "It has stopped. Keep looking."
     :stopped => "Is it holding still? Keep looking."
     :over => "That’s all."
+    :broken_off(_) => "Paused."
   }
+}
+
+view BreakNotice(demo: Demo, cause: Interruption) {
+  <section class="notice">
+    <h2>{reason(cause)}</h2>
+    <p>"The illusion needs one unbroken look."</p>
+    <button class="primary" autofocus on.click={lab.start_demo(demo.spin, demo.cancel)}>
+      "Stare again"
+    </button>
+  </section>
 }
 
 view Ending(demo: Demo) {

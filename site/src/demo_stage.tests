@@ -1,5 +1,5 @@
 import json
-import test_tabs { BrowserTab, css, wait }
+import test_tabs { BrowserTab, css, role, wait }
 import ./answer { Answer, Wait }
 import ./notebook { Notebook }
 import ./visitor { growth_during, measured_both_ways, open_with, saved_in, turn_during }
@@ -21,13 +21,14 @@ test "the snake stops dead after twenty seconds, and the page offers to measure 
   expect tab.is_visible("Clockwise · 1 of 20")
 }
 
-test "a hidden tab starts the stare again, and Escape leaves" {
+test "after a hidden tab the stare starts again, and Escape leaves" {
   tab = open_with(Notebook())
   tab.click("See the illusion first")
   wait(15s)
   tab.hide()
   wait(10s)
   tab.show()
+  tab.click("Stare again")
   wait(19s)
   expect tab.is_visible("Look the snake in the eye until it stops.")
   tab.press("escape")
@@ -64,9 +65,9 @@ test "a hidden tab stops it, and it starts again with the same spin and curve" {
   expect tab.texts(css("h2")) == ["You left the page"]
 
   tab.click("Stare again")
-  wait(19s)
+  wait(18s)
   expect (turn_during(tab, 250ms) + 135).abs() <= 10
-  wait(2750ms)
+  wait(3750ms)
   expect growth_during(tab, css(".disc"), 1s).is_near(1.015, 0.006)
   wait(8500ms)
   expect tab.is_visible("Is it holding still? Keep looking.")
@@ -181,4 +182,33 @@ test "however and whenever it's broken off, it says why, and only an unbroken ru
   wait(500ms)
   break_off(tab, way)
   expect tab.texts(css("h2")) == [kind.ending]
+}
+
+test "while it's broken off no snake shows, and Leave and Escape go where they always do" {
+  (kind, uses_key) = (Kind.all[each(0..Kind.all.size)], each(false, true))
+  tab = watch(kind)
+  break_off(tab, :slow_frames)
+  expect tab.count(role(:img, "A blank disc")) == 1 and tab.is_focused("Stare again")
+  if uses_key { tab.press("escape") } else { tab.click("Leave") }
+  expect tab.is_visible(kind.button)
+  if kind == :canceled {
+    expect tab.texts(css("[aria-selected=true]")) == ["Counterclockwise"]
+  }
+}
+
+test "Escape leaves one that's being watched again" {
+  tab = watch(:illusion)
+  wait(33s)
+  expect tab.is_focused("Measure it")
+  tab.click("Watch again")
+  tab.press("escape")
+  expect tab.is_visible("See the illusion first")
+}
+
+test "it goes on in a window that has lost the focus but is still on show" {
+  tab = watch(:illusion)
+  wait(5s)
+  tab.press_in("Leave", "shift+tab")
+  wait(28s)
+  expect tab.texts(css("h2")) == ["It never moved"]
 }

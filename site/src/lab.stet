@@ -11,7 +11,6 @@ import ./wake_lock { WakeLock }
 pub type Screen = home | measuring(Session) | results(Spin) | watching(Demo)
 
 pub var screen = Screen.home
-var is_visible = Window.is_visible()
 
 // The screens say when a save has failed, since Stet's own notice would hide the answer buttons.
 live saved = storage.slot("notebook", Notebook(), shows_notice: false)
@@ -20,7 +19,7 @@ pub live is_unsaved = @saved.has_failed
 
 live is_running = match @screen {
   :measuring(session) => not session.is_paused()
-  :watching(demo) => demo.part() != :over
+  :watching(demo) => demo.is_running()
   :home | :results(_) => false
 }
 
@@ -110,17 +109,24 @@ task count_frames {
 task pause_when_left {
   loop {
     await Window.wait_for(["visibilitychange", "blur"])
-    @is_visible = Window.is_visible()
     pause(:left_page)
   }
 }
 
-// A hidden tab loses its lock, so a demonstration has to ask again when the tab comes back.
+// Unlike a session, a demonstration goes on in a window that has only lost the focus.
+task break_off_when_hidden {
+  loop {
+    await Window.wait_for(["visibilitychange"])
+    if edit @screen is :watching(demo) { demo.break_off(:left_page) }
+  }
+}
+
+// A hidden tab loses its lock. It also stops whatever was running, so the next stare asks again.
 task keep_screen_awake {
   loop {
-    await until @is_running and @is_visible
+    await until @is_running
     _ = await WakeLock.request()
-    await until not (@is_running and @is_visible)
+    await until not @is_running
     _ = await WakeLock.release()
   }
 }

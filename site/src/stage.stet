@@ -26,7 +26,7 @@ table instruction(phase: Phase) -> Str {
   :paused(_) => "Paused."
 }
 
-table reason(cause: Interruption) -> Str {
+pub table reason(cause: Interruption) -> Str {
   :asked_for => "Rest your eyes"
   :left_page => "You left the page"
   :frozen    => "The picture froze"

@@ -29,15 +29,21 @@ test "the screen is kept awake during a session, and not while it's paused" {
   expect requests_and_releases() == (2, 2)
 }
 
-test "a demonstration asks for the lock again when its tab comes back" {
+test "a demonstration lets the screen sleep while it's broken off, and then asks again" {
   tab = open_with(Notebook())
   tab.click("See the illusion first")
   tab.hide()
   wait(5s)
   tab.show()
   wait(1s)
+  expect requests_and_releases() == (1, 1)
+  tab.click("Stare again")
+  wait(1s)
   expect tab.is_visible("Look the snake in the eye until it stops.")
-  expect WakeLock.request.calls.size == 2
+  expect requests_and_releases() == (2, 1)
+  tab.set_frame_rate(3)
+  wait(1s)
+  expect requests_and_releases() == (2, 2)
 }
 
 test "whenever the snake is on show, a lock has been asked for since the tab was last hidden" {
@@ -50,7 +56,7 @@ test "whenever the snake is on show, a lock has been asked for since the tab was
     tab.hide()
     wait(time_away)
     tab.show()
-    if tab.is_visible("Stare again") { tab.click("Stare again") }
+    tab.click("Stare again")
     wait(1s)
     expect tab.count(role(:img, "A snake coiled in a spiral")) == 1
     expect requests_and_releases() == (asked + 1, asked)
