@@ -58,3 +58,43 @@ test "there's no warning on a first visit, or once everything has been erased" {
   tab.reload()
   expect not warns(tab)
 }
+
+// Each is a real notebook's text with a little cut out or changed, or isn't a notebook at all. The
+// whole text is among them, to see the warning go.
+fn damaged_texts() -> List<Text> {
+  whole = json.encode(measured_both_ways())
+  var texts: List<Text> = ["", "null", "\{}", whole.replace("-22", "-251"), whole]
+  for at in 0..whole.size - 3 by 151 { texts.push("{whole[..at]}{whole[at + 3..]}") }
+  texts
+}
+
+test "each screen that could say “Not measured yet” warns just while the text can't be read" {
+  set_time_limit(120s)
+  is_on_results = each(false, true)
+  tab = open_with(measured_both_ways())
+  if is_on_results { tab.click("Clockwise results") }
+  for text in damaged_texts() {
+    // The page hears this as another tab's save.
+    tab.store(:local, "notebook", text)
+    expect warns(tab) == (json.try_decode<Notebook>(text) is none)
+    expect warns(tab) or not tab.has_text(css("main"), "Not measured yet")
+    if not is_on_results {
+      tab.reload()
+      expect warns(tab) == (json.try_decode<Notebook>(text) is none)
+    }
+
+    expect tab.stored(:local, "notebook") == text
+  }
+}
+
+test "the warning outlasts a save that fails, and goes with one that works" {
+  tab = open_on("oops")
+  tab.set_storage_full(true)
+  give_one_answer(tab, "Measure clockwise")
+  expect warns(tab) and tab.stored(:local, "notebook") == "oops"
+
+  tab.set_storage_full(false)
+  give_one_answer(tab, "Continue clockwise")
+  expect not warns(tab) and saved_in(tab).tally(:clockwise).answers.size == 2
+  expect tab.stored(:local, "notebook.unread") == "oops"
+}
