@@ -20,6 +20,8 @@ In either demonstration, over 0.3 seconds without a frame stops it with "The pic
 
 Each answer is saved in the browser as it's given, so you can leave a session and continue it. If the browser refuses, the page says "Not saved", and keeps the answers for as long as it's open. Later sessions add to the same tally, so erase it before a friend has a turn.
 
+While the saved text can't be read, the first screen and the results warn "Your saved answers couldn’t be read. Measuring will start a new tally." Nothing is salvaged from it, and it's left untouched until a new answer is saved in its place. Then the warning goes, and the old text is kept under the storage key `notebook.unread`. A session has no such warning, so text that's damaged in the middle of one is set aside by its next answer.
+
 ## How it measures
 
 - Speeds are in percent of growth a second, which doesn't depend on the screen's size or distance.
@@ -36,7 +38,6 @@ The brief doesn't say what a pause is. Here it's the Pause button or key, a hidd
 The brief doesn't settle these.
 
 - **Which moment does a speed belong to?** It's put at the start of the rings' one second. If players judge the whole second, the speeds "as the spin stops" are low, by 15% at a half-life of 2 seconds. The curve could be moved half a second later.
-- **Should the page say when it can't read its saved answers?** One damaged answer makes both directions show "Not measured yet". The next answer starts a new notebook, and the old text is kept only under the storage key `notebook.unread`. No version of the page writes such text.
 
 ## The rules, and what's proved
 
@@ -84,6 +85,10 @@ The claims in app.stet cover every handler, action and task, including any that'
 - Any longer gap breaks it off as frozen, and no other frame does. Once it's broken off or over, no method changes it, so it keeps its reason or its ending.
 
 **Only tested:** that the page passes on each frame and each hidden tab, the notice and its button, and what's painted. No claim stops a new function in demo.stet from making up a whole demonstration. The 12 seconds are timed from the stare's twentieth second, which a slow device can draw up to 0.3 seconds late.
+
+### Answers that can't be read are never passed off as none
+
+**Only tested:** that both screens which can say "Not measured yet" warn just while the text can't be read. That's tried with some twenty damaged texts, with another tab's saves, and with a save that fails.
 
 ### The rest
 

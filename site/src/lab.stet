@@ -16,6 +16,7 @@ pub var screen = Screen.home
 live saved = storage.slot("notebook", Notebook(), shows_notice: false)
 pub live notebook = @saved.value
 pub live is_unsaved = @saved.has_failed
+pub live is_unreadable = @saved.is_unreadable
 
 live is_running = match @screen {
   :measuring(session) => not session.is_paused()

@@ -1,7 +1,13 @@
-// Tells the player when the browser has refused to save, as it does if its storage is full.
+// Tells the player when their saved answers can't be read, and when the browser has refused to
+// save, as it does if its storage is full.
 import ./lab
 
 pub view SaveWarning() {
+  if lab.is_unreadable {
+    <p class="alert warning" role="alert">
+      "Your saved answers couldn’t be read. Measuring will start a new tally."
+    </p>
+  }
   if lab.is_unsaved {
     <p class="alert warning" role="alert">
       "Not saved. This browser refused your latest changes, so they’ll be lost if you close or "
