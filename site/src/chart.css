@@ -10,8 +10,8 @@ text { fill: var(--muted-foreground); font-size: 13px }
 .zero { stroke: var(--muted-foreground) }
 .playhead { stroke: var(--primary); opacity: 0.6 }
 .area { fill: var(--primary); opacity: 0.1 }
-.curve { fill: none; stroke: var(--primary); stroke-width: 3; stroke-linecap: round }
-.projected { stroke-width: 2; stroke-dasharray: 5 7 }
+.curve, .dashes { fill: none; stroke: var(--primary); stroke-width: 3; stroke-linecap: round }
+.projected, .dashes { stroke-width: 2; stroke-dasharray: 5 7 }
 .reading { fill: var(--foreground); stroke: var(--background); stroke-width: 2 }
 
 figcaption {
@@ -23,8 +23,8 @@ figcaption {
   color: var(--muted-foreground);
   font-size: 0.8125rem;
 
-  b { color: var(--primary) }
   .dot { color: var(--foreground) }
+  .sample { display: inline-block; width: 31px; vertical-align: middle }
 }
 
 /* The picture is scaled down on a phone, so its words start larger. */

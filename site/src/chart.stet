@@ -39,7 +39,14 @@ pub view Chart(tally: Tally, curve: Fade? = none, playhead: F64? = none) {
       <span><b class="dot">"●"</b>" Measured speed"</span>
       <span>"▲ You said swelling"</span>
       <span>"▼ You said shrinking"</span>
-      if curve is not none { <span><b>"╌╌"</b>" Projected"</span> }
+      if curve is not none {
+        <span>
+          <svg class="sample" viewBox="0 0 31 4" aria-hidden="true">
+            <line class="dashes" x1="1" x2="30" y1="2" y2="2"/>
+          </svg>
+          " Projected"
+        </span>
+      }
     </figcaption>
   </figure>
 }

@@ -46,6 +46,12 @@ test "the curve is solid over the measured waits, and dashed after them" {
   expect is_at(read_off(tab, (dashed.x + dashed.width, dashed.y)), 16.0, 0.0)
 }
 
+test "the legend has a sample of the projected line, long enough for three of its dashes" {
+  tab = counterclockwise_chart()
+  expect tab.texts(css("figcaption span:has(.dashes)")) == ["Projected"]
+  expect 29.0 <= tab.bounding_box(css(".dashes")).width <= 32.0
+}
+
 // The speeds of the first wait's arrows, to the nearest even tenth.
 fn arrows_at_once(tab: BrowserTab, arrow: Str) -> List<Int> {
   at_once = marks(tab, css(".arrow", text: arrow)).filter(mark => mark.0 < 1.0)
