@@ -27,17 +27,12 @@ While the saved text can't be read, the first screen and the results warn "Your 
 - Speeds are in percent of growth a second, which doesn't depend on the screen's size or distance.
 - A session asks five times at each wait, in shuffled rounds, and up to three more times at a wait that has no speed yet. Each drift steps against the last answer at that wait.
 - The canceling drift is midway between the closest "shrinking" below it and "swelling" above it, once answers that contradict each other have been set aside in pairs.
+- A speed belongs to the start of the rings' one second. So if you judge the whole second, the first speed may read low, by about 15% at a half-life of 2 seconds.
 - The curve is a least-squares exponential through the four speeds, and is a projection past 8 seconds. The lifetime is when a tenth of it is left.
 - There's no curve if the speeds are tiny or erratic, or if the last is over a quarter faster than the first. Nor is there one unless it starts within a third of the speed at 0 seconds, above or below. Exactly a third is within, and they're compared before rounding. The table and the chart's dots stay.
 - It's a toy and not an instrument. Five answers a wait give a rough figure, and the page can't tell where you're looking.
 
-The brief doesn't say what a pause is. Here it's the Pause button or key, a hidden tab, leaving the window, 8 seconds without an answer, or over 0.3 seconds without a frame. A reload starts afresh too. A fresh stare is 20 seconds, where the usual one between questions is 8.
-
-## Open questions
-
-The brief doesn't settle these.
-
-- **Which moment does a speed belong to?** It's put at the start of the rings' one second. If players judge the whole second, the speeds "as the spin stops" are low, by 15% at a half-life of 2 seconds. The curve could be moved half a second later.
+A pause is the Pause button or key, a hidden tab, leaving the window, 8 seconds without an answer, or over 0.3 seconds without a frame. A reload starts afresh too. A fresh stare is 20 seconds, where the usual one between questions is 8.
 
 ## The rules, and what's proved
 
