@@ -56,7 +56,7 @@ The claims in app.stet cover every handler, action and task, including any that'
 - However the answers disagree, the speed is in the middle of the drifts that need the fewest pairs set aside. There's no speed just when every drift would use up all the answers of one kind.
 - The text of a table's row has its own wait's speed and the answer on each side, or else "Not found yet". The text of the large "Speed" figure is the size of the speed at 0 seconds.
 - There's no curve until all four waits have a speed, and it's fitted to those four. There's none if the speed at 8 seconds is over a quarter faster than at 0.
-- Any curve that's found starts within a third of the speed at 0 seconds.
+- Any curve that's found starts within a third of the speed at 0 seconds. That's checked on every fit, and one that misses is dropped.
 
 **Only tested:** that the screen shows those texts, where the chart's dots go, the fit itself with its half-life and lifetime, that a good fit does get its curve, that the chart, the replay and the snake use the curve that was found, and that the headline goes the same way as the "Speed" figure.
 
