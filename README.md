@@ -12,8 +12,8 @@ It's written in Stet, whose pages are experimental. It has been tried only in Ch
 ## Using it
 
 - **See the illusion first** is one stare, after which the snake stops dead.
-- **Measure** a direction of spin, which takes about five minutes. Look the snake in the eye. It stops, and after a wait of 0, 2, 4 or 8 seconds some rings drift for one second. At the question mark, press ↑ if they seemed to swell or ↓ if they seemed to shrink, or use the buttons. Escape or P pauses.
-- **The results** have your fading curve, its half-life and lifetime, and a replay of what you saw.
+- **Measure** a direction of spin, which takes about six minutes. Look the snake in the eye. It stops, and after a wait of 0, 2, 4 or 8 seconds some rings drift for one second. At the question mark, press ↑ if they seemed to swell or ↓ if they seemed to shrink, or use the buttons. Escape or P pauses.
+- **The results** have your fading curve, its speed, half-life and lifetime with a likely range for each, and a replay of what you saw.
 - **Hold the snake still** is one more stare, after which the snake really moves against your curve. If the curve is right, it looks still.
 
 In either demonstration, over 0.3 seconds without a frame stops it with "The picture froze", and a hidden tab with "You left the page". That goes for the 20-second stare and the 12 seconds after it. The first notice stays, and the screen may sleep, until you leave or press "Stare again", which starts the same demonstration from the beginning. One that has ended keeps its ending. Unlike a session, it goes on in a window that has only lost the focus.
@@ -33,6 +33,25 @@ While the saved text can't be read, the first screen and the results warn "Your 
 - It's a toy and not an instrument. Five answers a wait give a rough figure, and the page can't tell where you're looking.
 
 A pause is the Pause button or key, a hidden tab, leaving the window, 8 seconds without an answer, or over 0.3 seconds without a frame. A reload starts afresh too. A fresh stare is 20 seconds, where the usual one between questions is 8.
+
+### Checks
+
+- The 5th, 10th, 15th and 20th of a session's 24 questions are checks. After the 4-second wait, the rings drift at 25% a second: two swell and two shrink, in shuffled order. Nothing marks a check, and it's timed, paused and saved like any question. Answering against its drift is a miss.
+- A check measures nothing, and isn't counted in "20 answers". The results say how many were right, over that direction's kept sessions, finished or not. Erasing a direction erases its checks.
+- A session's second miss ends it, and discards its answers and checks, so its direction is as it was before the session began. Leaving or reloading doesn't forget a miss.
+- That direction's results then open with a notice, until you leave them. Switching to the other direction's tab counts as leaving.
+- A session is owed one check for every four answers, up to four, so one that was left unfinished before there were checks catches up first. If two tabs ask the same check, only the first reply counts.
+- **A lucky guesser can still pass.** Random keys miss at most one check in 5 sessions of 16.
+
+### Ranges
+
+**The ranges are a rough guide,** and not confidence intervals.
+
+- The candidates are all curves with a start from −25.0 to +25.0% a second and a half-life from 0.5 to 20.0 seconds, in steps of a tenth. One explains an answer if its speed at that wait, plus the drift, goes the way you said. A sum of exactly zero explains neither answer.
+- A candidate is likely if it explains at most one fewer of the direction's answers than the best one does, and one more for each full 40 answers. Contradictory answers count too, and so do those from before there were checks.
+- The ranges of Speed and Half-life run from the lowest likely candidate to the highest, stretched if need be to include the figure. Lifetime's follows from Half-life's. A range that reaches a limit of the candidates gives only its other end, and one that reaches both is "not pinned down". A speed has no sign, so its only limit is 25.0.
+- The chart is shaded from the lowest likely candidate to the highest at each time, stretched to include the curve.
+- If there would be a curve, but a likely candidate starts at zero or goes the other way, it's "Too close to call", and there's none. The table and the dots stay.
 
 ## The rules, and what's proved
 
