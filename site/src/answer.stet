@@ -34,13 +34,29 @@ pub const max_drift = 250
 // growth is the same on any screen and from any distance, which a speed in pixels wouldn't be.
 pub type Drift = Int where -max_drift <= it <= max_drift
 
-// One question to put to the player.
-pub data Trial { wait: Wait, drift: Drift }
+// One question to put to the player. A check's drift is so fast that the right answer is plain.
+pub data Trial { wait: Wait, drift: Drift, is_check: Bool = false }
 
 // What the player saw when rings with this drift were shown, this long after this spin.
 pub data Answer { spin: Spin, wait: Wait, drift: Drift, seen: Motion }
+
+// What the player saw at a check. It has no wait or drift, so nothing can be measured from it.
+pub data Check { spin: Spin, shown: Motion, seen: Motion }
+
+pub fn Check.is_miss(self) -> Bool { @seen != @shown }
+
+pub type Reply = answer(Answer) | check(Check)
+
+pub fn Trial.reply(self, spin: Spin, seen: Motion) -> Reply {
+  if not @is_check {
+    return :answer(Answer { spin, wait: @wait, drift: @drift, seen })
+  }
+
+  :check(Check { spin, shown: if @drift > 0 { :swelling } else { :shrinking }, seen })
+}
 
 pub Motion is Json
 pub Spin is Json
 pub Wait is Json
 pub Answer is Json
+pub Check is Json

@@ -22,7 +22,10 @@ const config = site.Config { base: "./" }
 // The claims in this file cover every handler, action and task, including any that's added later.
 
 // An answer is recorded only if a session has just counted it, with that very spin, wait and drift.
-claim before Notebook.record(_, given) { Session.answer returned some(given) }
+claim before Notebook.record(_, given) { Session.answer returned some(:answer(given)) }
+
+// So is a check, and neither is ever recorded as the other.
+claim before Notebook.record_check(_, given) { Session.answer returned some(:check(given)) }
 
 // A tally is erased only after a yes to a question that names its direction.
 claim before Notebook.erase(_, spin) {
@@ -34,7 +37,7 @@ spec fn asks_to_erase(question: Str, spin: Spin) -> Bool {
 }
 
 // Nothing else is saved, and a notebook is never swapped for a blank one.
-claim never uses Storage.set except [lab.save_answer, lab.erase_answers]
+claim never uses Storage.set except [lab.save_answer, lab.save_check, lab.erase_answers]
 claim never uses Notebook.new except [lab.saved]
 
 // No screen finds a speed by itself, where it could mix the answers of two spins or two waits.

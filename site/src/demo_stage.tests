@@ -18,7 +18,7 @@ test "the snake stops dead after twenty seconds, and the page offers to measure 
   expect tab.is_visible("It never moved")
     and tab.stored(:local, "notebook") == json.encode(Notebook())
   tab.click("Measure it")
-  expect tab.is_visible("Clockwise · 1 of 20")
+  expect tab.is_visible("Clockwise · 1 of 24")
 }
 
 test "after a hidden tab the stare starts again, and Escape leaves" {

@@ -1,7 +1,6 @@
 import random
-import ./answer { Answer }
 import ./notebook { Notebook }
-import ./players { measured_at, play_session }
+import ./players { measured_at, play_session, record_reply }
 
 fn judged(speeds: [F64]) -> Finding {
   judge(Wait.all.map(wait => Point { seconds: F64(wait.seconds), speed: speeds[Int(wait)] }))
@@ -112,14 +111,15 @@ test "one session measures four in five unsteady players fairly" {
   truth = Fade { speed: 60.0, half_life: 40 }
   var rng = random.new(7), fair = 0
   for _ in 0..200 {
-    var tally = Tally(:clockwise)
-    while tally.finished_sessions == 0 {
-      trial = tally.next_trial(rng.below(12))
+    var book = Notebook()
+    while book.tally(:clockwise).finished_sessions == 0 {
+      trial = book.tally(:clockwise).next_trial(rng.below(12))
       felt = F64(trial.drift) + truth.speed_at(F64(trial.wait.seconds)) + 30.0 * (rng.float() - 0.5)
       seen: Motion = if (felt > 0.0) != (rng.below(25) == 0) { :swelling } else { :shrinking }
-      _ = tally.record(Answer { spin: :clockwise, wait: trial.wait, drift: trial.drift, seen })
+      _ = record_reply(edit book, trial.reply(:clockwise, seen))
     }
 
+    tally = book.tally(:clockwise)
     if find(tally) is :fading(fade) and 40.0 < fade.speed < 80.0 and 20 <= fade.half_life <= 80 {
       fair += 1
     }

@@ -15,7 +15,7 @@ pub view Home() {
         <p class="lead">
           "Watch a paper snake turn over a radiator, and for a few seconds afterward still things "
           "swell or shrink. That motion isn’t there, but it has a speed and a lifetime. You can "
-          "measure yours in about five minutes."
+          "measure yours in about six minutes."
         </p>
         <div class="row">
           <button class="taste" on.click={lab.start_demo(:clockwise, none)}>
@@ -63,7 +63,7 @@ view Steps() {
     <li>
       <h2>"Say what you see"</h2>
       <p>
-        "Rings appear for a second, really drifting a little. Press ↑ if they seem to swell and ↓ if they seem to shrink, or use the buttons."
+        "Rings appear for a second, really drifting a little. Press ↑ if they seem to swell and ↓ if they seem to shrink, or use the buttons. Some questions are easy checks, to catch guessing."
       </p>
     </li>
     <li>

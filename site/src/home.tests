@@ -19,6 +19,12 @@ test "each card tells how far its own direction has got" {
   expect open_with(book).has_text(css(".spin"), "41 answers in 2 sessions and a bit")
 }
 
+test "it says how long a session takes, and that some questions are checks" {
+  tab = open_with(Notebook())
+  expect tab.has_text(css(".lead"), "about six minutes")
+  expect tab.has_text(css(".steps"), "Some questions are easy checks")
+}
+
 test "a session that's left is offered again" {
   tab = open_with(Notebook())
   tab.click("Measure clockwise")

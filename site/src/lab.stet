@@ -1,11 +1,12 @@
 // The page's state: what's been saved, which screen is up, and the session that's running.
 import storage
 import widgets/dialog
-import ./answer { Answer, Motion, Spin, Trial }
+import ./answer { Answer, Check, Motion, Reply, Spin, Trial }
 import ./demo { Demo }
 import ./fade { Fade }
 import ./notebook { Notebook }
 import ./session { Interruption, Session }
+import ./tally { Outcome }
 import ./wake_lock { WakeLock }
 
 pub type Screen = home | measuring(Session) | results(Spin) | watching(Demo)
@@ -55,8 +56,15 @@ pub fn resume() {
 
 // Each answer is saved as it's given, so a session can be left and taken up again.
 pub fn answer(seen: Motion) {
-  given = take_answer(seen) else return
-  if save_answer(given) { show_results(given.spin) } else { plan_next_trial() }
+  (spin, outcome) = match take_reply(seen) else return {
+    :answer(given) => (given.spin, save_answer(given))
+    :check(given) => (given.spin, save_check(given))
+  }
+
+  match outcome {
+    :goes_on => plan_next_trial()
+    :finished => show_results(spin)
+  }
 }
 
 pub action ask_to_erase(spin: Spin) {
@@ -69,16 +77,21 @@ pub action ask_to_erase(spin: Spin) {
   }
 }
 
-// Returns true if this answer finishes a session.
-fn save_answer(given: Answer) -> Bool {
+fn save_answer(given: Answer) -> Outcome {
   claim Notebook.record(_, given) called
 
   @saved.change(it => it.record(given))
 }
 
+fn save_check(given: Check) -> Outcome {
+  claim Notebook.record_check(_, given) called
+
+  @saved.change(it => it.record_check(given))
+}
+
 fn erase_answers(spin: Spin) { @saved.change(it => it.erase(spin)) }
 
-fn take_answer(seen: Motion) -> Answer? {
+fn take_reply(seen: Motion) -> Reply? {
   if edit @screen is :measuring(session) { return session.answer(seen, now()) }
   none
 }
@@ -89,7 +102,7 @@ fn plan_next_trial() {
   if edit @screen is :measuring(session) { session.plan(trial) }
 }
 
-// Twelve rolls divide evenly among the four, three or two waits that a round has left.
+// Twelve rolls divide evenly among the four, three or two waits or checks that are left.
 fn next_trial(spin: Spin) -> Trial { @notebook.tally(spin).next_trial(Random.below(12)) }
 
 // Unlike a frame's own time, the clock keeps going while the device sleeps.

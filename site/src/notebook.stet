@@ -1,7 +1,7 @@
 // Everything that the page saves: one tally for each direction of spin.
 import json { Json }
-import ./answer { Answer, Spin }
-import ./tally { Tally }
+import ./answer { Answer, Check, Spin }
+import ./tally { Outcome, Tally }
 
 pub type Notebook { clockwise: Tally, counterclockwise: Tally }
   claim @clockwise.spin == :clockwise and @counterclockwise.spin == :counterclockwise
@@ -24,14 +24,22 @@ pub fn Notebook.tally(self, spin: Spin) -> Tally {
   if spin == :clockwise { @clockwise } else { @counterclockwise }
 }
 
-// Returns true if this answer finishes a session.
-pub fn Notebook.record(edit self, given: Answer) -> Bool {
+pub fn Notebook.record(edit self, given: Answer) -> Outcome {
   claim @tally(given.spin).answers == (old self).tally(given.spin).answers + [given]
   claim identical(@tally(given.spin.opposite()), (old self).tally(given.spin.opposite()))
 
   match given.spin {
     :clockwise => @clockwise.record(given)
     :counterclockwise => @counterclockwise.record(given)
+  }
+}
+
+pub fn Notebook.record_check(edit self, given: Check) -> Outcome {
+  claim identical(@tally(given.spin.opposite()), (old self).tally(given.spin.opposite()))
+
+  match given.spin {
+    :clockwise => @clockwise.record_check(given)
+    :counterclockwise => @counterclockwise.record_check(given)
   }
 }
 

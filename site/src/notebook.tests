@@ -1,5 +1,5 @@
 import ./answer { Motion, Wait }
-import ./players { play_session }
+import ./players { play_session, record_reply }
 
 fn speeds(tally: Tally) -> List<Int?> {
   Wait.all.map(wait => tally.bracket_at(wait).map(found => Int(found.canceling)))
@@ -39,7 +39,7 @@ test "each round has every wait, and a session ends whatever is answered" (
   var book = Notebook()
   for (roll, seen) in replies + replies + replies {
     trial = book.tally(:clockwise).next_trial(roll)
-    _ = book.record(Answer { spin: :clockwise, wait: trial.wait, drift: trial.drift, seen })
+    _ = record_reply(edit book, trial.reply(:clockwise, seen))
     tally = book.tally(:clockwise)
     expect tally.session_size() < 32
     if tally.finished_sessions == 0 and tally.answers.size <= 20 {
@@ -69,7 +69,10 @@ test "a notebook is read from the text that a browser has saved" {
     + `{"spin":"counterclockwise","answers":[],"finished_sessions":0,"session_start":0}}`
   book = json.decode<Notebook>(saved)
   expect speeds(book.tally(:clockwise)) == [some(-38), none, none, none]
-  expect json.encode(book) == saved
+  expect json.encode(book) == saved.replace(
+    `"session_start":0`,
+    `"session_start":0,"finished_checks":[],"session_checks":[]`,
+  )
 
   // A drift or a session that's out of range is refused.
   for (right, wrong) in [("-54", "-251"), (`"session_start":0`, `"session_start":3`)] {

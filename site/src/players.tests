@@ -1,17 +1,55 @@
 // Made-up players, for the other tests to use.
-import ./answer { Answer, Motion, Spin, Wait }
+import json
+import ./answer { Answer, Motion, Reply, Spin, Trial, Wait }
 import ./notebook { Notebook }
+import ./tally { Outcome }
 
-// Plays a whole session without a slip. `illusion` has the speed that the player sees after each
-// wait, in tenths of a percent a second, where shrinking is negative.
-pub fn play_session(edit book: Notebook, spin: Spin, illusion: [Int]) {
+pub fn record_reply(edit book: Notebook, reply: Reply) -> Outcome {
+  match reply {
+    :answer(given) => book.record(given)
+    :check(given) => book.record_check(given)
+  }
+}
+
+// `illusion` has the speed that the player sees after each wait, in tenths of a percent a second,
+// where shrinking is negative.
+pub fn seen_by(illusion: [Int], trial: Trial) -> Motion {
+  if trial.drift + illusion[Int(trial.wait)] > 0 { :swelling } else { :shrinking }
+}
+
+// Plays until the session ends, or has had `up_to` questions. The player's only slips are at the
+// questions whose numbers are in `slips`.
+pub fn play_session(
+  edit book: Notebook,
+  spin: Spin,
+  illusion: [Int],
+  slips: [Int] = [],
+  up_to: Int? = none,
+) {
   for roll in 0..100 {
+    asked = book.tally(spin).questions_asked()
+    if asked == up_to { return }
     trial = book.tally(spin).next_trial(roll * 7 / 3)
-    seen: Motion = if trial.drift + illusion[Int(trial.wait)] > 0 { :swelling } else { :shrinking }
-    if book.record(Answer { spin, wait: trial.wait, drift: trial.drift, seen }) { return }
+    says_swelling = (seen_by(illusion, trial) == :swelling) != slips.has(asked + 1)
+    reply = trial.reply(spin, if says_swelling { :swelling } else { :shrinking })
+    if record_reply(edit book, reply) != :goes_on { return }
   }
 
   panic("the session didn't end")
+}
+
+// The first `count` answers of a clockwise session, in the text that the page saved before it had
+// checks.
+pub fn saved_before_checks(illusion: [Int], count: Int) -> Text {
+  var book = Notebook()
+  play_session(edit book, :clockwise, illusion)
+  answers = book.tally(:clockwise).answers
+  (finished, start) = if count == answers.size { (1, count) } else { (0, 0) }
+  `{"clockwise":{"spin":"clockwise","answers":`
+    + json.encode(answers[..count])
+    + ",\"finished_sessions\":{finished},\"session_start\":{start}},"
+    + `"counterclockwise":`
+    + `{"spin":"counterclockwise","answers":[],"finished_sessions":0,"session_start":0}}`
 }
 
 // Has one answer just to each side of each wait's speed, so that those very speeds are found.

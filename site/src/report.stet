@@ -104,6 +104,12 @@ pub fn status(tally: Tally) -> Text {
   }
 }
 
+pub fn checks(tally: Tally) -> Text? {
+  given = tally.checks()
+  if given.is_empty() { return none }
+  "Checks: {given.count(check => not check.is_miss())} of {given.size} right"
+}
+
 // What the button that starts a session says.
 pub fn invitation(tally: Tally) -> Text {
   if tally.session_size() > 0 { return "Continue {tally.spin.name}" }

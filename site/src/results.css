@@ -25,6 +25,9 @@ nav {
   .status-line { color: var(--primary-text); font-size: 0.875rem }
 }
 
+.status-line { display: flex; flex-wrap: wrap; column-gap: 1.25rem }
+.checks { color: var(--muted-foreground) }
+
 .figures {
   display: flex;
   gap: clamp(1rem, 4vw, 2.5rem);

@@ -45,7 +45,10 @@ view Findings(tally: Tally) {
   <div class="findings">
     <div class="verdict">
       <hgroup>
-        <p class="status-line">{report.status(tally)}</p>
+        <p class="status-line">
+          <span>{report.status(tally)}</span>
+          if report.checks(tally) is some(checks) { <span class="checks">{checks}</span> }
+        </p>
         <h1>{report.headline(@finding)}</h1>
         <p>{report.explanation(@finding, tally.spin)}</p>
       </hgroup>

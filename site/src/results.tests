@@ -5,7 +5,8 @@ import ./fade
 import ./notebook { Notebook }
 import ./players { measured_at, play_session }
 import ./visitor {
-  measured_both_ways, open_with, saved_in, seconds_showing, seconds_staring, wait_for_question,
+  answer_check, measured_both_ways, open_with, saved_in, seconds_showing, seconds_staring,
+  wait_for_question,
 }
 
 with test_tabs
@@ -40,17 +41,24 @@ test "a whole session, played from the first screen, ends at its results" {
 
   tab = open_with(Notebook())
   tab.click("Measure clockwise")
-  for _ in 0..20 {
+  for question in 1..=24 {
+    expect tab.is_visible("Clockwise · {question} of 24")
+    if question is 5 | 10 | 15 | 20 {
+      _ = answer_check(tab, rightly: true)
+      continue
+    }
+
     _ = seconds_staring(tab)
     waited = seconds_showing(tab, "Still scales")
     wait_for_question(tab)
     tab.press(keys.get_or_insert(waited, []).remove(0))
   }
 
-  expect tab.is_visible("20 answers in 1 session")
+  expect tab.is_visible("20 answers in 1 session") and tab.is_visible("Checks: 4 of 4 right")
   expect figures(tab) == clockwise_figures and rows(tab) == clockwise_rows
   tab.click("Counterclockwise")
   expect tab.is_visible("Not measured yet") and figures(tab).is_empty()
+  expect not tab.has_text(css("main"), "Checks")
   expect rows(tab)[0] == "0 s 0 shrinking, 0 swelling Nothing asked yet Not found yet"
 }
 
@@ -62,7 +70,7 @@ test "each direction has its own results" {
   expect figures(tab) == ["4.0%/s", "1.8 s", "6 s"]
   expect rows(tab)[1] == "2 s 3 shrinking, 2 swelling +1.4%/s and +2.2%/s +1.8%/s"
   tab.click("Refine counterclockwise")
-  expect tab.is_visible("Counterclockwise · 1 of 20")
+  expect tab.is_visible("Counterclockwise · 1 of 24")
 }
 
 // This illusion peaks late, so its curve starts well above the speed that was measured at first.

@@ -37,7 +37,7 @@ test "each screen that counts answers has a warning, just while a reload would l
     }
   }
 
-  expect tab.has_text(css(".progress"), "5 of 20")
+  expect tab.has_text(css(".progress"), "5 of 24")
   expect saved_in(tab).tally(:clockwise).answers.size == 3
 }
 

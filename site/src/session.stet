@@ -1,6 +1,6 @@
 // The timing of a session: stare, wait, watch the rings, answer, and round again. Times are in
 // milliseconds, and `now` is the clock's.
-import ./answer { Answer, Motion, Spin, Trial }
+import ./answer { Answer, Check, Motion, Reply, Spin, Trial }
 
 // A full spell of staring comes first, and again after any pause. Otherwise a top-up is enough.
 pub const full_stare = 20_000
@@ -116,13 +116,19 @@ pub fn Session.plan(edit self, trial: Trial) {
   if @phase == :staring { @trial = trial }
 }
 
-// Returns the answer to record, or none if it doesn't count.
-pub fn Session.answer(edit self, seen: Motion, now: Int) -> Answer? {
+// Returns the reply to record, or none if it doesn't count.
+pub fn Session.answer(edit self, seen: Motion, now: Int) -> Reply? {
   spec gap = now - old @last_frame
   claim (result is not none)
     == (old @phase == :asking and 0 <= gap <= 300 and old @time_in_phase + gap < 8_000)
-  claim if result is some(given) {
-    given == Answer { spin: old @spin, wait: old @trial.wait, drift: old @trial.drift, seen }
+  claim if result is some(:answer(given)) {
+    not old @trial.is_check
+      and given == Answer { spin: old @spin, wait: old @trial.wait, drift: old @trial.drift, seen }
+  }
+
+  claim if result is some(:check(given)) {
+    shown: Motion = if old @trial.drift > 0 { :swelling } else { :shrinking }
+    old @trial.is_check and given == Check { spin: old @spin, shown, seen }
   }
 
   // One showing of the rings gets one answer, and a key that's pressed too soon changes nothing.
@@ -137,7 +143,7 @@ pub fn Session.answer(edit self, seen: Motion, now: Int) -> Answer? {
   if @is_paused() { return none }
 
   (@phase, @time_in_phase) = (:staring, 0)
-  Answer { spin: @spin, wait: @trial.wait, drift: @trial.drift, seen }
+  @trial.reply(@spin, seen)
 }
 
 // A clock that's been set back can't say how long the gap was, so that counts too.

@@ -20,7 +20,7 @@ test "a full stare, the wait and the rings lead to an answer, and then a top-up"
   expect finish_phase(edit session) == 4_000 and session.phase == :watching
   expect finish_phase(edit session) == 1_000 and session.phase == :asking
   expect session.answer(:shrinking, 25_050)
-    == Answer { spin: :counterclockwise, wait: :medium, drift: 22, seen: :shrinking }
+    == Reply.answer(Answer { spin: :counterclockwise, wait: :medium, drift: 22, seen: :shrinking })
   expect session.answer(:shrinking, 25_060) is none
 
   session.plan(Trial { wait: :at_once, drift: 54 })

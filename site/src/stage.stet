@@ -6,7 +6,7 @@ import ./disc { Disc }
 import ./lab
 import ./picture
 import ./session { Interruption, Phase, Session, full_stare }
-import ./tally { usual_session_size }
+import ./tally { usual_questions }
 
 type Action = swelling | shrinking | pause
 
@@ -36,7 +36,7 @@ pub table reason(cause: Interruption) -> Str {
 pub view Stage(session: Session) {
   var listener = shortcuts.Listener()
   live shown = picture.of_session(session)
-  live answered = lab.notebook.tally(session.spin).session_size()
+  live answered = lab.notebook.tally(session.spin).questions_asked()
 
   // A small window has to scroll, and the last screen or the pause may have left it anywhere.
   task show_disc {
@@ -113,16 +113,16 @@ view AnswerButton(seen: Motion, keys: Keys, is_open: Bool) {
 view Progress(spin: Str, answered: Int) {
   <div class="progress">
     <p>
-      if answered < usual_session_size {
-        "{spin} · {answered + 1} of {usual_session_size}"
+      if answered < usual_questions {
+        "{spin} · {answered + 1} of {usual_questions}"
       } else {
-        "{spin} · extra {answered + 1 - usual_session_size}"
+        "{spin} · extra {answered + 1 - usual_questions}"
       }
     </p>
     if lab.is_unsaved {
       <p class="warning" role="alert">"Not saved"</p>
     } else {
-      <progress aria-label="Answers given" max={usual_session_size} value={answered}></progress>
+      <progress aria-label="Answers given" max={usual_questions} value={answered}></progress>
     }
   </div>
 }

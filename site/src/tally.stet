@@ -1,6 +1,6 @@
 // All the answers that have been given after one direction of spin, and what's left to ask.
 import json { Json }
-import ./answer { Answer, Spin, Trial, Wait }
+import ./answer { Answer, Check, Motion, Spin, Trial, Wait, max_drift }
 import ./bracket { Bracket }
 import ./staircase
 
@@ -8,13 +8,23 @@ import ./staircase
 // haven't yet fallen on both sides of a speed.
 const usual_per_wait = 5
 const most_per_wait = 8
-pub const usual_session_size = usual_per_wait * Wait.all.size
+
+// A check follows every fourth answer, until the session has had these, in any order.
+const answers_per_check = 4
+const checks_to_show: List<Motion> = [:swelling, :swelling, :shrinking, :shrinking]
+
+pub const usual_questions = usual_per_wait * Wait.all.size + checks_to_show.size
+
+// What a reply does to its session.
+pub type Outcome = goes_on | finished
 
 pub type Tally {
   pub readonly spin: Spin,
   pub readonly answers: List<Answer>,
   pub readonly finished_sessions: Size,
   session_start: Size,  // The answers from here on belong to a session that isn't finished.
+  finished_checks: List<Check> = [],
+  session_checks: List<Check> = [],
 }
   claim every given in @answers { given.spin == @spin }
   claim @session_start <= @answers.size
@@ -45,25 +55,66 @@ pub fn Tally.bracket_at(self, wait: Wait) -> Bracket? {
 // How many answers the unfinished session has.
 pub fn Tally.session_size(self) -> Int { @answers.size - @session_start }
 
+// How many questions it has had, with its checks.
+pub fn Tally.questions_asked(self) -> Int { @session_size() + @session_checks.size }
+
+pub fn Tally.checks(self) -> List<Check> { @finished_checks + @session_checks }
+
 // The waits are asked in rounds, so that tiring eyes affect them all alike. `roll` is a random
-// number, which picks among those that are left in this round.
+// number, which picks among those that are left in this round, or among the checks that are left.
 pub fn Tally.next_trial(self, roll: Size) -> Trial {
+  checks = @possible_checks()
+  if not checks.is_empty() {
+    drift = if checks[roll % checks.size] == :swelling { max_drift } else { -max_drift }
+    return Trial { wait: :medium, drift, is_check: true }
+  }
+
   turns = Wait.all.map(it => @turn_of(it))
   round = Wait.all.filter(it => @turn_of(it) == turns.min())
   wait = round[roll % round.size]
   Trial { wait, drift: staircase.next_drift(@spin, @answers_at(wait)) }
 }
 
-// Returns true if this answer finishes a session.
-pub fn Tally.record(edit self, given: Answer) -> Bool {
+pub fn Tally.record(edit self, given: Answer) -> Outcome {
   proved require given.spin == @spin
   claim @spin == old @spin and @answers == old @answers + [given]
 
   @answers.push(given)
-  if Wait.all.any(wait => @is_due(wait)) { return false }
+  @finish_if_done()
+}
+
+pub fn Tally.record_check(edit self, given: Check) -> Outcome {
+  proved require given.spin == @spin
+
+  // Another tab has had this check already, and may even have ended its session.
+  if not @possible_checks().has(given.shown) { return :goes_on }
+  @session_checks.push(given)
+  @finish_if_done()
+}
+
+fn Tally.finish_if_done(edit self) -> Outcome {
+  if @is_check_owed() or Wait.all.any(wait => @is_due(wait)) { return :goes_on }
   @finished_sessions += 1
   @session_start = @answers.size
-  true
+  @finished_checks.extend(@session_checks)
+  @session_checks.clear()
+  :finished
+}
+
+// A session that was saved before there were checks can be owed several in a row.
+fn Tally.is_check_owed(self) -> Bool {
+  @session_checks.size < min(@session_size() / answers_per_check, checks_to_show.size)
+}
+
+// What a check could show now, which is nothing unless one is owed.
+fn Tally.possible_checks(self) -> List<Motion> {
+  if not @is_check_owed() { return [] }
+  var left = checks_to_show
+  for check in @session_checks {
+    if left.find(check.shown) is some(at) { _ = left.remove(at) }
+  }
+
+  left
 }
 
 // Waits that are due come first, and among them, those that have been asked least.

@@ -1,13 +1,13 @@
 // A proof about whole sessions, which is never run. It notes the time at which each phase begins,
 // so it doesn't rely on the session's own timekeeping.
-import ./answer { Spin, Trial, Wait }
+import ./answer { Reply, Spin, Trial, Wait }
 import ./fresh_stare { Event }
 import ./session { Phase, Session }
 
 // Whatever happens, in whatever order, each phase runs for its full time, gives way to the right
 // one at the first frame after that, and can otherwise be ended only by a pause. The exception is
 // the question, which is ended by an answer that counts. That comes within eight seconds, and has
-// the wait that was timed and the drift that was shown.
+// the wait that was timed and the drift that was shown. A check keeps just that drift's direction.
 pub fn breaks_the_timetable(spin: Spin, first: Trial, start: Int, events: [Event]) -> Bool {
   claim not result
 
@@ -41,9 +41,9 @@ pub fn breaks_the_timetable(spin: Spin, first: Trial, start: Int, events: [Event
         if phase == :staring { timed = trial }
         session.plan(trial)
       }
-      :answer(seen, now) => if session.answer(seen, now) is some(given) {
+      :answer(seen, now) => if session.answer(seen, now) is some(reply) {
         if phase != :asking or now - began >= 8_000 { return true }
-        if (given.spin, given.wait, given.drift) != (spin, timed.wait, timed.drift) { return true }
+        if not is_reply_to(timed, spin, reply) { return true }
         (expected, began, is_fresh) = (:staring, now, false)
       }
     }
@@ -52,6 +52,15 @@ pub fn breaks_the_timetable(spin: Spin, first: Trial, start: Int, events: [Event
   }
 
   false
+}
+
+fn is_reply_to(timed: Trial, spin: Spin, reply: Reply) -> Bool {
+  match reply {
+    :answer(given) => not timed.is_check
+      and (given.spin, given.wait, given.drift) == (spin, timed.wait, timed.drift)
+    :check(given) =>
+      timed.is_check and given.spin == spin and (given.shown == :swelling) == (timed.drift > 0)
+  }
 }
 
 // These are README.md's figures, in milliseconds. They're written out again on purpose.

@@ -6,9 +6,11 @@ import ./notebook { Notebook }
 import ./players { play_session }
 
 // Frames come four times a second, which makes minutes of staring quick to test.
-pub fn open_with(book: Notebook) -> BrowserTab {
+pub fn open_with(book: Notebook) -> BrowserTab { open_with_text(json.encode(book)) }
+
+pub fn open_with_text(saved: Str) -> BrowserTab {
   tab = open_blank_tab()
-  tab.store(:local, "notebook", json.encode(book))
+  tab.store(:local, "notebook", saved)
   tab.visit("/")
   tab.set_frame_rate(4)
   tab
@@ -31,6 +33,18 @@ pub fn seconds_staring(tab: BrowserTab) -> Int {
 
 pub fn wait_for_question(tab: BrowserTab) {
   expect becomes_true(40s, () => tab.is_enabled("Swelling"))
+}
+
+// Sits through a check, and gives the right answer or the wrong one. It fails unless the rings come
+// after four seconds, and are painted drifting at 25% a second. Returns whether they swelled.
+pub fn answer_check(tab: BrowserTab, rightly: Bool) -> Bool {
+  _ = seconds_staring(tab)
+  expect seconds_showing(tab, "Still scales") == 4
+  per_second = growth_during(tab, css(".disc"), 250ms).ln() / 0.25
+  expect per_second.abs().is_near(0.25, 0.02)
+  wait_for_question(tab)
+  tab.press(if (per_second > 0.0) == rightly { "up" } else { "down" })
+  per_second > 0.0
 }
 
 // How many times wider one band of a disc gets in this time, as measured in the painted pixels.

@@ -1,0 +1,70 @@
+import json
+import ./notebook { Notebook }
+import ./players { play_session, record_reply, saved_before_checks, seen_by }
+
+const steady: List<Int> = [81, 49, 33, 11]
+
+// Plays the rest of a clockwise session, and returns the number and the drift of each check.
+fn checks_asked(edit book: Notebook, illusion: [Int], rolls: [Int]) -> List<(Int, Int)> {
+  var checks = List<(Int, Int)>()
+  loop {
+    tally = book.tally(:clockwise)
+    trial = tally.next_trial(rolls[checks.size % rolls.size])
+    if trial.is_check {
+      expect trial.wait.seconds == 4
+      checks.push((tally.questions_asked() + 1, trial.drift))
+    }
+
+    reply = trial.reply(:clockwise, seen_by(illusion, trial))
+    if record_reply(edit book, reply) == :finished { return checks }
+  }
+}
+
+test "every session's 5th, 10th, 15th and 20th questions are checks, and no extra one is" {
+  illusion = each(steady, [999, 999, 33, 999])
+  var book = Notebook()
+  for _ in 0..2 {
+    checks = checks_asked(edit book, illusion, [1])
+    expect checks.map(it => it.0) == [5, 10, 15, 20]
+    expect checks.map(it => it.1).sorted() == [-250, -250, 250, 250]
+  }
+}
+
+test "each of the six orders of two swelling and two shrinking checks is as likely" {
+  var orders = Map<List<Int>, Int>()
+  for roll in 0..24 {
+    var book = Notebook()
+    drifts = checks_asked(edit book, steady, [roll % 4, roll / 4 % 3, roll / 12, 0]).map(it => it.1)
+    expect drifts.sum() == 0
+    orders.get_or_insert(drifts, 0) += 1
+  }
+
+  expect orders.values() == [4, 4, 4, 4, 4, 4]
+}
+
+test "a session that was left before there were checks catches up first" {
+  (answers, numbers) =
+    each((3, [5, 10, 15, 20]), (4, [5, 10, 15, 20]), (9, [10, 11, 15, 20]), (19, [20, 21, 22, 23]))
+  var book = json.decode<Notebook>(saved_before_checks(steady, answers))
+  checks = checks_asked(edit book, steady, [2])
+  expect checks.map(it => it.0) == numbers and checks.count(it => it.1 == 250) == 2
+  expect book.tally(:clockwise).answers.size == 20
+}
+
+test "a session isn't finished while it's owed a check" {
+  var book = json.decode<Notebook>(saved_before_checks(steady, 19))
+  for wait in Wait.all {
+    expect book.record(Answer { spin: :clockwise, wait, drift: 2, seen: :swelling }) == :goes_on
+  }
+
+  expect checks_asked(edit book, steady, [0]).map(it => it.0) == [24, 25, 26, 27]
+}
+
+test "a check that another tab has had already changes nothing" {
+  var book = Notebook()
+  play_session(edit book, :clockwise, steady, up_to: each(5, 99))
+  before = book
+  expect book.record_check(Check { spin: :clockwise, shown: :swelling, seen: :shrinking })
+    == :goes_on
+  expect book == before
+}
