@@ -60,7 +60,7 @@ view Page() {
   match lab.screen {
     :home => <Home/>
     :measuring(session) => <Stage session={session}/>
-    :results(spin) => <Results spin={spin}/>
+    :results(spin, was_discarded) => <Results spin={spin} was_discarded={was_discarded}/>
     :watching(demo) => <DemoStage demo={demo}/>
   }
 }

@@ -1,5 +1,6 @@
 // The easy questions that catch guessing, as a player meets them.
-import test_tabs { BrowserTab, becomes_true, css, role, wait }
+import test_tabs { BrowserTab, becomes_true, css, open_tab, role, wait }
+import ./answer { Wait }
 import ./notebook { Notebook }
 import ./players { play_session, saved_before_checks }
 import ./visitor {
@@ -10,6 +11,9 @@ import ./visitor {
 with test_tabs
 
 const steady: List<Int> = [81, 49, 33, 11]
+
+const notice = "That session was discarded, because you missed two easy checks. "
+  + "Press ↑ for swelling and ↓ for shrinking."
 
 fn progress(tab: BrowserTab) -> Text { tab.texts(css(".progress"))[0] }
 fn status(tab: BrowserTab) -> List<Text> { tab.texts(css(".status-line span")) }
@@ -76,4 +80,89 @@ test "the checks of every kept session are counted, until that direction is eras
   expect status(tab) == ["Not measured yet"]
   tab.click("Counterclockwise")
   expect status(tab) == ["20 answers in 1 session", "Checks: 4 of 4 right"]
+}
+
+fn answer_ordinary(tab: BrowserTab, count: Int) {
+  for _ in 0..count {
+    wait_for_question(tab)
+    tab.press("up")
+  }
+}
+
+test "a miss outlasts a reload, and a second one puts the results back as they were" {
+  set_time_limit(120s)
+  var book = Notebook()
+  play_session(edit book, :clockwise, steady)
+  tab = open_with(book)
+  tab.click("Clockwise results")
+  before = tab.texts(css(".verdict, tbody"))
+  tab.click("Refine clockwise")
+  answer_ordinary(tab, 4)
+  _ = answer_check(tab, rightly: false)
+  tab.reload()
+  tab.set_frame_rate(4)
+  tab.click("Continue clockwise")
+  answer_ordinary(tab, 4)
+  _ = answer_check(tab, rightly: true)
+  answer_ordinary(tab, 4)
+  expect progress(tab) == "Clockwise · 15 of 24"
+  _ = answer_check(tab, rightly: false)
+
+  expect tab.texts(role(:alert)) == [notice] and tab.texts(css(".verdict, tbody")) == before
+  expect status(tab) == ["20 answers in 1 session", "Checks: 4 of 4 right"]
+  expect saved_in(tab) == book
+  trials = Wait.all.map(it => saved_in(tab).tally(:clockwise).next_trial(Int(it)))
+  expect trials.map(it => (it.wait.seconds, Int(it.drift)))
+    == [(0, -86), (2, -50), (4, -38), (8, -6)]
+  tab.click("Refine clockwise")
+  expect progress(tab) == "Clockwise · 1 of 24"
+}
+
+test "a first session that's discarded leaves nothing but a notice, until the results are left" {
+  set_time_limit(120s)
+  var book = Notebook()
+  play_session(edit book, :counterclockwise, [-41, -19, -9, -1])
+  before = book
+  play_session(edit book, :clockwise, steady, slips: [5], up_to: 9)
+  tab = open_with(book)
+  tab.click("Continue clockwise")
+  _ = answer_check(tab, rightly: false)
+  expect status(tab) == ["Not measured yet"] and saved_in(tab) == before
+  wait(1m)
+  tab.click("Clockwise")
+  expect tab.texts(role(:alert)) == [notice]
+
+  if each(true, false) {
+    tab.click("Counterclockwise")
+  } else {
+    tab.click("Back to the start")
+    tab.click("Counterclockwise results")
+  }
+
+  expect status(tab) == ["20 answers in 1 session", "Checks: 4 of 4 right"]
+  expect tab.count(role(:alert)) == 0
+  tab.click("Clockwise")
+  expect tab.count(role(:alert)) == 0
+}
+
+test "when two tabs miss the same second check, only that session is lost" {
+  set_time_limit(120s)
+  var book = Notebook()
+  play_session(edit book, :clockwise, steady)
+  before = book
+  play_session(edit book, :clockwise, steady, slips: [5], up_to: 19)
+  was_swelling = book.tally(:clockwise).next_trial(0).drift > 0
+  first = open_with(book)
+  second = open_tab("/")
+  second.set_frame_rate(4)
+  for tab in [first, second] { tab.click("Continue clockwise") }
+
+  for tab in [first, second] { wait_for_question(tab) }
+
+  for tab in [first, second] {
+    tab.press(if was_swelling { "down" } else { "up" })
+  }
+
+  expect first.texts(role(:alert)) == [notice] and progress(second) == "Clockwise · 1 of 24"
+  expect saved_in(second) == before
 }

@@ -1,6 +1,6 @@
 import random
 import ./notebook { Notebook }
-import ./players { measured_at, play_session, record_reply }
+import ./players { measured_at, play_session, record_reply, seen_by }
 
 fn judged(speeds: [F64]) -> Finding {
   judge(Wait.all.map(wait => Point { seconds: F64(wait.seconds), speed: speeds[Int(wait)] }))
@@ -113,6 +113,13 @@ test "one session measures four in five unsteady players fairly" {
   for _ in 0..200 {
     var book = Notebook()
     while book.tally(:clockwise).finished_sessions == 0 {
+      // The checks draw no random numbers, so they don't change what these players answer.
+      check = book.tally(:clockwise).next_trial(0)
+      if check.is_check {
+        _ = record_reply(edit book, check.reply(:clockwise, seen_by([0; 4], check)))
+        continue
+      }
+
       trial = book.tally(:clockwise).next_trial(rng.below(12))
       felt = F64(trial.drift) + truth.speed_at(F64(trial.wait.seconds)) + 30.0 * (rng.float() - 0.5)
       seen: Motion = if (felt > 0.0) != (rng.below(25) == 0) { :swelling } else { :shrinking }

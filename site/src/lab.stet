@@ -9,7 +9,7 @@ import ./session { Interruption, Session }
 import ./tally { Outcome }
 import ./wake_lock { WakeLock }
 
-pub type Screen = home | measuring(Session) | results(Spin) | watching(Demo)
+pub type Screen = home | measuring(Session) | results(spin: Spin, was_discarded: Bool) | watching(Demo)
 
 pub var screen = Screen.home
 
@@ -22,12 +22,12 @@ pub live is_unreadable = @saved.is_unreadable
 live is_running = match @screen {
   :measuring(session) => not session.is_paused()
   :watching(demo) => demo.is_running()
-  :home | :results(_) => false
+  :home | :results(_, _) => false
 }
 
 pub fn go_home() { @screen = :home }
 
-pub fn show_results(spin: Spin) { @screen = :results(spin) }
+pub fn show_results(spin: Spin) { @screen = :results(spin, false) }
 
 pub fn start_session(spin: Spin) {
   claim @screen is :measuring(session) and session.spin == spin and session.stared == 0
@@ -64,6 +64,7 @@ pub fn answer(seen: Motion) {
   match outcome {
     :goes_on => plan_next_trial()
     :finished => show_results(spin)
+    :discarded => @screen = :results(spin, true)
   }
 }
 

@@ -12,7 +12,7 @@ import ./report
 import ./save_warning { SaveWarning }
 import ./tally { Tally }
 
-pub view Results(spin: Spin) {
+pub view Results(spin: Spin, was_discarded: Bool) {
   // The screen before this one may have been scrolled.
   task start_at_top { Window.scroll_into_view("top") }
 
@@ -32,6 +32,12 @@ pub view Results(spin: Spin) {
       </tabs.Tabs>
     </nav>
     <SaveWarning/>
+    if was_discarded {
+      <p class="alert warning" role="alert">
+        "That session was discarded, because you missed two easy checks. Press ↑ for swelling and "
+        "↓ for shrinking."
+      </p>
+    }
     <tabs.Panel id="spins">
       <Findings key={spin.name} tally={lab.notebook.tally(spin)}/>
     </tabs.Panel>

@@ -16,7 +16,7 @@ const checks_to_show: List<Motion> = [:swelling, :swelling, :shrinking, :shrinki
 pub const usual_questions = usual_per_wait * Wait.all.size + checks_to_show.size
 
 // What a reply does to its session.
-pub type Outcome = goes_on | finished
+pub type Outcome = goes_on | finished | discarded
 
 pub type Tally {
   pub readonly spin: Spin,
@@ -88,6 +88,12 @@ pub fn Tally.record_check(edit self, given: Check) -> Outcome {
 
   // Another tab has had this check already, and may even have ended its session.
   if not @possible_checks().has(given.shown) { return :goes_on }
+  if given.is_miss() and @session_checks.any(earlier => earlier.is_miss()) {
+    @answers.truncate(@session_start)
+    @session_checks.clear()
+    return :discarded
+  }
+
   @session_checks.push(given)
   @finish_if_done()
 }

@@ -1,4 +1,6 @@
 import json
+import random
+import ./answer { Reply }
 import ./notebook { Notebook }
 import ./players { play_session, record_reply, saved_before_checks, seen_by }
 
@@ -67,4 +69,55 @@ test "a check that another tab has had already changes nothing" {
   expect book.record_check(Check { spin: :clockwise, shown: :swelling, seen: :shrinking })
     == :goes_on
   expect book == before
+}
+
+test "a session ends at its second miss, and leaves the notebook as it was before" {
+  earlier_sessions = each(0, 2)
+  (first, second) = each((5, 10), (5, 15), (5, 20), (10, 15), (10, 20), (15, 20))
+  var book = Notebook()
+  for _ in 0..earlier_sessions { play_session(edit book, :clockwise, steady, slips: [20]) }
+
+  play_session(edit book, :counterclockwise, steady, slips: [5], up_to: 7)
+  before = book
+  play_session(edit book, :clockwise, steady, slips: [first], up_to: second - 1)
+  expect book.tally(:clockwise).questions_asked() == second - 1
+  play_session(edit book, :clockwise, steady, slips: [second])
+  expect book == before
+}
+
+test "a session from before there were checks is discarded whole" {
+  var book = json.decode<Notebook>(saved_before_checks(steady, 9))
+  play_session(edit book, :clockwise, steady, slips: [10, 11])
+  expect book == Notebook()
+}
+
+test "a miss isn't counted twice if two tabs ask the same check" {
+  var book = Notebook()
+  play_session(edit book, :clockwise, steady, up_to: 4)
+  miss = Check { spin: :clockwise, shown: :swelling, seen: :shrinking }
+  expect book.record_check(miss) == :goes_on and book.record_check(miss) == :goes_on
+  expect book.tally(:clockwise).checks() == [miss]
+}
+
+// The model keeps a session's replies to one side, and adds them to the rest only as it finishes.
+test "whatever is pressed, just the sessions with two misses are lost" (seed: u32) {
+  var rng = random.new(seed), book = Notebook()
+  var kept = List<Reply>(), current = List<Reply>()
+  for _ in 0..120 {
+    trial = book.tally(:clockwise).next_trial(rng.below(12))
+    expect trial.is_check == (current.size + 1 is 5 | 10 | 15 | 20)
+    reply = trial.reply(:clockwise, if rng.below(2) == 0 { :swelling } else { :shrinking })
+    current.push(reply)
+    misses = current.count(it => it is :check(check) and check.seen != check.shown)
+    outcome = record_reply(edit book, reply)
+    expect (outcome == :discarded) == (misses == 2)
+    if outcome == :finished { kept.extend(current) }
+    if outcome != :goes_on { current.clear() }
+
+    tally = book.tally(:clockwise)
+    expect tally.answers.map(it => Reply.answer(it))
+      == (kept + current).filter(it => it is :answer(_))
+    expect tally.checks().map(it => Reply.check(it))
+      == (kept + current).filter(it => it is :check(_))
+  }
 }
