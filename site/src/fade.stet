@@ -2,6 +2,7 @@
 // that cancels it, and has the same units: tenths of a percent a second, where shrinking is
 // negative.
 import ./answer { Drift, Motion, Wait }
+import ./candidates
 import ./tally { Tally }
 
 // The half-lives that the waits can tell apart, in tenths of a second.
@@ -20,7 +21,7 @@ pub const seconds_shown = 16.0
 // An illusion that starts at `speed`, and loses half of what's left in each half-life.
 pub data Fade { speed: F64, half_life: Int }
 
-pub type Finding = incomplete | faint | scattered | fading(Fade)
+pub type Finding = incomplete | faint | scattered | too_close | fading(Fade)
 
 data Point { seconds: F64, speed: F64 }
 
@@ -43,6 +44,9 @@ pub fn find(tally: Tally) -> Finding {
     3.0 * (curve.speed - measured).abs() <= measured.abs()
   }
 
+  // Nor one that's in doubt, because a likely candidate starts at zero or goes the other way.
+  claim if result is :fading(curve) { candidates.find(tally.answers).all_go(curve.motion()) }
+
   // It's fitted to the speed that was found at each wait, and to nothing else.
   claim before judge(fitted) {
     fitted.size == Wait.all.size and every at, wait in Wait.all {
@@ -62,7 +66,9 @@ pub fn find(tally: Tally) -> Finding {
     growth_shows(first.canceling, last.canceling)
   }
 
-  judge(points)
+  finding = judge(points)
+  :fading(curve) = finding else return finding
+  if candidates.find(tally.answers).all_go(curve.motion()) { finding } else { :too_close }
 }
 
 // Rounding can't hide a speed that has grown by over a quarter.

@@ -147,6 +147,22 @@ test "a curve that starts within a third of the first speed is shown" {
   expect tab.count(css(".replay")) == 1 and tab.is_visible("Hold the snake still")
 }
 
+test "a curve whose direction is in doubt is too close to call, and keeps its table and dots" {
+  (spin, illusion, drifts) = each(
+    (Spin.clockwise, [9, 1, 1, 1], "−1.0%/s 0.0%/s 0.0%/s 0.0%/s"),
+    (Spin.counterclockwise, [-9, -1, -1, -1], "+1.0%/s 0.0%/s 0.0%/s 0.0%/s"),
+  )
+  var book = Notebook()
+  play_session(edit book, spin, illusion)
+  tab = open_with(book)
+  tab.click("{spin.label} results")
+  expect headline(tab) == ["Too close to call"] and tab.has_text(css("hgroup"), "Another session")
+  expect figures(tab).is_empty() and tab.count(css(".curve, .replay")) == 0
+  expect not tab.is_visible("Hold the snake still") and tab.is_visible("Refine {spin.name}")
+  expect tab.texts(css("tbody td:last-child")).join(" ") == drifts
+  expect tab.count(css(".reading")) == 4
+}
+
 test "erasing asks first, and keeps the other direction" {
   spin = each(Spin.clockwise, Spin.counterclockwise)
   book = measured_both_ways()
