@@ -41,6 +41,11 @@ pub fn Likely.all_go(self, motion: Motion) -> Bool {
   @starts.all(it => if motion == :swelling { it.lowest > 0 } else { it.highest < 0 })
 }
 
+pub fn Likely.half_lives(self) -> List<Int> { @starts.map(it => it.half_life) }
+
+// The lowest and the highest start of each half-life.
+pub fn Likely.extreme_starts(self) -> List<Int> { @starts.flat_map(it => [it.lowest, it.highest]) }
+
 // How many answers each start explains with this half-life, from the lowest start up. An answer is
 // explained by all the starts on one side of some speed, so only the changes have to be counted.
 fn scores(answers: [Answer], half_life: Int) -> List<Int> {

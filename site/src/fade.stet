@@ -85,6 +85,11 @@ pub fn Fade.half_life_seconds(self) -> F64 { F64(@half_life) / 10.0 }
 // The seconds until only a tenth of the speed is left.
 pub fn Fade.lifetime(self) -> F64 { @half_life_seconds() * F64(10).log2() }
 
+// The lifetime that goes with a half-life, to the nearest second.
+pub fn whole_lifetime(half_life: Int) -> Int {
+  Fade { speed: 1.0, half_life }.lifetime().round().to_int_clamped()
+}
+
 pub fn Fade.speed_at(self, seconds: F64) -> F64 {
   @speed * (-seconds / @half_life_seconds()).exp2()
 }

@@ -1,7 +1,9 @@
 // Puts a tally's findings into words and figures.
 import fields
 import ./answer { Spin, Wait }
-import ./fade { Fade, Finding, longest_half_life, shortest_half_life }
+import ./candidates { Likely }
+import ./fade { Fade, Finding, longest_half_life, shortest_half_life, whole_lifetime }
+import ./range { Range }
 import ./tally { Tally }
 
 // One line of the table of waits.
@@ -87,7 +89,28 @@ pub fn first_speed(tally: Tally) -> Text? {
 
 pub fn half_life(fade: Fade) -> Text { "{bound(fade)}{tenths(fade.half_life)} s" }
 
-pub fn lifetime(fade: Fade) -> Text { "{bound(fade)}{fade.lifetime().to_fixed(0)} s" }
+pub fn lifetime(fade: Fade) -> Text { "{bound(fade)}{whole_lifetime(fade.half_life)} s" }
+
+pub fn likely_speed(tally: Tally, likely: Likely) -> Text? {
+  in_words(range.of_speed(try tally.bracket_at(:at_once), likely), tenths)
+}
+
+pub fn likely_half_life(fade: Fade, likely: Likely) -> Text {
+  in_words(range.of_half_life(fade, likely), tenths)
+}
+
+pub fn likely_lifetime(fade: Fade, likely: Likely) -> Text {
+  in_words(range.of_lifetime(fade, likely), seconds => "{seconds}")
+}
+
+fn in_words(ends: Range, write: fn(Int) -> Text) -> Text {
+  match (ends.low, ends.high) {
+    (some(low), some(high)) => "likely {write(low)} to {write(high)}"
+    (some(low), none) => "likely {write(low)} or more"
+    (none, some(high)) => "likely {write(high)} or less"
+    (none, none) => "not pinned down"
+  }
+}
 
 // A fit that ran into one of its limits only gives a bound.
 fn bound(fade: Fade) -> Str {

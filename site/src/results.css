@@ -34,6 +34,8 @@ nav {
 
   dt, dd { margin: 0; color: var(--muted-foreground); font-size: 0.8125rem }
 
+  .range { color: var(--primary-text) }
+
   dt + dd {
     color: var(--foreground);
     font: 600 clamp(1.4rem, 4vw, 2.25rem) / 1.2 var(--font-heading);

@@ -4,6 +4,7 @@ import extra/data_table
 import widgets/dialog
 import widgets/tabs
 import ./answer { Spin, Wait }
+import ./candidates { Likely }
 import ./chart { Chart }
 import ./fade { Fade }
 import ./lab
@@ -47,6 +48,7 @@ pub view Results(spin: Spin, was_discarded: Bool) {
 
 view Findings(tally: Tally) {
   live finding = fade.find(tally)
+  live likely = candidates.find(tally.answers)
 
   <div class="findings">
     <div class="verdict">
@@ -58,7 +60,9 @@ view Findings(tally: Tally) {
         <h1>{report.headline(@finding)}</h1>
         <p>{report.explanation(@finding, tally.spin)}</p>
       </hgroup>
-      if @finding is :fading(curve) { <Figures tally={tally} curve={curve}/> }
+      if @finding is :fading(curve) {
+        <Figures tally={tally} curve={curve} likely={@likely}/>
+      }
     </div>
     if @finding is :fading(curve) {
       <Replay tally={tally} fade={curve}/>
@@ -81,13 +85,26 @@ view Findings(tally: Tally) {
   </div>
 }
 
-view Figures(tally: Tally, curve: Fade) {
+view Figures(tally: Tally, curve: Fade, likely: Likely) {
   <dl class="figures">
     <div>
-      <dt>"Speed"</dt><dd>{report.first_speed(tally) else ""}</dd><dd>"as the spin stops"</dd>
+      <dt>"Speed"</dt>
+      <dd>{report.first_speed(tally) else ""}</dd>
+      <dd class="range">{report.likely_speed(tally, likely) else ""}</dd>
+      <dd>"as the spin stops"</dd>
     </div>
-    <div><dt>"Half-life"</dt><dd>{report.half_life(curve)}</dd><dd>"until half is left"</dd></div>
-    <div><dt>"Lifetime"</dt><dd>{report.lifetime(curve)}</dd><dd>"until a tenth is left"</dd></div>
+    <div>
+      <dt>"Half-life"</dt>
+      <dd>{report.half_life(curve)}</dd>
+      <dd class="range">{report.likely_half_life(curve, likely)}</dd>
+      <dd>"until half is left"</dd>
+    </div>
+    <div>
+      <dt>"Lifetime"</dt>
+      <dd>{report.lifetime(curve)}</dd>
+      <dd class="range">{report.likely_lifetime(curve, likely)}</dd>
+      <dd>"until a tenth is left"</dd>
+    </div>
   </dl>
 }
 

@@ -3,10 +3,10 @@ import test_tabs { BrowserTab, css }
 import ./answer { Answer, Spin }
 import ./fade
 import ./notebook { Notebook }
-import ./players { measured_at, play_session }
+import ./players { measured_at, play_session, saved_before_checks }
 import ./visitor {
-  answer_check, measured_both_ways, open_with, saved_in, seconds_showing, seconds_staring,
-  wait_for_question,
+  answer_check, measured_both_ways, open_with, open_with_text, saved_in, seconds_showing,
+  seconds_staring, wait_for_question,
 }
 
 with test_tabs
@@ -19,6 +19,7 @@ fn results_of(book: Notebook) -> BrowserTab {
 
 fn headline(tab: BrowserTab) -> List<Text> { tab.texts(css("h1")) }
 fn figures(tab: BrowserTab) -> List<Text> { tab.texts(css(".figures dt + dd")) }
+fn ranges(tab: BrowserTab) -> List<Text> { tab.texts(css(".range")) }
 fn rows(tab: BrowserTab) -> List<Text> { tab.texts(css("tbody tr")) }
 
 // The brackets were worked out by hand, and the fits by a separate search over speed and half-life.
@@ -56,6 +57,7 @@ test "a whole session, played from the first screen, ends at its results" {
 
   expect tab.is_visible("20 answers in 1 session") and tab.is_visible("Checks: 4 of 4 right")
   expect figures(tab) == clockwise_figures and rows(tab) == clockwise_rows
+  expect ranges(tab) == ["likely 7.1 to 9.6", "likely 2.3 to 3.6", "likely 8 to 12"]
   tab.click("Counterclockwise")
   expect tab.is_visible("Not measured yet") and figures(tab).is_empty()
   expect not tab.has_text(css("main"), "Checks")
@@ -68,9 +70,38 @@ test "each direction has its own results" {
   tab.click("Counterclockwise")
   expect headline(tab) == ["You saw still things shrink"]
   expect figures(tab) == ["4.0%/s", "1.8 s", "6 s"]
+  expect ranges(tab) == ["likely 2.8 to 4.5", "likely 1.3 to 2.4", "likely 4 to 8"]
   expect rows(tab)[1] == "2 s 3 shrinking, 2 swelling +1.4%/s and +2.2%/s +1.8%/s"
   tab.click("Refine counterclockwise")
   expect tab.is_visible("Counterclockwise · 1 of 24")
+}
+
+test "a second session narrows the ranges, and is kept in spite of one miss" {
+  var book = measured_both_ways()
+  play_session(edit book, :clockwise, [81, 49, 33, 11], slips: [10])
+  tab = results_of(book)
+  expect tab.is_visible("40 answers in 2 sessions") and tab.is_visible("Checks: 7 of 8 right")
+  expect figures(tab) == ["8.0%/s", "2.9 s", "10 s"]
+  expect ranges(tab) == ["likely 7.9 to 8.2", "likely 2.8 to 3.0", "likely 9 to 10"]
+}
+
+test "a session from before there were checks gets ranges, which stop at the candidates' limits" {
+  (illusion, large, likely) = each(
+    (
+      [41, 57, 41, 25],
+      "4.0%/s, 11.7 s, 39 s",
+      "likely 3.0 to 9.5, likely 3.8 or more, likely 13 or more",
+    ),
+    (
+      [7, 3, 1, 1],
+      "1.0%/s, 1.2 s, 4 s",
+      "likely 0.3 to 2.1, likely 6.8 or less, likely 23 or less",
+    ),
+  )
+  tab = open_with_text(saved_before_checks(illusion, 20))
+  tab.click("Clockwise results")
+  expect tab.texts(css(".status-line")) == ["20 answers in 1 session"]
+  expect figures(tab).join(", ") == large and ranges(tab).join(", ") == likely
 }
 
 // This illusion peaks late, so its curve starts well above the speed that was measured at first.
