@@ -9,7 +9,7 @@ text { fill: var(--muted-foreground); font-size: 13px }
 .rule { stroke: var(--border) }
 .zero { stroke: var(--muted-foreground) }
 .playhead { stroke: var(--primary); opacity: 0.6 }
-.area { fill: var(--primary); opacity: 0.1 }
+.shading, .swatch { fill: var(--primary); background: var(--primary); opacity: 0.25 }
 .curve, .dashes { fill: none; stroke: var(--primary); stroke-width: 3; stroke-linecap: round }
 .projected, .dashes { stroke-width: 2; stroke-dasharray: 5 7 }
 .reading { fill: var(--foreground); stroke: var(--background); stroke-width: 2 }
@@ -25,6 +25,7 @@ figcaption {
 
   .dot { color: var(--foreground) }
   .sample { display: inline-block; width: 31px; vertical-align: middle }
+  .swatch { display: inline-block; width: 1.25rem; height: 0.75rem; vertical-align: -0.1rem }
 }
 
 /* The picture is scaled down on a phone, so its words start larger. */

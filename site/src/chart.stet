@@ -1,13 +1,14 @@
 // The fading curve, with the measurements and the answers that it rests on.
 import ./answer { Wait }
+import ./candidates { Likely }
 import ./fade { Fade, seconds_shown }
 import ./plot { Axis, bottom, left, right, top }
 import ./tally { Tally }
 
 const last_wait = F64(Wait.long.seconds)
 
-pub view Chart(tally: Tally, curve: Fade? = none, playhead: F64? = none) {
-  live axis = plot.axis_for(tally, curve)
+pub view Chart(tally: Tally, curve: Fade? = none, likely: Likely? = none, playhead: F64? = none) {
+  live axis = plot.axis_for(tally, curve, likely)
 
   <figure class="chart">
     <svg
@@ -19,7 +20,9 @@ pub view Chart(tally: Tally, curve: Fade? = none, playhead: F64? = none) {
       if playhead is some(seconds) {
         <line class="playhead" x1={plot.x(seconds)} x2={plot.x(seconds)} y1={top} y2={bottom}/>
       }
-      if curve is some(fade) { <Curve axis={@axis} fade={fade}/> }
+      if curve is some(fade) and likely is some(shaded) {
+        <Curve axis={@axis} fade={fade} likely={shaded}/>
+      }
       for at, arrow in @axis.arrows(tally) key at {
         <text class="arrow" x={arrow.x} y={arrow.y}>
           if arrow.points_up { "▲" } else { "▼" }
@@ -46,6 +49,9 @@ pub view Chart(tally: Tally, curve: Fade? = none, playhead: F64? = none) {
           </svg>
           " Projected"
         </span>
+        <span>
+          <i class="swatch"></i>" Likely range: curves that fit your answers about as well as any"
+        </span>
       }
     </figcaption>
   </figure>
@@ -66,11 +72,8 @@ view Grid(axis: Axis) {
   <text x={right} y={bottom + 48.0} text-anchor="end">"Seconds after the spin"</text>
 }
 
-view Curve(axis: Axis, fade: Fade) {
-  zero = axis.y(0.0)
-  whole = axis.trace(fade, 0.0, seconds_shown)
-
-  <polygon class="area" points="{plot.x(0.0)},{zero} {whole} {right},{zero}"/>
+view Curve(axis: Axis, fade: Fade, likely: Likely) {
+  <polygon class="shading" points={axis.outline(fade, likely)}/>
   <polyline class="curve measured" points={axis.trace(fade, 0.0, last_wait)}/>
   <polyline class="curve projected" points={axis.trace(fade, last_wait, seconds_shown)}/>
 }

@@ -1,23 +1,30 @@
 import test_tabs { BoundingBox, BrowserTab, css }
+import ./answer { Spin }
 import ./notebook { Notebook }
 import ./players { play_session }
+import ./plot
 import ./visitor { measured_both_ways, open_with }
 
 with test_tabs
 
 fn middle(box: BoundingBox) -> (F64, F64) { (box.x + box.width / 2.0, box.y + box.height / 2.0) }
 
-// Reads a place on the screen against the axes' own labels, as seconds and percent a second.
-fn read_off(tab: BrowserTab, place: (F64, F64)) -> (F64, F64) {
+// Reads places on the screen against the axes' own labels, as seconds and percent a second.
+fn read_all(tab: BrowserTab, places: [(F64, F64)]) -> List<(F64, F64)> {
   at_0_s = middle(tab.bounding_box(css(".second", text: "0"))).0
   at_8_s = middle(tab.bounding_box(css(".second", text: "8"))).0
   at_0 = middle(tab.bounding_box(css(".speed", text: "0"))).1
-  at_minus_2 = middle(tab.bounding_box(css(".speed", text: "−2"))).1
-  (8.0 * (place.0 - at_0_s) / (at_8_s - at_0_s), -2.0 * (place.1 - at_0) / (at_minus_2 - at_0))
+  lowest = tab.texts(css(".speed"))[0].replace("−", "-").to_float() else panic("it's no number")
+  at_lowest = middle(tab.bounding_boxes(css(".speed"))[0]).1
+  places.map(
+    ((x, y)) => (8.0 * (x - at_0_s) / (at_8_s - at_0_s), lowest * (y - at_0) / (at_lowest - at_0))
+  )
 }
 
+fn read_off(tab: BrowserTab, place: (F64, F64)) -> (F64, F64) { read_all(tab, [place])[0] }
+
 fn marks(tab: BrowserTab, target: Str) -> List<(F64, F64)> {
-  tab.bounding_boxes(target).map(box => read_off(tab, middle(box)))
+  read_all(tab, tab.bounding_boxes(target).map(box => middle(box)))
 }
 
 fn is_at(found: (F64, F64), seconds: F64, speed: F64) -> Bool {
@@ -50,6 +57,46 @@ test "the legend has a sample of the projected line, long enough for three of it
   tab = counterclockwise_chart()
   expect tab.texts(css("figcaption span:has(.dashes)")) == ["Projected"]
   expect 29.0 <= tab.bounding_box(css(".dashes")).width <= 32.0
+}
+
+// The corners of a polygon or a polyline, as seconds and percent a second.
+fn corners(tab: BrowserTab, target: Str) -> List<(F64, F64)> {
+  box = tab.bounding_box(css(".chart > svg"))
+  scale = box.width / plot.width
+  points = tab.attribute(target, "points") else panic("it has no points")
+  numbers = points.replace(",", " ").words().list().filter_map(word => word.to_float())
+  read_all(tab, numbers.chunks(2).map(xy => (box.x + scale * xy[0], box.y + scale * xy[1])))
+}
+
+fn speeds_at(places: [(F64, F64)], seconds: F64) -> List<F64> {
+  places.filter(place => place.0.is_near(seconds, 0.05)).map(place => place.1)
+}
+
+// The likely speeds come from a separate search. The second player's curve starts below them all,
+// and the third's shading reaches well above any answer.
+test "the shading spans the likely speeds at each time, and has the curve and the axis round it" {
+  (illusion, sessions, seconds, low, high) = each(
+    ([81, 49, 33, 11], 1, 4.0, 2.55, 3.66),
+    ([21, 31, 21, 11], 2, 0.0, 2.6, 5.9),
+    ([21, 31, 5, 1], 2, 0.0, 1.9, 25.0),
+    ([-41, -19, -9, -1], 1, 4.0, -1.23, -0.49),
+  )
+  var book = Notebook()
+  spin: Spin = if illusion[0] > 0 { :clockwise } else { :counterclockwise }
+  for _ in 0..sessions { play_session(edit book, spin, illusion) }
+
+  tab = open_with(book)
+  tab.click("{spin.label} results")
+  shading = corners(tab, css(".shading"))
+  edges = speeds_at(shading, seconds)
+  expect edges[0].is_near(high, 0.1) and edges[1].is_near(low, 0.1)
+  for (time, speed) in corners(tab, css(".measured")) + corners(tab, css(".projected")) {
+    expect speeds_at(shading, time)[1] <= speed <= speeds_at(shading, time)[0]
+  }
+
+  lines = marks(tab, css(".rule")).map(line => line.1)
+  expect shading.all(corner => lines[0] <= corner.1 <= lines[lines.size - 1])
+  expect tab.has_text(css("figcaption span:has(.swatch)"), "Likely range")
 }
 
 // The speeds of the first wait's arrows, to the nearest even tenth.

@@ -1,5 +1,6 @@
 // Plays back what the player saw, beside the curve that it comes from.
 import icons { Icon }
+import ./candidates { Likely }
 import ./chart { Chart }
 import ./disc { Disc }
 import ./fade { Fade, seconds_shown }
@@ -7,7 +8,7 @@ import ./picture { Picture }
 import ./report
 import ./tally { Tally }
 
-pub view Replay(tally: Tally, fade: Fade) {
+pub view Replay(tally: Tally, fade: Fade, likely: Likely) {
   var seconds = 0.0
   var is_playing = not Window.matches_media("(prefers-reduced-motion: reduce)")
   live growth = fade.growth_at(@seconds)
@@ -26,7 +27,7 @@ pub view Replay(tally: Tally, fade: Fade) {
   }
 
   <div class="side-by-side">
-    <Chart tally={tally} curve={fade} playhead={@seconds}/>
+    <Chart tally={tally} curve={fade} likely={likely} playhead={@seconds}/>
     <div class="replay">
       <div class="captions"><span>"What was there"</span><b>"What you saw"</b></div>
       <div class="halves">

@@ -65,7 +65,7 @@ view Findings(tally: Tally) {
       }
     </div>
     if @finding is :fading(curve) {
-      <Replay tally={tally} fade={curve}/>
+      <Replay tally={tally} fade={curve} likely={@likely}/>
       <div class="row actions">
         <button class="primary" on.click={lab.start_demo(tally.spin, curve)}>
           "Hold the snake still"

@@ -188,7 +188,7 @@ test "a curve whose direction is in doubt is too close to call, and keeps its ta
   tab = open_with(book)
   tab.click("{spin.label} results")
   expect headline(tab) == ["Too close to call"] and tab.has_text(css("hgroup"), "Another session")
-  expect figures(tab).is_empty() and tab.count(css(".curve, .replay")) == 0
+  expect figures(tab).is_empty() and tab.count(css(".curve, .shading, .swatch, .replay")) == 0
   expect not tab.is_visible("Hold the snake still") and tab.is_visible("Refine {spin.name}")
   expect tab.texts(css("tbody td:last-child")).join(" ") == drifts
   expect tab.count(css(".reading")) == 4
