@@ -4,7 +4,19 @@ svg { display: block; width: 100%; height: auto }
 text { fill: var(--muted-foreground); font-size: 13px }
 .speed { text-anchor: end; dominant-baseline: central }
 .second { text-anchor: middle }
-.arrow { font-size: 10px; text-anchor: middle; dominant-baseline: central }
+.count { font-size: 12px; text-anchor: middle; dominant-baseline: central }
+
+.swelling { color: #7fd6c2 }
+.shrinking { color: #f0a3bd }
+
+/* The outline keeps these clear of the lines that pass behind them. */
+.arrow, .count {
+  fill: currentColor;
+  stroke: var(--background);
+  stroke-width: 3;
+  stroke-linejoin: round;
+  paint-order: stroke;
+}
 
 .rule { stroke: var(--border) }
 .zero { stroke: var(--muted-foreground) }
@@ -22,6 +34,7 @@ figcaption {
   margin-top: 0.5rem;
   color: var(--muted-foreground);
   font-size: 0.8125rem;
+  text-align: center;
 
   .dot { color: var(--foreground) }
   .sample { display: inline-block; width: 31px; vertical-align: middle }
@@ -29,7 +42,8 @@ figcaption {
 }
 
 /* The picture is scaled down on a phone, so its words start larger. */
-@media (max-width: 36rem) {
+.narrow {
+  > svg { width: calc(100% + 1.5rem); max-width: none; margin-inline: -1rem -0.5rem }
   text { font-size: 20px }
-  .arrow { font-size: 13px }
+  .count { font-size: 18px }
 }

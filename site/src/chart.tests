@@ -1,7 +1,7 @@
 import test_tabs { BoundingBox, BrowserTab, css }
 import ./answer { Spin }
 import ./notebook { Notebook }
-import ./players { play_session }
+import ./players { long_measured, play_session }
 import ./plot
 import ./visitor { measured_both_ways, open_with }
 
@@ -75,6 +75,7 @@ fn speeds_at(places: [(F64, F64)], seconds: F64) -> List<F64> {
 // The likely speeds come from a separate search. The second player's curve starts below them all,
 // and the third's shading reaches well above any answer.
 test "the shading spans the likely speeds at each time, and has the curve and the axis round it" {
+  set_time_limit(120s)
   (illusion, sessions, seconds, low, high) = each(
     ([81, 49, 33, 11], 1, 4.0, 2.55, 3.66),
     ([21, 31, 21, 11], 2, 0.0, 2.6, 5.9),
@@ -100,16 +101,53 @@ test "the shading spans the likely speeds at each time, and has the curve and th
 }
 
 // The speeds of the first wait's arrows, to the nearest even tenth.
-fn arrows_at_once(tab: BrowserTab, arrow: Str) -> List<Int> {
-  at_once = marks(tab, css(".arrow", text: arrow)).filter(mark => mark.0 < 1.0)
+fn arrows_at_once(tab: BrowserTab, seen: Str) -> List<Int> {
+  at_once = marks(tab, css(".arrow.{seen}")).filter(mark => mark.0 < 1.0)
   at_once.map(mark => (mark.1 * 5.0).round().to_int_clamped() * 2).sorted()
 }
 
-test "each answer is an arrow that points toward its wait's dot" {
+// An arrow stands for one answer, unless it has a number.
+fn answers_drawn(tab: BrowserTab) -> Int {
+  numbers = tab.texts(css(".count")).filter_map(number => number.to_int())
+  tab.count(css(".arrow")) - numbers.size + numbers.sum()
+}
+
+test "each answer has an arrow that points toward its wait's dot" {
   tab = counterclockwise_chart()
-  expect tab.count(css(".arrow")) == 20
-  expect arrows_at_once(tab, "▲") == [-54, -46, -42]
-  expect arrows_at_once(tab, "▼") == [-38, -22]
+  expect answers_drawn(tab) == 20
+  expect arrows_at_once(tab, "swelling") == [-54, -46, -42]
+  expect arrows_at_once(tab, "shrinking") == [-38, -22]
+
+  // The first corner is the tip.
+  for (seen, way) in [("swelling", 1.0), ("shrinking", -1.0)] {
+    triangle = corners(tab, css(".arrow.{seen}:not(.arrow.{seen} ~ *)"))
+    expect way * (triangle[0].1 - triangle[1].1) > 0.0 and triangle[1].1 == triangle[2].1
+  }
+}
+
+test "arrows are large, and cover neither each other nor a dot, however many answers there are" {
+  set_time_limit(120s)
+  (book, answers) = if each(true, false) {
+    (measured_both_ways(), 20)
+  } else {
+    (long_measured(25), 1000)
+  }
+
+  tab = open_with(book)
+  tab.click("Clockwise results")
+  for (width, least_size, least_gap) in [(1280, 13.0, 7.0), (360, 9.5, 2.0), (320, 8.5, 1.5)] {
+    tab.resize(width, 800)
+    expect answers_drawn(tab) == answers and not tab.overflows_horizontally(css("html"))
+    arrows = tab.bounding_boxes(css(".arrow"))
+    for at, arrow in arrows {
+      expect min(arrow.width, arrow.height) >= least_size
+      expect not arrows[..at].any(other => other.overlaps(arrow))
+      for dot in tab.bounding_boxes(css(".reading")) {
+        expect (middle(dot).0 - middle(arrow).0).abs() - (dot.width + arrow.width) / 2.0
+          >= least_gap
+      }
+    }
+  }
 }
 
 test "a wait with answers on one side has no dot, and no curve is drawn" {
@@ -118,5 +156,5 @@ test "a wait with answers on one side has no dot, and no curve is drawn" {
   tab = open_with(book)
   tab.click("Clockwise results")
   expect tab.count(css(".reading")) == 3 and tab.count(css(".curve")) == 0
-  expect tab.count(css(".arrow")) == 23
+  expect answers_drawn(tab) == 23
 }

@@ -9,7 +9,11 @@ import ./session { Interruption, Session }
 import ./tally { Outcome }
 import ./wake_lock { WakeLock }
 
-pub type Screen = home | measuring(Session) | results(spin: Spin, was_discarded: Bool) | watching(Demo)
+pub type Screen =
+  | home
+  | measuring(Session)
+  | results(spin: Spin, was_discarded: Bool)
+  | watching(Demo)
 
 pub var screen = Screen.home
 

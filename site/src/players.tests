@@ -1,5 +1,6 @@
 // Made-up players, for the other tests to use.
 import json
+import random
 import ./answer { Answer, Motion, Reply, Spin, Trial, Wait }
 import ./notebook { Notebook }
 import ./tally { Outcome }
@@ -36,6 +37,19 @@ pub fn play_session(
   }
 
   panic("the session didn't end")
+}
+
+// Fifty clockwise sessions, which have about 1,000 answers. The player's judgment is out by up to
+// `wobble` either way.
+pub fn long_measured(wobble: Int) -> Notebook {
+  var rng = random.new(1), book = Notebook()
+  while book.tally(:clockwise).finished_sessions < 50 {
+    trial = book.tally(:clockwise).next_trial(rng.below(12))
+    illusion = [81, 49, 33, 11].map(speed => speed + rng.below(2 * wobble + 1) - wobble)
+    _ = record_reply(edit book, trial.reply(:clockwise, seen_by(illusion, trial)))
+  }
+
+  book
 }
 
 // The first `count` answers of a clockwise session, in the text that the page saved before it had
