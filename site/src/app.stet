@@ -3,6 +3,7 @@ import site
 import widgets/dialog
 import ./answer { Spin }
 import ./bracket
+import ./candidates
 import ./demo { Demo }
 import ./demo_stage { DemoStage }
 import ./home { Home }
@@ -42,6 +43,9 @@ claim never uses Notebook.new except [lab.saved]
 
 // No screen finds a speed by itself, where it could mix the answers of two spins or two waits.
 claim never uses bracket.find except [Tally.bracket_at]
+
+// Nor does one give a range for anything but a whole tally's answers.
+claim never uses candidates.find except [Tally.likely]
 
 // A session is only ever told the clock's time, so staring can't be made up or a gap hidden.
 claim before Session.new(_, _, now) { was_read_from_clock(now) }

@@ -2,7 +2,6 @@
 // that cancels it, and has the same units: tenths of a percent a second, where shrinking is
 // negative.
 import ./answer { Drift, Motion, Wait }
-import ./candidates
 import ./tally { Tally }
 
 // The half-lives that the waits can tell apart, in tenths of a second.
@@ -45,7 +44,7 @@ pub fn find(tally: Tally) -> Finding {
   }
 
   // Nor one that's in doubt, because a likely candidate starts at zero or goes the other way.
-  claim if result is :fading(curve) { candidates.find(tally.answers).all_go(curve.motion()) }
+  claim if result is :fading(curve) { tally.likely().all_go(curve.motion()) }
 
   // It's fitted to the speed that was found at each wait, and to nothing else.
   claim before judge(fitted) {
@@ -68,7 +67,7 @@ pub fn find(tally: Tally) -> Finding {
 
   finding = judge(points)
   :fading(curve) = finding else return finding
-  if candidates.find(tally.answers).all_go(curve.motion()) { finding } else { :too_close }
+  if tally.likely().all_go(curve.motion()) { finding } else { :too_close }
 }
 
 // Rounding can't hide a speed that has grown by over a quarter.
@@ -82,13 +81,9 @@ pub fn Fade.motion(self) -> Motion {
 
 pub fn Fade.half_life_seconds(self) -> F64 { F64(@half_life) / 10.0 }
 
-// The seconds until only a tenth of the speed is left.
-pub fn Fade.lifetime(self) -> F64 { @half_life_seconds() * F64(10).log2() }
-
-// The lifetime that goes with a half-life, to the nearest second.
-pub fn whole_lifetime(half_life: Int) -> Int {
-  Fade { speed: 1.0, half_life }.lifetime().round().to_int_clamped()
-}
+// The time until only a tenth of the speed is left, which is 3.32193 half-lives, to the nearest
+// second.
+pub fn whole_lifetime(half_life: Int) -> Int { (half_life * 332_193 + 500_000) / 1_000_000 }
 
 pub fn Fade.speed_at(self, seconds: F64) -> F64 {
   @speed * (-seconds / @half_life_seconds()).exp2()

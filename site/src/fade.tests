@@ -11,7 +11,13 @@ test "speeds that halve every two seconds are fitted exactly, in either directio
   :fading(fade) = judged([80.0 * sign, 40.0 * sign, 20.0 * sign, 5.0 * sign]) else panic("no curve")
   expect fade.half_life == 20 and fade.speed.is_near(80.0 * sign, 0.001)
   expect fade.motion() == if sign > 0.0 { :swelling } else { :shrinking }
-  expect fade.lifetime().is_near(6.644, 0.001)
+}
+
+test "every half-life's lifetime is the nearest second to when a tenth is left" {
+  for half_life in shortest_half_life..=longest_half_life {
+    (fade, lifetime) = (Fade { speed: 10.0, half_life }, F64(whole_lifetime(half_life)))
+    expect fade.speed_at(lifetime - 0.5) > 1.0 > fade.speed_at(lifetime + 0.5)
+  }
 }
 
 test "the growth is the speed added up over time" {

@@ -35,6 +35,7 @@ pub fn Notebook.record(edit self, given: Answer) -> Outcome {
 }
 
 pub fn Notebook.record_check(edit self, given: Check) -> Outcome {
+  claim result == :discarded or @tally(given.spin).answers == (old self).tally(given.spin).answers
   claim identical(@tally(given.spin.opposite()), (old self).tally(given.spin.opposite()))
 
   match given.spin {

@@ -80,6 +80,17 @@ test "a notebook is read from the text that a browser has saved" {
   }
 }
 
+test "saved checks are read back, unless they're in the wrong tally or a session has two misses" {
+  var book = Notebook()
+  play_session(edit book, :clockwise, [81, 49, 33, 11], slips: [5], up_to: 5)
+  saved = json.encode(book)
+  expect json.try_decode<Notebook>(saved) == book
+  miss = json.encode(book.tally(:clockwise).checks()[0])
+  for wrong in ["{miss},{miss}", miss.replace("clockwise", "counterclockwise")] {
+    expect json.try_decode<Notebook>(saved.replace(miss, wrong)) is none
+  }
+}
+
 test "a saved notebook isn't read if its tallies have changed places" {
   (right, left) = (json.encode(Tally(:clockwise)), json.encode(Tally(:counterclockwise)))
   expect json.try_decode<Notebook>("\{\"clockwise\":{right},\"counterclockwise\":{left}}")

@@ -22,7 +22,7 @@ test "any curve's motion is told as a change in its own direction, once it has b
 // Each large figure with the range that's under it, or nothing if there's no curve.
 fn figures_and_ranges(tally: Tally) -> List<(Text, Text)> {
   :fading(curve) = fade.find(tally) else return []
-  likely = candidates.find(tally.answers)
+  likely = tally.likely()
   [
     (first_speed(tally) else "", likely_speed(tally, likely) else ""),
     (half_life(curve), likely_half_life(curve, likely)),

@@ -34,7 +34,7 @@ nav {
 
   dt, dd { margin: 0; color: var(--muted-foreground); font-size: 0.8125rem }
 
-  .range { color: var(--primary-text) }
+  .range { color: var(--primary-text); text-wrap: balance }
 
   dt + dd {
     color: var(--foreground);

@@ -48,7 +48,7 @@ pub view Results(spin: Spin, was_discarded: Bool) {
 
 view Findings(tally: Tally) {
   live finding = fade.find(tally)
-  live likely = candidates.find(tally.answers)
+  live likely = tally.likely()
 
   <div class="findings">
     <div class="verdict">

@@ -2,6 +2,7 @@
 import json { Json }
 import ./answer { Answer, Check, Motion, Spin, Trial, Wait, max_drift }
 import ./bracket { Bracket }
+import ./candidates { Likely }
 import ./staircase
 
 // A session asks this many times at each wait. It asks a few more times at a wait whose answers
@@ -22,12 +23,37 @@ pub type Tally {
   pub readonly spin: Spin,
   pub readonly answers: List<Answer>,
   pub readonly finished_sessions: Size,
-  session_start: Size,  // The answers from here on belong to a session that isn't finished.
-  finished_checks: List<Check> = [],
-  session_checks: List<Check> = [],
+  // The answers from here on belong to a session that isn't finished.
+  pub readonly session_start: Size,
+  pub readonly finished_checks: List<Check> = [],
+  pub readonly session_checks: List<Check> = [],
 }
   claim every given in @answers { given.spin == @spin }
   claim @session_start <= @answers.size
+  claim every given in @finished_checks { given.spin == @spin }
+  claim every given in @session_checks { given.spin == @spin }
+
+  // No session that's kept has two misses.
+  claim @session_checks.count(given => given.seen != given.shown) <= 1
+
+  // No change, even one that's added later, takes anything from a finished session, and only a
+  // check can take anything from the unfinished one.
+  claim every pub method { keeps_finished_sessions(old self, self) }
+  claim every pub method except [record_check] {
+    begins_with(@answers, old @answers) and begins_with(@all_checks(), old @all_checks())
+  }
+
+spec fn keeps_finished_sessions(earlier: Tally, later: Tally) -> Bool {
+  begins_with(later.answers[..later.session_start], earlier.answers[..earlier.session_start])
+    and begins_with(later.finished_checks, earlier.finished_checks)
+    and later.finished_sessions >= earlier.finished_sessions
+}
+
+spec fn begins_with<T: Equal>(whole: [T], start: [T]) -> Bool {
+  start.size <= whole.size and whole[..start.size] == start
+}
+
+spec fn Tally.all_checks(self) -> [Check] { @finished_checks + @session_checks }
 
 pub Tally is Json
 
@@ -52,6 +78,12 @@ pub fn Tally.bracket_at(self, wait: Wait) -> Bracket? {
   bracket.find(@answers_at(wait))
 }
 
+pub fn Tally.likely(self) -> Likely {
+  claim result == candidates.find(@answers)
+
+  candidates.find(@answers)
+}
+
 // How many answers the unfinished session has.
 pub fn Tally.session_size(self) -> Int { @answers.size - @session_start }
 
@@ -63,6 +95,15 @@ pub fn Tally.checks(self) -> List<Check> { @finished_checks + @session_checks }
 // The waits are asked in rounds, so that tiring eyes affect them all alike. `roll` is a random
 // number, which picks among those that are left in this round, or among the checks that are left.
 pub fn Tally.next_trial(self, roll: Size) -> Trial {
+  // A check is asked just when one is owed, and has the 4-second wait and a drift of 25% a second.
+  claim result.is_check == (@session_checks.size < min(@session_size() / 4, 4))
+  claim if result.is_check { result.wait.seconds == 4 and result.drift.abs() == 250 }
+
+  // Any other drift rests on the answers at its wait, and on nothing else.
+  claim if not result.is_check {
+    result.drift == staircase.next_drift(@spin, @answers.filter(given => given.wait == result.wait))
+  }
+
   checks = @possible_checks()
   if not checks.is_empty() {
     drift = if checks[roll % checks.size] == :swelling { max_drift } else { -max_drift }
@@ -78,6 +119,7 @@ pub fn Tally.next_trial(self, roll: Size) -> Trial {
 pub fn Tally.record(edit self, given: Answer) -> Outcome {
   proved require given.spin == @spin
   claim @spin == old @spin and @answers == old @answers + [given]
+  claim result != :discarded
 
   @answers.push(given)
   @finish_if_done()
@@ -85,6 +127,21 @@ pub fn Tally.record(edit self, given: Answer) -> Outcome {
 
 pub fn Tally.record_check(edit self, given: Check) -> Outcome {
   proved require given.spin == @spin
+  claim @spin == old @spin
+
+  // A session is discarded just at its second miss, and then only its own answers and checks go.
+  spec counts = old @possible_checks().has(given.shown)
+  spec misses = (old @session_checks + [given]).count(check => check.seen != check.shown)
+  claim (result == :discarded) == (counts and misses == 2)
+  claim if result == :discarded {
+    @answers == old @answers[..@session_start] and @all_checks() == old @finished_checks
+  }
+
+  // Otherwise a check changes no answer.
+  claim if result != :discarded {
+    @answers == old @answers
+      and @all_checks() == old @all_checks() + if counts { [given] } else { [] }
+  }
 
   // Another tab has had this check already, and may even have ended its session.
   if not @possible_checks().has(given.shown) { return :goes_on }
