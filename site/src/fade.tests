@@ -1,6 +1,7 @@
 import random
 import ./notebook { Notebook }
 import ./players { measured_at, play_session, record_reply, seen_by }
+import ./range
 
 fn judged(speeds: [F64]) -> Finding {
   judge(Wait.all.map(wait => Point { seconds: F64(wait.seconds), speed: speeds[Int(wait)] }))
@@ -115,7 +116,7 @@ test "a wait with answers on one side only leaves no curve" {
 // Each player's judgment wobbles by up to 1.5% a second, and one press in 25 is the wrong key.
 test "one session measures four in five unsteady players fairly" {
   truth = Fade { speed: 60.0, half_life: 40 }
-  var rng = random.new(7), fair = 0
+  var rng = random.new(7), fair = 0, curves = 0, covered = 0
   for _ in 0..200 {
     var book = Notebook()
     while book.tally(:clockwise).finished_sessions == 0 {
@@ -136,7 +137,33 @@ test "one session measures four in five unsteady players fairly" {
     if find(tally) is :fading(fade) and 40.0 < fade.speed < 80.0 and 20 <= fade.half_life <= 80 {
       fair += 1
     }
+
+    :fading(curve) = find(tally) else continue
+    ends = range.of_half_life(curve, tally.likely())
+    curves += 1
+    if (ends.low else 0) <= truth.half_life <= (ends.high else 200) { covered += 1 }
   }
 
   expect fair >= 160
+
+  // The range of the half-life has the true one at least as often.
+  expect 5 * covered >= 4 * curves
+}
+
+// It was one in seven before there were checks, and a guesser passes those 5 times in 16.
+test "pressing keys at random earns a curve in under one session of twenty" {
+  set_time_limit(120s)
+  var rng = random.new(7), curves = 0
+  for _ in 0..2000 {
+    var book = Notebook()
+    loop {
+      trial = book.tally(:clockwise).next_trial(rng.below(12))
+      reply = trial.reply(:clockwise, Motion.all[rng.below(2)])
+      if record_reply(edit book, reply) != :goes_on { break }
+    }
+
+    if find(book.tally(:clockwise)) is :fading(_) { curves += 1 }
+  }
+
+  expect curves < 100
 }

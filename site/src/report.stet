@@ -67,8 +67,8 @@ pub fn explanation(finding: Finding, spin: Spin) -> Text {
       + "leave the eye."
     :scattered => "The four speeds don’t follow a steady fading. Another session adds to these "
       + "answers, and may settle them."
-    :too_close => "These answers fit no illusion at all, or one that goes the other way, nearly as "
-      + "well. Another session adds to them, and may settle it."
+    :too_close => "Having no illusion, or one that goes the other way, would explain your answers "
+      + "nearly as well. Another session adds to them, and may settle it."
     :fading(fade) if fade.motion() == spin.aftereffect => "That motion was never on the screen. "
       + "It was your own vision, leaning against the {spin.name} spin."
     :fading(_) => "That’s the opposite of what most people see after a {spin.name} spin. Another "

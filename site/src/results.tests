@@ -1,6 +1,6 @@
 import json
 import test_tabs { BrowserTab, css }
-import ./answer { Answer, Spin }
+import ./answer { Answer, Spin, Wait }
 import ./fade
 import ./notebook { Notebook }
 import ./players { measured_at, play_session, saved_before_checks }
@@ -102,6 +102,19 @@ test "a session from before there were checks gets ranges, which stop at the can
   tab.click("Clockwise results")
   expect tab.texts(css(".status-line")) == ["20 answers in 1 session"]
   expect figures(tab).join(", ") == large and ranges(tab).join(", ") == likely
+}
+
+// Only a start of 6.0 fits. It's down to exactly 3.0 after 4 seconds if its half-life is 4.0, and
+// after 8 seconds if that's 8.0. This is on the page, to try the browser's own arithmetic.
+test "a curve that a drift cancels exactly explains neither answer" {
+  var book = Notebook()
+  for wait in Wait.all[..] + Wait.all {
+    (low, high) = [(-61, -59), (-54, -38), (-46, -30), (-30, -14)][Int(wait)]
+    _ = book.record(Answer { spin: :clockwise, wait, drift: low, seen: :shrinking })
+    _ = book.record(Answer { spin: :clockwise, wait, drift: high, seen: :swelling })
+  }
+
+  expect ranges(results_of(book)) == ["likely 6.0 to 6.0", "likely 4.1 to 7.9", "likely 14 to 26"]
 }
 
 // This illusion peaks late, so its curve starts well above the speed that was measured at first.
