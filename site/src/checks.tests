@@ -1,4 +1,5 @@
 // The easy questions that catch guessing, as a player meets them.
+import json
 import test_tabs { BrowserTab, becomes_true, css, open_tab, role, wait }
 import ./answer { Wait }
 import ./notebook { Notebook }
@@ -165,4 +166,20 @@ test "when two tabs miss the same second check, only that session is lost" {
 
   expect first.texts(role(:alert)) == [notice] and progress(second) == "Clockwise · 1 of 24"
   expect saved_in(second) == before
+}
+
+test "a question is dropped if another tab discards the answers that chose its drift" {
+  var book = Notebook()
+  play_session(edit book, :clockwise, steady, slips: [5], up_to: 7)
+  tab = open_with(book)
+  tab.click("Continue clockwise")
+  wait_for_question(tab)
+  play_session(edit book, :clockwise, steady, slips: [10])
+  tab.store(:local, "notebook", json.encode(book))
+  tab.press("up")
+  expect tab.texts(css("h2")) == ["You left the page"] and saved_in(tab) == Notebook()
+
+  tab.click("Stare again")
+  answer_ordinary(tab, 1)
+  expect saved_in(tab).tally(:clockwise).answers.map(it => Int(it.drift)) == [-22]
 }

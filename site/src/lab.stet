@@ -15,10 +15,15 @@ pub type Screen =
   | results(spin: Spin, was_discarded: Bool)
   | watching(Demo)
 
+// Twelve rolls divide evenly among the four, three or two waits or checks that are left.
+const rolls = 12
+
 pub var screen = Screen.home
 
 // The screens say when a save has failed, since Stet's own notice would hide the answer buttons.
-live saved = storage.slot("notebook", Notebook(), shows_notice: false)
+live saved =
+  storage.slot("notebook", Notebook(), shows_notice: false, on.outside_change: drop_stale_trial())
+
 pub live notebook = @saved.value
 pub live is_unsaved = @saved.has_failed
 pub live is_unreadable = @saved.is_unreadable
@@ -107,8 +112,16 @@ fn plan_next_trial() {
   if edit @screen is :measuring(session) { session.plan(trial) }
 }
 
-// Twelve rolls divide evenly among the four, three or two waits or checks that are left.
-fn next_trial(spin: Spin) -> Trial { @notebook.tally(spin).next_trial(Random.below(12)) }
+// If another tab has just ended this session, its question may rest on answers that were discarded.
+// Resuming plans a new one.
+fn drop_stale_trial() {
+  :measuring(session) = @screen else return
+  tally = @notebook.tally(session.spin)
+  possible = List.filled_by(rolls, roll => tally.next_trial(roll))
+  if tally.questions_asked() == 0 and not possible.has(session.trial) { pause(:left_page) }
+}
+
+fn next_trial(spin: Spin) -> Trial { @notebook.tally(spin).next_trial(Random.below(rolls)) }
 
 // Unlike a frame's own time, the clock keeps going while the device sleeps.
 fn now() -> Int { Clock.now().ms() }
