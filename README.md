@@ -30,6 +30,7 @@ While the saved text can't be read, the first screen and the results warn "Your 
 - A speed belongs to the start of the rings' one second. So if you judge the whole second, the first speed may read low, by about 15% at a half-life of 2 seconds.
 - The curve is a least-squares exponential through the four speeds, and is a projection past 8 seconds. The lifetime is when a tenth of it is left.
 - There's no curve if the speeds are tiny or erratic, or if the last is over a quarter faster than the first. Nor is there one unless it starts within a third of the speed at 0 seconds, above or below. Exactly a third is within, and they're compared before rounding. The table and the chart's dots stay.
+- Each answer has an arrow on the chart, beside its wait's dot. Answers that would cover each other share one arrow at their average, with their number. On a phone the chart is taller.
 - It's a toy and not an instrument. Five answers a wait give a rough figure, and the page can't tell where you're looking.
 
 A pause is the Pause button or key, a hidden tab, leaving the window, 8 seconds without an answer, or over 0.3 seconds without a frame. A reload starts afresh too. A fresh stare is 20 seconds, where the usual one between questions is 8.
@@ -40,17 +41,17 @@ A pause is the Pause button or key, a hidden tab, leaving the window, 8 seconds 
 - A check measures nothing, and isn't counted in "20 answers". The results say how many were right, over that direction's kept sessions, finished or not. Erasing a direction erases its checks.
 - A session's second miss ends it, and discards its answers and checks, so its direction is as it was before the session began. Leaving or reloading doesn't forget a miss.
 - That direction's results then open with a notice, until you leave them. Switching to the other direction's tab counts as leaving.
-- A session is owed one check for every four answers, up to four, so one that was left unfinished before there were checks catches up first. If two tabs ask the same check, only the first reply counts.
-- **A lucky guesser can still pass.** Random keys miss at most one check in 5 sessions of 16.
+- A session is owed one check for every four answers, up to four, so one that was left unfinished before there were checks catches up first. If two tabs ask the same check, only the first reply counts. If another tab ends the session, a question that was left over from it is paused and replaced.
+- **A lucky guesser can still pass.** Random keys get through the checks in 5 sessions of 16, and earn a curve in about one of 25.
 
 ### Ranges
 
-**The ranges are a rough guide,** and not confidence intervals.
+**The ranges are a rough guide,** and not confidence intervals. For simulated players who wobble and slip, one session's range has the true half-life nearly nine times in ten.
 
 - The candidates are all curves with a start from −25.0 to +25.0% a second and a half-life from 0.5 to 20.0 seconds, in steps of a tenth. One explains an answer if its speed at that wait, plus the drift, goes the way you said. A sum of exactly zero explains neither answer.
 - A candidate is likely if it explains at most one fewer of the direction's answers than the best one does, and one more for each full 40 answers. Contradictory answers count too, and so do those from before there were checks.
 - The ranges of Speed and Half-life run from the lowest likely candidate to the highest, stretched if need be to include the figure. Lifetime's follows from Half-life's. A range that reaches a limit of the candidates gives only its other end, and one that reaches both is "not pinned down". A speed has no sign, so its only limit is 25.0.
-- The chart is shaded from the lowest likely candidate to the highest at each time, stretched to include the curve.
+- The chart is shaded from the lowest likely candidate to the highest at each time, stretched to include the curve. Its axis makes room for the shading.
 - If there would be a curve, but a likely candidate starts at zero or goes the other way, it's "Too close to call", and there's none. The table and the dots stay.
 
 ## The rules, and what's proved
@@ -60,13 +61,13 @@ The claims in app.stet cover every handler, action and task, including any that'
 ### The two directions are tallied separately
 
 **Proved** (notebook, tally, app):
-- A tally holds only answers from its own direction. Recording an answer adds it to that tally, and neither recording nor erasing changes the other one. No method of a notebook can change both.
-- The page records an answer only if a session has just counted it, with that session's spin. It erases a tally only after a yes to a question that names that direction.
-- The page saves only through `save_answer` and `erase_answers` in lab.stet, and makes a blank notebook only as the default for when none can be read.
+- A tally holds only answers and checks from its own direction. Recording an answer adds it to that tally, and neither recording nor erasing changes the other one. No method of a notebook can change both.
+- The page records an answer or a check only if a session has just counted it, with that session's spin. It erases a tally only after a yes to a question that names that direction.
+- The page saves only through `save_answer`, `save_check` and `erase_answers` in lab.stet, and makes a blank notebook only as the default for when none can be read.
 
-**Checked at run time:** a saved notebook that has an answer in the wrong tally isn't read.
+**Checked at run time:** a saved notebook that has an answer or a check in the wrong tally isn't read.
 
-**Only tested:** that those two one-line functions do nothing but record and erase, that a counted answer is saved and saved just once, that another tab's answers are kept, and that each button and screen has the right direction. So is the warning that a save has failed. If two tabs save within a few milliseconds, the browser can lose one of the changes, and a browser that crashes can lose its last minute of saves.
+**Only tested:** that those three one-line functions do nothing but record and erase, that a counted answer is saved and saved just once, that another tab's answers are kept, and that each button and screen has the right direction. So is the warning that a save has failed. If two tabs save within a few milliseconds, the browser can lose one of the changes, and a browser that crashes can lose its last minute of saves.
 
 ### A canceling speed is reported only when answers have fallen on both sides of it
 
@@ -84,7 +85,7 @@ The claims in app.stet cover every handler, action and task, including any that'
 **Proved** (session, fresh_stare, timetable, picture, lab, app):
 - For any order of frames, pauses and answers, an answer counts only after 20 seconds of staring since the last pause or gap between frames. Every method of a session, even a new one, can add staring only by the time between two close frames of the snake. Nor can one skip or shorten the wait or the rings, or change their question, short of a pause.
 - The first stare and any after a pause last 20 seconds, the others 8, the wait its 0, 2, 4 or 8, and the rings 1. Each ends at the first frame after its time, so it can run up to 0.3 seconds over.
-- An answer counts just when the question is open, is less than 8 seconds old, and has had a frame in the last 0.3 seconds. It closes the question, and has the wait that was timed and the drift that was shown. A frame pauses a session only after a gap, or at the 8-second limit.
+- An answer counts just when the question is open, is less than 8 seconds old, and has had a frame in the last 0.3 seconds. It closes the question, and has the wait that was timed and the drift that was shown. A check is timed in the same way, and keeps just its drift's direction. A frame pauses a session only after a gap, or at the 8-second limit.
 - While the time counts as staring, the picture to paint is the snake, turning the session's way at one and a half turns a second, and by less than half a turn between frames, so it can't seem to go backward. The rings in it grow at the drift that's saved. These two allow for rounding, and cover a session of up to a year.
 - The page tells a session only times that it has read from the clock. Its `pause` always leaves a session paused, and its `start_session` and `resume` begin with no staring.
 
@@ -104,11 +105,40 @@ The claims in app.stet cover every handler, action and task, including any that'
 
 **Only tested:** that both screens which can say "Not measured yet" warn just while the text can't be read. That's tried with some twenty damaged texts, with another tab's saves, and with a save that fails.
 
+### No speed, curve, range or next drift rests on a check, or on a discarded answer
+
+**Proved** (session, tally, notebook, discarding, app):
+- The reply to a check is never recorded as an answer, nor an answer as a check. A check adds no answer to a tally, and a discarded session leaves none in it.
+- A tally finds its speeds, its curve, its likely candidates and each ordinary question's drift from its answers, and from no check. The page finds likely candidates in no other way.
+
+**Only tested:** that the page asks the question that the newest tally gives, and replaces one whose session another tab has ended. So is that the screen shows each direction's own findings.
+
+### A session is discarded just when it has two misses, and takes no other session's answers
+
+**Proved** (tally, discarding):
+- Whatever is rolled and pressed, a session's checks are its 5th, 10th, 15th and 20th questions, with the 4-second wait and a drift of 25% a second. One that's owed a check always asks it next.
+- A session is discarded just at its second miss, which leaves the whole tally as it was before the session began. For one that began before there were checks, or that two tabs share, just its own answers and checks go.
+- No method of a tally, even a new one, takes anything from a finished session, and only recording a check can take anything from an unfinished one. Erasing replaces the whole tally.
+
+**Checked at run time:** a saved notebook whose unfinished session has two misses isn't read.
+
+**Only tested:** that two checks go each way, in shuffled order, that a miss outlasts a reload, that the page ends the session and shows the notice, and the line "Checks: 3 of 4 right".
+
+### Every range includes the figure above it
+
+**Proved** (range, fade):
+- The ends of each range that's worked out include the measured first speed, the curve's half-life, or its lifetime in whole seconds.
+- There's a curve only if all the likely candidates that were found go its way.
+
+**Only tested:** finding the likely candidates, which is compared with a slow model that puts every answer to every candidate. So are that a range is no wider or narrower than they make it, its wording and its place under its figure, and the chart's shading.
+
 ### The rest
 
-It's proved that each drift moves against the last answer, until it reaches its limit of 25% a second. The order of the waits, and how many questions a session asks, are only tested.
+It's proved that each drift moves against the last answer, until it reaches its limit of 25% a second. The order of the waits, and how many ordinary questions a session asks, are only tested.
 
 The replay and everything that's painted are only tested. Those tests measure the motion and the direction of turning in the canvas's pixels, and read the chart against its own axes. The session's layout is tested in windows from 320 by 256 up. Keeping a phone's screen awake is tested against a fake of the browser's lock.
+
+The arrows are tested with 1,000 answers, on a phone too. Speed is only measured by hand, with `stet profile`: with 1,000 answers the results opened in 0.2 seconds, and a frame of the replay took 6 milliseconds.
 
 ## The code
 
@@ -116,8 +146,8 @@ It's all in site/src.
 
 | | |
 |-|-|
-| Rules | answer, bracket, staircase, tally, notebook, session, fade, demo |
-| Proofs about sessions, which never run | fresh_stare, timetable |
+| Rules | answer, bracket, staircase, tally, notebook, session, fade, candidates, range, demo |
+| Proofs about sessions, which never run | fresh_stare, timetable, discarding |
 | What to show, as plain values | picture, plot, report |
 | State | lab, wake_lock |
 | Views | app, home, stage, demo_stage, results, chart, replay, save_warning |
