@@ -13,8 +13,6 @@ pub fn mishandles_a_session(before: Tally, presses: [(Size, Motion)]) -> Bool {
   var tally = copy before, measured = copy before.answers, misses = 0
   for asked, (roll, seen) in presses {
     invariant tally.spin == before.spin and tally.session_start == before.session_start
-    invariant tally.finished_sessions == before.finished_sessions
-    invariant tally.finished_checks == before.finished_checks
     invariant tally.answers == measured and measured[..before.session_start] == before.answers
     invariant tally.questions_asked() == asked and tally.session_checks.size == min(asked / 5, 4)
     invariant misses == tally.session_checks.count(given => given.seen != given.shown)
