@@ -106,9 +106,10 @@ test "a curve is put to the test after the spin that it was measured with" {
   expect (turn_during(tab, 250ms) - degrees).abs() <= 10
 }
 
+// Each answer is given twice, or so slow a curve would be too close to call.
 test "a snake that moved only a little isn't said to have not changed" {
   var book = Notebook()
-  for delay in Wait.all {
+  for delay in Wait.all[..] + Wait.all {
     (low, high) = if delay == :at_once { (-10, -2) } else { (-2, 2) }
     _ = book.record(Answer { spin: :clockwise, wait: delay, drift: low, seen: :shrinking })
     _ = book.record(Answer { spin: :clockwise, wait: delay, drift: high, seen: :swelling })
