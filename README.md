@@ -12,7 +12,7 @@ It's written in Stet, whose pages are experimental. It has been tried only in Ch
 ## Using it
 
 - **See the illusion first** is one stare, after which the snake stops dead.
-- **Measure** a direction of spin, which takes about six minutes. Look the snake in the eye. It stops, and after a wait of 0, 2, 4 or 8 seconds some rings drift for one second. At the question mark, press ↑ if they seemed to swell or ↓ if they seemed to shrink, or use the buttons. Escape or P pauses.
+- **Measure** a direction of spin, which takes about six minutes. Look the snake in the eye. It stops, and after a wait of 0, 2, 4 or 8 seconds some rings drift for one second. At the question mark, press ↑ if they seemed to swell or ↓ if they seemed to shrink, or use the buttons. Wrong key? Press the other within two seconds. Escape or P pauses.
 - **The results** have your fading curve, its speed, half-life and lifetime with a likely range for each, and a replay of what you saw.
 - **Hold the snake still** is one more stare, after which the snake really moves against your curve. If the curve is right, it looks still.
 
@@ -34,6 +34,16 @@ While the saved text can't be read, the first screen and the results warn "Your 
 - It's a toy and not an instrument. Five answers a wait give a rough figure, and the page can't tell where you're looking.
 
 A pause is the Pause button or key, a hidden tab, leaving the window, 8 seconds without an answer, or over 0.3 seconds without a frame. A reload starts afresh too. A fresh stare is 20 seconds, where the usual one between questions is 8.
+
+### Changing an answer
+
+- For 2 seconds after an answer, the opposite key or button changes it, once. Exactly 2 seconds is too late. That button stays enabled, but isn't highlighted. The same key again, or one that's being held down, does nothing and doesn't use up the change.
+- The answer is saved as it's given, and the change as it's made. The results and the next drifts are then just as if you'd given the changed answer in the first place.
+- The stare and the progress carry on as they were. The line under the disc says "Changed to swelling." or "Changed to shrinking." for 2 seconds.
+- A check can be changed too, since nothing marks it. That can take back a first miss, or make a miss, and a second one discards the session.
+- If the changed answer completes the session, the results open. The keys do nothing there, so **an answer that opens the results can't be changed.** That's a session's last answer, or its second miss.
+- Any pause ends the 2 seconds, since nothing counts after one until there's been a fresh stare. So does leaving or reloading.
+- If another tab has changed that direction's tally in the meantime, the answer stands, and the line doesn't say "Changed".
 
 ### Checks
 
