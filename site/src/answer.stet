@@ -7,6 +7,10 @@ pub table Motion | label: Str {
   shrinking      | "Shrinking"
 }
 
+pub fn Motion.opposite(self) -> Motion {
+  if self == :swelling { :shrinking } else { :swelling }
+}
+
 // The snake coils outward clockwise. Turned clockwise, it seems to pour into its center, and the
 // aftereffect goes the other way.
 pub table Spin     | label: Str         | aftereffect: Motion {
@@ -46,6 +50,28 @@ pub data Check { spin: Spin, shown: Motion, seen: Motion }
 pub fn Check.is_miss(self) -> Bool { @seen != @shown }
 
 pub type Reply = answer(Answer) | check(Check)
+
+pub fn Reply.spin(self) -> Spin {
+  match self {
+    :answer(given) => given.spin
+    :check(given) => given.spin
+  }
+}
+
+pub fn Reply.seen(self) -> Motion {
+  match self {
+    :answer(given) => given.seen
+    :check(given) => given.seen
+  }
+}
+
+// The other reply to the same question.
+pub fn Reply.opposite(self) -> Reply {
+  match self {
+    :answer(given) => :answer(Answer { ..given, seen: given.seen.opposite() })
+    :check(given) => :check(Check { ..given, seen: given.seen.opposite() })
+  }
+}
 
 pub fn Trial.reply(self, spin: Spin, seen: Motion) -> Reply {
   if not @is_check {

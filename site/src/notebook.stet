@@ -1,6 +1,6 @@
 // Everything that the page saves: one tally for each direction of spin.
 import json { Json }
-import ./answer { Answer, Check, Spin }
+import ./answer { Answer, Check, Reply, Spin }
 import ./tally { Outcome, Tally }
 
 pub type Notebook { clockwise: Tally, counterclockwise: Tally }
@@ -41,6 +41,14 @@ pub fn Notebook.record_check(edit self, given: Check) -> Outcome {
   match given.spin {
     :clockwise => @clockwise.record_check(given)
     :counterclockwise => @counterclockwise.record_check(given)
+  }
+}
+
+// `before` is the notebook as it was just before the reply that's being changed.
+pub fn Notebook.change_reply(edit self, before: Notebook, changed: Reply) -> Outcome? {
+  match changed.spin() {
+    :clockwise => @clockwise.change_reply(before.clockwise, changed)
+    :counterclockwise => @counterclockwise.change_reply(before.counterclockwise, changed)
   }
 }
 

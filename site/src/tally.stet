@@ -1,6 +1,6 @@
 // All the answers that have been given after one direction of spin, and what's left to ask.
 import json { Json }
-import ./answer { Answer, Check, Motion, Spin, Trial, Wait, max_drift }
+import ./answer { Answer, Check, Motion, Reply, Spin, Trial, Wait, max_drift }
 import ./bracket { Bracket }
 import ./candidates { Likely }
 import ./staircase
@@ -36,10 +36,10 @@ pub type Tally {
   // No session that's kept has two misses.
   claim @session_checks.count(given => given.seen != given.shown) <= 1
 
-  // No change, even one that's added later, takes anything from a finished session, and only a
-  // check can take anything from the unfinished one.
+  // No method, even one that's added later, takes anything from a finished session, and only a
+  // check or a changed reply can take anything from the unfinished one.
   claim every pub method { keeps_finished_sessions(old self, self) }
-  claim every pub method except [record_check] {
+  claim every pub method except [record_check, change_reply] {
     begins_with(@answers, old @answers) and begins_with(@all_checks(), old @all_checks())
   }
 
@@ -153,6 +153,26 @@ pub fn Tally.record_check(edit self, given: Check) -> Outcome {
 
   @session_checks.push(given)
   @finish_if_done()
+}
+
+// Puts `changed` in place of its opposite, which was recorded when the tally was `before`. Returns
+// none if that reply ended its session, or if another tab has changed the tally since.
+pub fn Tally.change_reply(edit self, before: Tally, changed: Reply) -> Outcome? {
+  proved require before.spin == @spin and changed.spin() == @spin
+
+  var expected = copy before
+  if expected.record_reply(changed.opposite()) != :goes_on or self != expected { return none }
+  self = before
+  @record_reply(changed)
+}
+
+fn Tally.record_reply(edit self, reply: Reply) -> Outcome {
+  proved require reply.spin() == @spin
+
+  match reply {
+    :answer(given) => @record(given)
+    :check(given) => @record_check(given)
+  }
 }
 
 fn Tally.finish_if_done(edit self) -> Outcome {

@@ -121,3 +121,52 @@ test "whatever is pressed, just the sessions with two misses are lost" (seed: u3
       == (kept + current).filter(it => it is :check(_))
   }
 }
+
+test "a player who changes every slip has the notebook of one who never slips" (
+  seed: u32,
+  spin: Spin,
+) {
+  var rng = random.new(seed), careful = Notebook(), hasty = Notebook()
+  for _ in 0..60 {
+    trial = careful.tally(spin).next_trial(rng.below(12))
+    key = rng.below(2)
+    (meant, slip) = (trial.reply(spin, Motion.all[key]), trial.reply(spin, Motion.all[1 - key]))
+    before = hasty
+    if record_reply(edit hasty, slip) == :goes_on {
+      expect hasty.change_reply(before, meant) == record_reply(edit careful, meant)
+    } else {
+      // A slip that ends its session stands.
+      expect hasty.change_reply(before, meant) is none
+      _ = record_reply(edit careful, slip)
+    }
+
+    expect hasty == careful
+  }
+}
+
+test "an answer isn't changed once another tab has added to its tally, ended its session or erased it" {
+  var book = Notebook()
+  play_session(edit book, :clockwise, steady, slips: [5], up_to: 6)
+  before = book
+  given = book.tally(:clockwise).next_trial(0).reply(:clockwise, :swelling)
+  _ = record_reply(edit book, given)
+  match each("the same answer", "finished", "discarded", "erased") {
+    "the same answer" => _ = record_reply(edit book, given)
+    "finished" => play_session(edit book, :clockwise, steady)
+    "discarded" => play_session(edit book, :clockwise, steady, slips: [10])
+    else => book.erase(:clockwise)
+  }
+
+  theirs = book
+  expect book.change_reply(before, given.opposite()) is none and book == theirs
+}
+
+test "changing a check that another tab had already leaves that tab's reply alone" {
+  var book = Notebook()
+  play_session(edit book, :clockwise, steady, up_to: 5)
+  before = book
+  given = book.tally(:clockwise).checks()[0]
+  _ = book.record_check(given)
+  expect book.change_reply(before, Reply.check(given).opposite()) == Outcome.goes_on
+  expect book == before
+}
