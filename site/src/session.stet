@@ -14,8 +14,14 @@ const answer_time = 8_000
 // third of a second the snake makes half a turn, and could seem to have gone either way.
 const longest_frame = 300
 
+// A wrong key can be put right for this long.
+pub const change_time = 2_000
+
 pub type Interruption = asked_for | left_page | frozen | no_answer
 pub type Phase = staring | waiting | watching | asking | paused(Interruption)
+
+// What has become of the latest reply. Before the first, there's nothing to change either.
+pub type Latest = changeable(Reply) | changed(to: Motion) | settled
 
 pub type Session {
   pub readonly spin: Spin,
@@ -24,6 +30,7 @@ pub type Session {
   pub readonly time_in_phase: Int,
   pub readonly stared: Int,  // How long the spiral has turned since the last pause.
   pub readonly last_frame: Int,
+  pub readonly latest: Latest = :settled,
 }
   claim if @phase is :waiting | :watching | :asking { @stared >= full_stare }
   claim if @phase is :paused(_) { @stared == 0 }
@@ -99,7 +106,7 @@ pub fn Session.pause(edit self, cause: Interruption) {
   claim @is_paused() and @stared == 0
 
   if @is_paused() { return }
-  (@phase, @time_in_phase, @stared) = (:paused(cause), 0, 0)
+  (@phase, @time_in_phase, @stared, @latest) = (:paused(cause), 0, 0, :settled)
 }
 
 pub fn Session.resume(edit self, now: Int) {
@@ -142,9 +149,28 @@ pub fn Session.answer(edit self, seen: Motion, now: Int) -> Reply? {
   @next_frame(now)
   if @is_paused() { return none }
 
-  (@phase, @time_in_phase) = (:staring, 0)
-  @trial.reply(@spin, seen)
+  reply = @trial.reply(@spin, seen)
+  (@phase, @time_in_phase, @latest) = (:staring, 0, :changeable(reply))
+  reply
 }
+
+pub fn Session.can_change_to(self, seen: Motion) -> Bool {
+  @latest is :changeable(given) and given.seen() != seen
+}
+
+// Returns the reply to put in place of the latest, or none if that stands.
+pub fn Session.change_reply(edit self, seen: Motion, now: Int) -> Reply? {
+  :changeable(given) = @latest else return none
+  if given.seen() == seen or has_frozen(@last_frame, now) { return none }
+
+  // This stare began with the reply. A key isn't a frame, so it doesn't move the stare on.
+  if @time_in_phase + (now - @last_frame) >= change_time { return none }
+  @latest = :changed(seen)
+  given.opposite()
+}
+
+// Ends the offer of a change, or the news of one.
+pub fn Session.settle(edit self) { @latest = :settled }
 
 // A clock that's been set back can't say how long the gap was, so that counts too.
 pub fn has_frozen(last_frame: Int, now: Int) -> Bool { not 0 <= now - last_frame <= longest_frame }
@@ -152,6 +178,7 @@ pub fn has_frozen(last_frame: Int, now: Int) -> Bool { not 0 <= now - last_frame
 fn Session.end_phase(edit self) {
   proved require @time_in_phase >= @phase_length()
 
+  @settle()
   match @phase {
     :staring => @phase = if @trial.wait == :at_once { :watching } else { :waiting }
     :waiting => @phase = :watching

@@ -79,3 +79,41 @@ test "resuming a session that isn't paused changes nothing" {
   session.resume(350)
   expect session.stared == 300
 }
+
+// Returns a session whose first question was answered "swelling" at 21 seconds.
+fn just_answered() -> Session {
+  var session = begin(:at_once)
+  run_until(edit session, :asking)
+  expect session.answer(:swelling, 21_000) is not none
+  session.plan(Trial { wait: :long, drift: 54 })
+  session
+}
+
+test "the opposite key changes an answer once, and keeps its question and the stare" {
+  var session = just_answered()
+  expect session.change_reply(:swelling, 21_050) is none
+  expect session.change_reply(:shrinking, 21_060)
+    == Reply.answer(Answer { spin: :counterclockwise, wait: :at_once, drift: 22, seen: :shrinking })
+  for seen in Motion.all { expect session.change_reply(seen, 21_070) is none }
+
+  _ = finish_phase(edit session)
+  expect session.last_frame == 29_000
+}
+
+test "two seconds is too late for a change, even if no frame has noticed yet" {
+  (delay, counts) = each((1_999, true), (2_000, false), (2_100, false))
+  var session = just_answered()
+  for frame in 1..=19 { session.next_frame(21_000 + frame * 100) }
+
+  expect (session.change_reply(:shrinking, 21_000 + delay) is not none) == counts
+}
+
+test "an answer can't be changed after a gap, a clock that goes back, or a pause" {
+  var session = just_answered()
+  for now in [21_301, 20_999] { expect session.change_reply(:shrinking, now) is none }
+
+  session.pause(:asked_for)
+  expect session.change_reply(:shrinking, 21_100) is none
+  session.resume(21_200)
+  expect session.change_reply(:shrinking, 21_300) is none
+}
