@@ -38,7 +38,13 @@ spec fn asks_to_erase(question: Str, spin: Spin) -> Bool {
 }
 
 // Nothing else is saved, and a notebook is never swapped for a blank one.
-claim never uses Storage.set except [lab.save_answer, lab.save_check, lab.erase_answers]
+claim never uses Storage.set except [
+  lab.save_answer,
+  lab.save_check,
+  lab.save_change,
+  lab.erase_answers,
+]
+
 claim never uses Notebook.new except [lab.saved]
 
 // No screen finds a speed by itself, where it could mix the answers of two spins or two waits.

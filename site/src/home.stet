@@ -63,7 +63,7 @@ view Steps() {
     <li>
       <h2>"Say what you see"</h2>
       <p>
-        "Rings appear for a second, really drifting a little. Press ↑ if they seem to swell and ↓ if they seem to shrink, or use the buttons. Some questions are easy checks, to catch guessing."
+        "Rings appear for a second, really drifting a little. Press ↑ if they seem to swell and ↓ if they seem to shrink, or use the buttons. Wrong key? Press the other within two seconds. Some questions are easy checks, to catch guessing."
       </p>
     </li>
     <li>

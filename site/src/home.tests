@@ -25,6 +25,12 @@ test "it says how long a session takes, and that some questions are checks" {
   expect tab.has_text(css(".steps"), "Some questions are easy checks")
 }
 
+test "it says how to fix a wrong key" {
+  step = open_with(Notebook()).texts(css(".steps li"))[1]
+  expect step.starts_with("Say what you see")
+  expect step.contains("Wrong key? Press the other within two seconds.")
+}
+
 test "a session that's left is offered again" {
   tab = open_with(Notebook())
   tab.click("Measure clockwise")

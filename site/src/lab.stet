@@ -5,7 +5,7 @@ import ./answer { Answer, Check, Motion, Reply, Spin, Trial }
 import ./demo { Demo }
 import ./fade { Fade }
 import ./notebook { Notebook }
-import ./session { Interruption, Session }
+import ./session { Interruption, Session, change_time }
 import ./tally { Outcome }
 import ./wake_lock { WakeLock }
 
@@ -19,6 +19,9 @@ pub type Screen =
 const rolls = 12
 
 pub var screen = Screen.home
+
+// The notebook that this tab's latest reply was added to. A change starts again from there.
+var before_reply: Notebook? = none
 
 // The screens say when a save has failed, since Stet's own notice would hide the answer buttons.
 live saved =
@@ -63,18 +66,41 @@ pub fn resume() {
   plan_next_trial()
 }
 
-// Each answer is saved as it's given, so a session can be left and taken up again.
+// Answers the question, or changes the answer that was just given. Either is saved at once, so a
+// session can be left and taken up again.
 pub fn answer(seen: Motion) {
-  (spin, outcome) = match take_reply(seen) else return {
-    :answer(given) => (given.spin, save_answer(given))
-    :check(given) => (given.spin, save_check(given))
+  if take_change(seen) is some(changed) {
+    outcome = save_change(changed) else return settle()
+    return carry_on(changed.spin(), outcome)
   }
 
+  match take_reply(seen) else return {
+    :answer(given) => carry_on(given.spin, save_answer(given))
+    :check(given) => carry_on(given.spin, save_check(given))
+  }
+}
+
+fn carry_on(spin: Spin, outcome: Outcome) {
   match outcome {
-    :goes_on => plan_next_trial()
+    :goes_on => {
+      plan_next_trial()
+      settle_soon()
+    }
     :finished => show_results(spin)
     :discarded => @screen = :results(spin, true)
   }
+}
+
+// The news of a change shows for as long as the offer of one does. A frame could end either late.
+action settle_soon() {
+  restart if running
+
+  await sleep(Duration.from_ms(change_time))
+  settle()
+}
+
+fn settle() {
+  if edit @screen is :measuring(session) { session.settle() }
 }
 
 pub action ask_to_erase(spin: Spin) {
@@ -90,19 +116,33 @@ pub action ask_to_erase(spin: Spin) {
 fn save_answer(given: Answer) -> Outcome {
   claim Notebook.record(_, given) called
 
-  @saved.change(it => it.record(given))
+  (before, outcome) = @saved.change(it => (copy it, it.record(given)))
+  @before_reply = before
+  outcome
 }
 
 fn save_check(given: Check) -> Outcome {
   claim Notebook.record_check(_, given) called
 
-  @saved.change(it => it.record_check(given))
+  (before, outcome) = @saved.change(it => (copy it, it.record_check(given)))
+  @before_reply = before
+  outcome
+}
+
+fn save_change(changed: Reply) -> Outcome? {
+  before = try @before_reply
+  @saved.change(it => it.change_reply(before, changed))
 }
 
 fn erase_answers(spin: Spin) { @saved.change(it => it.erase(spin)) }
 
 fn take_reply(seen: Motion) -> Reply? {
   if edit @screen is :measuring(session) { return session.answer(seen, now()) }
+  none
+}
+
+fn take_change(seen: Motion) -> Reply? {
+  if edit @screen is :measuring(session) { return session.change_reply(seen, now()) }
   none
 }
 

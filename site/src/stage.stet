@@ -82,16 +82,24 @@ pub view Stage(session: Session) {
       if session.phase is :paused(cause) { <PauseNotice cause={cause}/> }
     </div>
     <footer>
-      <p role="status">{instruction(session.phase)}</p>
+      <p role="status">
+        if session.latest is :changed(seen) {
+          "Changed to {seen.name}."
+        } else {
+          {instruction(session.phase)}
+        }
+      </p>
       <div class="answers">
-        <AnswerButton seen={:shrinking} keys="down" is_open={session.phase == :asking}/>
-        <AnswerButton seen={:swelling} keys="up" is_open={session.phase == :asking}/>
+        <AnswerButton seen={:shrinking} keys="down" session={session}/>
+        <AnswerButton seen={:swelling} keys="up" session={session}/>
       </div>
     </footer>
   </main>
 }
 
-view AnswerButton(seen: Motion, keys: Keys, is_open: Bool) {
+view AnswerButton(seen: Motion, keys: Keys, session: Session) {
+  live is_open = session.phase == :asking
+
   fn answer() {
     // The button is about to be disabled, and would then swallow the keys if it kept the focus.
     Window.focus("stage")
@@ -99,8 +107,8 @@ view AnswerButton(seen: Motion, keys: Keys, is_open: Bool) {
   }
 
   <button
-    class.primary={is_open}
-    disabled={not is_open}
+    class.primary={@is_open}
+    disabled={not @is_open and not session.can_change_to(seen)}
     aria-label={seen.label}
     on.click={answer()}
   >

@@ -99,6 +99,7 @@ test "an answer counts only once, and only when it's asked for" {
   tab.key_up("down")
   expect progress(tab) == ["Clockwise · 1 of 24"]
   tab.double_click("Swelling")
+  wait(2s)
   tab.press("down")
   expect progress(tab) == ["Clockwise · 2 of 24"]
 

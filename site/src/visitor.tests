@@ -31,8 +31,9 @@ pub fn seconds_staring(tab: BrowserTab) -> Int {
   seconds_showing(tab, "A snake coiled in a spiral")
 }
 
+// One button by itself only offers to change the last answer.
 pub fn wait_for_question(tab: BrowserTab) {
-  expect becomes_true(40s, () => tab.is_enabled("Swelling"))
+  expect becomes_true(40s, () => tab.is_enabled("Swelling") and tab.is_enabled("Shrinking"))
 }
 
 // Sits through a check, and gives the right answer or the wrong one. It fails unless the rings come

@@ -1,0 +1,176 @@
+// Fixing a wrong key, as a player meets it.
+import test_tabs { BrowserTab, css, role, wait }
+import ./answer { Spin }
+import ./notebook { Notebook }
+import ./players { play_session }
+import ./staircase
+import ./visitor {
+  answer_check, open_with, saved_in, seconds_showing, seconds_staring, turn_during,
+  wait_for_question,
+}
+
+with test_tabs
+
+const stare = "Look the snake in the eye."
+
+fn at_first_question(spin: Spin) -> BrowserTab {
+  tab = open_with(Notebook())
+  tab.click("Measure {spin.name}")
+  wait_for_question(tab)
+  tab
+}
+
+fn continuing(book: Notebook) -> BrowserTab {
+  tab = open_with(book)
+  tab.click("Continue clockwise")
+  tab
+}
+
+fn line(tab: BrowserTab) -> Text { tab.texts(css("footer p"))[0] }
+fn progress(tab: BrowserTab) -> Text { tab.texts(css(".progress"))[0] }
+fn status(tab: BrowserTab) -> List<Text> { tab.texts(css(".status-line span")) }
+fn rows(tab: BrowserTab) -> List<Text> { tab.texts(css("tbody tr")) }
+
+fn are_both_disabled(tab: BrowserTab) -> Bool {
+  tab.is_disabled("Swelling") and tab.is_disabled("Shrinking")
+}
+
+fn said(tab: BrowserTab) -> Text {
+  saved_in(tab).tally(:clockwise).answers.map(it => it.seen.name).join(" ")
+}
+
+test "the opposite key changes an answer, and leaves the stare and the progress alone" {
+  tab = at_first_question(:clockwise)
+  tab.press("up")
+  expect said(tab) == "swelling" and progress(tab) == "Clockwise · 2 of 24"
+  wait(1s)
+  tab.press("down")
+  expect said(tab) == "shrinking" and progress(tab) == "Clockwise · 2 of 24"
+  expect line(tab) == "Changed to shrinking."
+  wait(1999ms)
+  expect line(tab) == "Changed to shrinking."
+  wait(1ms)
+  expect line(tab) == stare
+
+  // The snake stops at the first frame that's 8 seconds after the first key.
+  wait(4999ms)
+  expect line(tab) == stare and tab.count(role(:img, "A snake coiled in a spiral")) == 1
+  wait(250ms)
+  expect line(tab) != stare and tab.count(role(:img, "A snake coiled in a spiral")) == 0
+
+  tab.click("Leave")
+  tab.click("Clockwise results")
+  answers = saved_in(tab).tally(:clockwise).answers
+  expect status(tab) == ["1 answer so far"]
+  expect rows(tab)[Int(answers[0].wait)].contains(" s 1 shrinking, 0 swelling ")
+  expect staircase.next_drift(:clockwise, answers) == 10
+}
+
+fn turns_after(second_key: Str) -> List<Int> {
+  tab = at_first_question(:clockwise)
+  tab.press("up")
+  wait(1s)
+  tab.press(second_key)
+  turns = List.filled_by(4, _ => turn_during(tab, 250ms))
+  tab.close()
+  turns
+}
+
+test "the snake turns after a change just as it does without one" {
+  turns = turns_after("down")
+  expect turns.all(it => it > 0) and turns == turns_after("up")
+}
+
+test "the opposite button stays enabled but plain, and its change outlasts a reload" {
+  tab = at_first_question(:counterclockwise)
+  expect tab.count(css(".answers .primary")) == 2
+  tab.click("Shrinking")
+  expect tab.is_disabled("Shrinking") and tab.is_enabled("Swelling")
+  expect tab.count(css(".answers .primary")) == 0
+  wait(1500ms)
+  tab.click("Swelling")
+  expect are_both_disabled(tab) and line(tab) == "Changed to swelling."
+
+  tab.reload()
+  tab.click("Counterclockwise results")
+  answers = saved_in(tab).tally(:counterclockwise).answers
+  expect rows(tab)[Int(answers[0].wait)].contains(" s 0 shrinking, 1 swelling ")
+  expect staircase.next_drift(:counterclockwise, answers) == -10
+  tab.click("Clockwise")
+  expect status(tab) == ["Not measured yet"]
+}
+
+test "exactly two seconds is too late, wherever that falls between frames" {
+  tab = at_first_question(:clockwise)
+  wait(each(0ms, 110ms))
+  tab.press("up")
+  wait(1999ms)
+  expect tab.is_enabled("Shrinking")
+  wait(1ms)
+  expect are_both_disabled(tab)
+  tab.press("down")
+  expect line(tab) == stare and said(tab) == "swelling"
+}
+
+test "the same key doesn't use up the change, and there's only one" {
+  tab = at_first_question(:clockwise)
+  for key in ["up", "up", "down", "up"] {
+    tab.press(key)
+    wait(250ms)
+  }
+
+  expect said(tab) == "shrinking" and line(tab) == "Changed to shrinking."
+}
+
+test "a session with three slips that are changed has a steady player's results" {
+  set_time_limit(180s)
+  var swells = Map<Int, List<Bool>>()
+  swells[0] = [true, true, false, true, true]
+  swells[2] = [true, false, true, true, false]
+  swells[4] = [true, false, false, true, true]
+  swells[8] = [false, true, true, false, false]
+
+  tab = open_with(Notebook())
+  tab.click("Measure clockwise")
+  for question in 1..=24 {
+    expect progress(tab) == "Clockwise · {question} of 24"
+    if question is 5 | 10 | 15 | 20 {
+      _ = answer_check(tab, rightly: true)
+      continue
+    }
+
+    _ = seconds_staring(tab)
+    is_swelling = swells.get_or_insert(seconds_showing(tab, "Still scales"), []).remove(0)
+    wait_for_question(tab)
+    if question is 2 | 11 | 19 {
+      tab.press(if is_swelling { "down" } else { "up" })
+      wait(1s)
+    }
+
+    tab.press(if is_swelling { "up" } else { "down" })
+  }
+
+  expect status(tab) == ["20 answers in 1 session", "Checks: 4 of 4 right"]
+  expect tab.texts(css(".figures dt + dd")) == ["8.2%/s", "2.9 s", "10 s"]
+  expect tab.texts(css(".range")) == ["likely 7.1 to 9.6", "likely 2.3 to 3.6", "likely 8 to 12"]
+}
+
+test "a change that completes the session opens the results, where the keys do nothing" {
+  var book = Notebook()
+  play_session(edit book, :clockwise, [81, 49, 33, -999], up_to: 24)
+  tab = continuing(book)
+  wait_for_question(tab)
+  expect progress(tab) == "Clockwise · extra 1"
+  tab.press("down")
+  expect progress(tab) == "Clockwise · extra 2"
+  wait(1s)
+  for key in ["up", "down"] {
+    tab.press(key)
+    expect status(tab)[0] == "21 answers in 1 session"
+    expect tab.texts(css("h1")) == ["Your answers don’t make a curve"]
+    expect rows(tab)[3] == "8 s 5 shrinking, 1 swelling +23.4%/s and +25.0%/s +24.2%/s"
+  }
+
+  expect saved_in(tab).tally(:clockwise).answers_at(:long).map(it => Int(it.drift))
+    == [-22, 10, 42, 106, 234, 250]
+}
