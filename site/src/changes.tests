@@ -1,5 +1,6 @@
 // Fixing a wrong key, as a player meets it.
-import test_tabs { BrowserTab, css, role, wait }
+import json
+import test_tabs { BrowserTab, css, open_tab, role, wait }
 import ./answer { Spin }
 import ./notebook { Notebook }
 import ./players { play_session }
@@ -11,6 +12,7 @@ import ./visitor {
 
 with test_tabs
 
+const steady: List<Int> = [81, 49, 33, 11]
 const stare = "Look the snake in the eye."
 
 fn at_first_question(spin: Spin) -> BrowserTab {
@@ -173,4 +175,149 @@ test "a change that completes the session opens the results, where the keys do n
 
   expect saved_in(tab).tally(:clockwise).answers_at(:long).map(it => Int(it.drift))
     == [-22, 10, 42, 106, 234, 250]
+}
+
+test "a key that's being held down changes nothing" {
+  tab = open_with(Notebook())
+  tab.click("Measure clockwise")
+  tab.key_down("down")
+  wait_for_question(tab)
+  tab.press("up")
+  tab.key_repeat("down")
+  tab.key_up("down")
+  expect said(tab) == "swelling" and line(tab) == stare
+  tab.press("down")
+  expect said(tab) == "shrinking"
+}
+
+// Only the 8-second wait is left, so the changed answer decides the very next drift. That wait has
+// had a "shrinking" at the fastest drift, so neither answer can complete the session.
+test "the question that was planned after a slip gives way to the one that the change calls for" {
+  var book = Notebook()
+  play_session(edit book, :clockwise, [81, 49, 33, -999], up_to: 24)
+  saved = json.encode(book).replace(`"drift":234`, `"drift":250`)
+  tab = continuing(json.decode<Notebook>(saved))
+  wait_for_question(tab)
+  tab.press("down")
+  tab.press("up")
+  wait_for_question(tab)
+  tab.press("up")
+  drifts = saved_in(tab).tally(:clockwise).answers[20..].map(it => Int(it.drift))
+  expect drifts == [250, 186]
+}
+
+test "a check is changed like any answer, to a miss or from one" {
+  (rightly, checks) = each((true, "Checks: 0 of 1 right"), (false, "Checks: 1 of 1 right"))
+  var book = Notebook()
+  play_session(edit book, :clockwise, steady, up_to: 4)
+  tab = continuing(book)
+  said_swelling = answer_check(tab, rightly) == rightly
+  tab.click(if said_swelling { "Shrinking" } else { "Swelling" })
+  expect line(tab) == if said_swelling { "Changed to shrinking." } else { "Changed to swelling." }
+  expect progress(tab) == "Clockwise · 6 of 24"
+  tab.click("Leave")
+  tab.click("Clockwise results")
+  expect status(tab) == ["4 answers so far", checks]
+}
+
+test "a second miss discards the session for good, whether or not a change made it" {
+  var book = Notebook()
+  play_session(edit book, :clockwise, steady, slips: [5], up_to: 9)
+  tab = continuing(book)
+  rightly = each(true, false)
+  tab.press(if answer_check(tab, rightly) == rightly { "down" } else { "up" })
+  expect tab.has_text(role(:alert), "That session was discarded") and saved_in(tab) == Notebook()
+}
+
+test "the answer that completes a session stands" {
+  var book = Notebook()
+  play_session(edit book, :clockwise, [81, 49, 33, -999], up_to: 24)
+  tab = continuing(book)
+  wait_for_question(tab)
+  tab.press("up")
+  finished = saved_in(tab)
+  tab.press("down")
+  tab.click("Refine clockwise")
+  tab.press("down")
+  expect finished.tally(:clockwise).finished_sessions == 1 and saved_in(tab) == finished
+}
+
+test "a pause, or leaving, ends the chance to change an answer" {
+  (away, back) = each(("Pause", "Stare again"), ("Leave", "Continue clockwise"))
+  tab = at_first_question(:clockwise)
+  tab.press("up")
+  for button in [away, back] {
+    tab.click(button)
+    tab.press("down")
+  }
+
+  expect said(tab) == "swelling" and are_both_disabled(tab) and line(tab) == stare
+}
+
+test "a pause keeps a change, and takes its place on the line" {
+  tab = at_first_question(:clockwise)
+  for key in ["up", "down", "escape"] { tab.press(key) }
+
+  expect said(tab) == "shrinking" and line(tab) == "Paused."
+}
+
+test "two tabs that answer at once never change each other's answers" {
+  set_time_limit(120s)
+  spin = each(Spin.clockwise, Spin.counterclockwise)
+  first = open_with(Notebook())
+  second = open_tab("/")
+  second.set_frame_rate(4)
+  first.click("Measure clockwise")
+  second.click("Measure {spin.name}")
+  for tab in [first, second] { wait_for_question(tab) }
+
+  for key in ["up", "down"] {
+    for tab in [first, second] { tab.press(key) }
+  }
+
+  expect line(second) == "Changed to shrinking." and are_both_disabled(first)
+  if spin == :clockwise {
+    expect said(first) == "swelling shrinking" and line(first) == stare
+  } else {
+    expect said(first) == "shrinking" and line(first) == "Changed to shrinking."
+    expect saved_in(first).tally(spin).answers.map(it => it.seen) == [:shrinking]
+  }
+}
+
+test "a change keeps what another tab saved, even if this tab hasn't heard of it" {
+  is_before_answer = each(true, false)
+  var book = Notebook()
+  play_session(edit book, :clockwise, steady, up_to: 2)
+  tab = at_first_question(:clockwise)
+  if not is_before_answer { tab.press("up") }
+  tab.store(:local, "notebook", json.encode(book), is_heard: false)
+  tab.press("up")
+  tab.press("down")
+  answers = saved_in(tab).tally(:clockwise).answers
+  expect answers[..2] == book.tally(:clockwise).answers
+  expect answers[2..].map(it => it.seen.name).join(" ")
+    == if is_before_answer { "shrinking" } else { "" }
+}
+
+test "a change counts when the storage is full, and warns just if it wasn't saved" {
+  (is_full_at_answer, is_full_at_change) = each((true, true), (true, false), (false, true))
+  tab = at_first_question(:clockwise)
+  tab.set_storage_full(is_full_at_answer)
+  tab.press("up")
+  tab.set_storage_full(is_full_at_change)
+  tab.press("down")
+  expect line(tab) == "Changed to shrinking." and tab.is_visible("Not saved") == is_full_at_change
+
+  tab.set_storage_full(false)
+  wait_for_question(tab)
+  tab.press("up")
+  expect said(tab) == "shrinking swelling"
+}
+
+test "a change sets aside saved text that has just been damaged, as an answer does" {
+  tab = at_first_question(:clockwise)
+  tab.press("up")
+  tab.store(:local, "notebook", "oops", is_heard: each(true, false))
+  tab.press("down")
+  expect said(tab) == "shrinking" and tab.stored(:local, "notebook.unread") == "oops"
 }
