@@ -28,6 +28,9 @@ claim before Notebook.record(_, given) { Session.answer returned some(:answer(gi
 // So is a check, and neither is ever recorded as the other.
 claim before Notebook.record_check(_, given) { Session.answer returned some(:check(given)) }
 
+// A reply is changed only if a session has just allowed that very change.
+claim before Notebook.change_reply(_, _, changed) { Session.change_reply returned some(changed) }
+
 // A tally is erased only after a yes to a question that names its direction.
 claim before Notebook.erase(_, spin) {
   any dialog.confirm(question) returned true { asks_to_erase(question, spin) }
@@ -57,6 +60,7 @@ claim never uses candidates.find except [Tally.likely]
 claim before Session.new(_, _, now) { was_read_from_clock(now) }
 claim before Session.next_frame(_, now) { was_read_from_clock(now) }
 claim before Session.answer(_, _, now) { was_read_from_clock(now) }
+claim before Session.change_reply(_, _, now) { was_read_from_clock(now) }
 
 // So is a demonstration.
 claim before Demo.new(_, _, now) { was_read_from_clock(now) }

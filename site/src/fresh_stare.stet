@@ -10,6 +10,8 @@ pub type Event =
   | resume(now: Int)
   | plan(Trial)
   | answer(seen: Motion, now: Int)
+  | change(seen: Motion, now: Int)
+  | settle
 
 // Whatever happens, in whatever order, an answer counts only if the spiral has turned for twenty
 // seconds since the session began, was paused, or went 0.3 seconds without a frame. This has a
@@ -48,6 +50,8 @@ pub fn counts_a_stale_answer(spin: Spin, first: Trial, start: Int, events: [Even
           last_tick = now
         }
       }
+      :change(seen, now) => _ = session.change_reply(seen, now)
+      :settle => session.settle()
     }
 
     if session.is_paused() { stopwatch = 0 }

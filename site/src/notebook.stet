@@ -46,6 +46,9 @@ pub fn Notebook.record_check(edit self, given: Check) -> Outcome {
 
 // `before` is the notebook as it was just before the reply that's being changed.
 pub fn Notebook.change_reply(edit self, before: Notebook, changed: Reply) -> Outcome? {
+  spec other = changed.spin().opposite()
+  claim identical(@tally(other), (old self).tally(other))
+
   match changed.spin() {
     :clockwise => @clockwise.change_reply(before.clockwise, changed)
     :counterclockwise => @counterclockwise.change_reply(before.counterclockwise, changed)

@@ -34,6 +34,7 @@ pub type Session {
 }
   claim if @phase is :waiting | :watching | :asking { @stared >= full_stare }
   claim if @phase is :paused(_) { @stared == 0 }
+  claim @phase == :staring or @latest == :settled
   claim @stared >= 0 and @time_in_phase >= 0
 
   // These cover a method that's added later too, which the proofs about whole sessions wouldn't.
@@ -160,6 +161,10 @@ pub fn Session.can_change_to(self, seen: Motion) -> Bool {
 
 // Returns the reply to put in place of the latest, or none if that stands.
 pub fn Session.change_reply(edit self, seen: Motion, now: Int) -> Reply? {
+  // The stare goes on exactly as it would have, and a key that changes nothing uses nothing up.
+  claim identical(self, Session { ..old self, latest: @latest })
+  claim @latest == if result is none { old @latest } else { Latest.changed(seen) }
+
   :changeable(given) = @latest else return none
   if given.seen() == seen or has_frozen(@last_frame, now) { return none }
 

@@ -53,6 +53,10 @@ spec fn begins_with<T: Equal>(whole: [T], start: [T]) -> Bool {
   start.size <= whole.size and whole[..start.size] == start
 }
 
+spec fn differs_only_at_end(one: [Check], other: [Check]) -> Bool {
+  one.size == other.size and every at in 0..one.size - 1 { one[at] == other[at] }
+}
+
 spec fn Tally.all_checks(self) -> [Check] { @finished_checks + @session_checks }
 
 pub Tally is Json
@@ -159,6 +163,29 @@ pub fn Tally.record_check(edit self, given: Check) -> Outcome {
 // none if that reply ended its session, or if another tab has changed the tally since.
 pub fn Tally.change_reply(edit self, before: Tally, changed: Reply) -> Outcome? {
   proved require before.spin == @spin and changed.spin() == @spin
+
+  // Whatever `before` is, nothing is altered but the last answer or check, and nothing is added.
+  claim if result is none { identical(self, old self) }
+  claim if result is some(outcome) and changed is :answer(given) {
+    outcome != :discarded
+      and old @answers.last() is some(slip)
+      and slip.seen != given.seen
+      and (slip.wait, slip.drift) == (given.wait, given.drift)
+      and @answers == old @answers[..@answers.size - 1] + [given]
+      and @all_checks() == old @all_checks()
+  }
+
+  // The exception is a check that becomes a second miss, which takes its own session with it.
+  claim if result is some(outcome) and changed is :check(given) {
+    if outcome == :discarded {
+      given.seen != given.shown
+        and old @session_checks.any(check => check.seen != check.shown)
+        and @answers == old @answers[..@session_start]
+        and @all_checks() == old @finished_checks
+    } else {
+      @answers == old @answers and differs_only_at_end(@all_checks(), old @all_checks())
+    }
+  }
 
   var expected = copy before
   if expected.record_reply(changed.opposite()) != :goes_on or self != expected { return none }

@@ -46,6 +46,8 @@ pub fn breaks_the_timetable(spin: Spin, first: Trial, start: Int, events: [Event
         if not is_reply_to(timed, spin, reply) { return true }
         (expected, began, is_fresh) = (:staring, now, false)
       }
+      :change(seen, now) => _ = session.change_reply(seen, now)
+      :settle => session.settle()
     }
 
     if not session.is_paused() and session.phase != expected { return true }
