@@ -3,7 +3,7 @@ import json
 import test_tabs { BrowserTab, css, open_tab, role, wait }
 import ./answer { Spin }
 import ./notebook { Notebook }
-import ./players { play_session }
+import ./players { long_measured, play_session }
 import ./staircase
 import ./visitor {
   answer_check, open_with, saved_in, seconds_showing, seconds_staring, turn_during,
@@ -320,4 +320,17 @@ test "a change sets aside saved text that has just been damaged, as an answer do
   tab.store(:local, "notebook", "oops", is_heard: each(true, false))
   tab.press("down")
   expect said(tab) == "shrinking" and tab.stored(:local, "notebook.unread") == "oops"
+}
+
+test "with a thousand answers, a change alters just the last" {
+  set_time_limit(120s)
+  book = long_measured(20)
+  tab = open_with(book)
+  tab.click("Refine clockwise")
+  wait_for_question(tab)
+  tab.press("up")
+  tab.press("down")
+  (earlier, answers) = (book.tally(:clockwise).answers, saved_in(tab).tally(:clockwise).answers)
+  expect earlier.size >= 1_000 and answers[..earlier.size] == earlier
+  expect answers[earlier.size..].map(it => it.seen) == [:shrinking]
 }
