@@ -334,3 +334,16 @@ test "with a thousand answers, a change alters just the last" {
   expect earlier.size >= 1_000 and answers[..earlier.size] == earlier
   expect answers[earlier.size..].map(it => it.seen) == [:shrinking]
 }
+
+test "the keys still work if the two seconds end while the opposite button is held down" {
+  tab = at_first_question(:clockwise)
+  tab.press("up")
+  wait(1900ms)
+  tab.point_at("Shrinking", 20, 20)
+  tab.pointer_down()
+  expect tab.is_focused("Shrinking")
+  wait(200ms)
+  tab.pointer_up()
+  tab.press("escape")
+  expect line(tab) == "Paused." and said(tab) == "swelling"
+}
