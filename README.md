@@ -71,13 +71,13 @@ The claims in app.stet cover every handler, action and task, including any that'
 ### The two directions are tallied separately
 
 **Proved** (notebook, tally, app):
-- A tally holds only answers and checks from its own direction. Recording an answer adds it to that tally, and neither recording nor erasing changes the other one. No method of a notebook can change both.
+- A tally holds only answers and checks from its own direction. Recording an answer adds it to that tally, and no recording, changing or erasing touches the other one. No method of a notebook can change both.
 - The page records an answer or a check only if a session has just counted it, with that session's spin. It erases a tally only after a yes to a question that names that direction.
-- The page saves only through `save_answer`, `save_check` and `erase_answers` in lab.stet, and makes a blank notebook only as the default for when none can be read.
+- The page saves only through `save_answer`, `save_check`, `save_change` and `erase_answers` in lab.stet, and makes a blank notebook only as the default for when none can be read.
 
 **Checked at run time:** a saved notebook that has an answer or a check in the wrong tally isn't read.
 
-**Only tested:** that those three one-line functions do nothing but record and erase, that a counted answer is saved and saved just once, that another tab's answers are kept, and that each button and screen has the right direction. So is the warning that a save has failed. If two tabs save within a few milliseconds, the browser can lose one of the changes, and a browser that crashes can lose its last minute of saves.
+**Only tested:** that those four short functions do nothing but record, change and erase, that a counted answer is saved and saved just once, that another tab's answers are kept, and that each button and screen has the right direction. So is the warning that a save has failed. If two tabs save within a few milliseconds, the browser can lose one of the changes, and a browser that crashes can lose its last minute of saves.
 
 ### A canceling speed is reported only when answers have fallen on both sides of it
 
@@ -99,7 +99,7 @@ The claims in app.stet cover every handler, action and task, including any that'
 - While the time counts as staring, the picture to paint is the snake, turning the session's way at one and a half turns a second, and by less than half a turn between frames, so it can't seem to go backward. The rings in it grow at the drift that's saved. These two allow for rounding, and cover a session of up to a year.
 - The page tells a session only times that it has read from the clock. Its `pause` always leaves a session paused, and its `start_session` and `resume` begin with no staring.
 
-**Where that stops:** the two proofs about whole sessions follow a list of events that's written by hand, so a new method of a session has to be added there for them to cover the length of a later stare, or the limit on answering. No claim stops a new function in session.stet from making up a whole session, or a new one in lab.stet from putting back a copy from before a pause. A copy that's over 0.3 seconds old would pause at its next frame or answer.
+**Where that stops:** the proofs about a whole session's timing follow a list of events that's written by hand, so a new method of a session has to be added there for them to cover the length of a later stare, or the limits on answering and on changing an answer. No claim stops a new function in session.stet from making up a whole session, or a new one in lab.stet from putting back a copy from before a pause. A copy that's over 0.3 seconds old would pause at its next frame or answer.
 
 **Only tested:** that the page passes on each frame, and calls `pause` for the button, Escape, P, a hidden tab and leaving the window. Each of those, and slow frames, is tried in a later stare, the wait, the rings and the question.
 
@@ -128,7 +128,7 @@ The claims in app.stet cover every handler, action and task, including any that'
 **Proved** (tally, discarding):
 - Whatever is rolled and pressed, a session's checks are its 5th, 10th, 15th and 20th questions, with the 4-second wait and a drift of 25% a second. One that's owed a check always asks it next.
 - A session is discarded just at its second miss, which leaves the whole tally as it was before the session began. For one that began before there were checks, or that two tabs share, just its own answers and checks go.
-- No method of a tally, even a new one, takes anything from a finished session, and only recording a check can take anything from an unfinished one. Erasing replaces the whole tally.
+- No method of a tally, even a new one, takes anything from a finished session, and only recording a check or changing a reply can take anything from an unfinished one. Erasing replaces the whole tally.
 
 **Checked at run time:** a saved notebook whose unfinished session has two misses isn't read.
 
@@ -142,13 +142,22 @@ The claims in app.stet cover every handler, action and task, including any that'
 
 **Only tested:** finding the likely candidates, which is compared with a slow model that puts every answer to every candidate. So are that a range is no wider or narrower than they make it, its wording and its place under its figure, and the chart's shading.
 
+### A changed answer is as if it had been given in the first place, and alters nothing else
+
+**Proved** (changing, session, tally, notebook, app):
+- A slip that's changed leaves the same notebook as the changed answer would have, and the session goes on, finishes or is discarded alike. That goes for checks too. It assumes that the slip didn't end the session, and that no other tab saved in between.
+- Whatever other tabs have saved, a change adds no answer or check, and alters only its tally's last one. An answer keeps its wait and drift. The exception is a check that's changed to a second miss, which discards its own session.
+- A session allows a change just for the opposite key, less than 2 seconds after the answer, with no pause since, and with a frame in the last 0.3 seconds, unless the page has withdrawn the offer. It allows one at most, to the question that was answered, and its stare is left exactly as it was. The page makes only changes that a session has just allowed.
+
+**Only tested:** that the page saves a change, starts it from the notebook that the slip was added to, and plans the next question afresh. So is that another tab's answer is never mistaken for yours, and that the offer is withdrawn early only if another tab has changed the tally. So are held keys, the buttons, and the line with its 2 seconds.
+
 ### The rest
 
 It's proved that each drift moves against the last answer, until it reaches its limit of 25% a second. The order of the waits, and how many ordinary questions a session asks, are only tested.
 
 The replay and everything that's painted are only tested. Those tests measure the motion and the direction of turning in the canvas's pixels, and read the chart against its own axes. The session's layout is tested in windows from 320 by 256 up. Keeping a phone's screen awake is tested against a fake of the browser's lock.
 
-The arrows are tested with 1,000 answers, on a phone too. Speed is only measured by hand, with `stet profile`: with 1,000 answers the results opened in 0.2 seconds, and a frame of the replay took 6 milliseconds.
+The arrows are tested with 1,000 answers, on a phone too. Speed is only measured by hand, with `stet profile`: with 1,000 answers the results opened in 0.2 seconds, a frame of the replay took 6 milliseconds, and an answer and its change took 18 together.
 
 ## The code
 
@@ -157,7 +166,7 @@ It's all in site/src.
 | | |
 |-|-|
 | Rules | answer, bracket, staircase, tally, notebook, session, fade, candidates, range, demo |
-| Proofs about sessions, which never run | fresh_stare, timetable, discarding |
+| Proofs about sessions, which never run | fresh_stare, timetable, discarding, changing |
 | What to show, as plain values | picture, plot, report |
 | State | lab, wake_lock |
 | Views | app, home, stage, demo_stage, results, chart, replay, save_warning |
