@@ -66,7 +66,14 @@ A pause is the Pause button or key, a hidden tab, leaving the window, 8 seconds 
 
 ## The rules, and what's proved
 
-The claims in app.stet cover every handler, action and task, including any that's added later. They rest on Stet's experimental model of a page. No claim can say what a view draws, so that's always only tested.
+The claims in app.stet cover every handler, action and task, including any that's added later. They rest on Stet's experimental model of a page.
+
+Below, a *reply* is what you say to an ordinary question or to a check. A *tally* holds one direction's replies, and the *notebook*, which is what's saved, holds both tallies.
+
+These are only tested, whatever the rule:
+- What the screen shows, and which answer each key or button gives.
+- That the page keeps one running session or demonstration, and passes each event on to it. Most of the proofs are about what a session or a demonstration does with the events that it's given.
+- That the notebook keeps just what its tally has made of a check, or of a change after another tab has saved. What those may alter or discard is proved of the tally.
 
 ### The two directions are tallied separately
 
@@ -83,12 +90,12 @@ The claims in app.stet cover every handler, action and task, including any that'
 
 **Proved** (bracket, tally, report, fade, app):
 - Any speed that's found lies strictly between a "shrinking" below it and a "swelling" above it, given after the same spin and the same wait. The page finds speeds only in that way, from all of one wait's answers.
-- However the answers disagree, the speed is in the middle of the drifts that need the fewest pairs set aside. There's no speed just when every drift would use up all the answers of one kind.
+- Answers that contradict a speed are set aside in pairs, and the speed that's found is in the middle of those that lose the fewest. There's no speed just when any speed would lose every "shrinking" or every "swelling".
 - The text of a table's row has its own wait's speed and the answer on each side, or else "Not found yet". The text of the large "Speed" figure is the size of the speed at 0 seconds.
-- There's no curve until all four waits have a speed, and it's fitted to those four. There's none if the speed at 8 seconds is over a quarter faster than at 0.
+- There's no curve until all four waits have a speed, and the fit is given just those four. There's none if the speed at 8 seconds is over a quarter faster than at 0.
 - Any curve that's found starts within a third of the speed at 0 seconds. That's checked on every fit, and one that misses is dropped.
 
-**Only tested:** that the screen shows those texts, where the chart's dots go, the fit itself with its half-life and lifetime, that a good fit does get its curve, that the chart, the replay and the snake use the curve that was found, and that the headline goes the same way as the "Speed" figure.
+**Only tested:** that the screen shows those texts, where the chart's dots go, the fit itself with its half-life and lifetime, that a good fit is given unaltered as the curve, that the chart, the replay and the snake use the curve that was found, and that the headline goes the same way as the "Speed" figure.
 
 ### Any pause or hidden tab forces a fresh stare before the next answer counts
 
@@ -96,12 +103,12 @@ The claims in app.stet cover every handler, action and task, including any that'
 - For any order of frames, pauses and answers, an answer counts only after 20 seconds of staring since the last pause or gap between frames. Every method of a session, even a new one, can add staring only by the time between two close frames of the snake. Nor can one skip or shorten the wait or the rings, or change their question, short of a pause.
 - The first stare and any after a pause last 20 seconds, the others 8, the wait its 0, 2, 4 or 8, and the rings 1. Each ends at the first frame after its time, so it can run up to 0.3 seconds over.
 - An answer counts just when the question is open, is less than 8 seconds old, and has had a frame in the last 0.3 seconds. It closes the question, and has the wait that was timed and the drift that was shown. A check is timed in the same way, and keeps just its drift's direction. A frame pauses a session only after a gap, or at the 8-second limit.
-- While the time counts as staring, the picture to paint is the snake, turning the session's way at one and a half turns a second, and by less than half a turn between frames, so it can't seem to go backward. The rings in it grow at the drift that's saved. These two allow for rounding, and cover a session of up to a year.
-- The page tells a session only times that it has read from the clock. Its `pause` always leaves a session paused, and its `start_session` and `resume` begin with no staring.
+- While the time counts as staring, the picture to paint is the snake, turning the session's way at one and a half turns a second, and by less than half a turn between frames, so it can't seem to go backward. While the rings are on show, they grow at the drift that's saved. Both proofs allow for rounding, and cover a session of up to a year.
+- The page tells a session only times that it has read from the clock. Pausing always works, and a session that's started or resumed has no staring to its credit.
 
 **Where that stops:** the proofs about a whole session's timing follow a list of events that's written by hand, so a new method of a session has to be added there for them to cover the length of a later stare, or the limits on answering and on changing an answer. No claim stops a new function in session.stet from making up a whole session, or a new one in lab.stet from putting back a copy from before a pause. A copy that's over 0.3 seconds old would pause at its next frame or answer.
 
-**Only tested:** that the page passes on each frame, and calls `pause` for the button, Escape, P, a hidden tab and leaving the window. Each of those, and slow frames, is tried in a later stare, the wait, the rings and the question.
+**Only tested:** that the page pauses for the button, Escape, P, a hidden tab and leaving the window. Each of those, and slow frames, is tried in a later stare, the wait, the rings and the question.
 
 ### A demonstration ends only after an unbroken run, and says why if it's broken off
 
@@ -109,7 +116,7 @@ The claims in app.stet cover every handler, action and task, including any that'
 - A demonstration starts from nothing, is a stare for its first 20 seconds, and is over just when 32 have passed without its being broken off. Every method, even a new one, moves it on only by the time between two frames that are at most 0.3 seconds apart. The page tells it only times that it has read from the clock.
 - Any longer gap breaks it off as frozen, and no other frame does. Once it's broken off or over, no method changes it, so it keeps its reason or its ending.
 
-**Only tested:** that the page passes on each frame and each hidden tab, the notice and its button, and what's painted. No claim stops a new function in demo.stet from making up a whole demonstration. The 12 seconds are timed from the stare's twentieth second, which a slow device can draw up to 0.3 seconds late.
+**Only tested:** that a hidden tab breaks it off, and the notice and its button. No claim stops a new function in demo.stet from making up a whole demonstration. The 12 seconds are timed from the stare's twentieth second, which a slow device can draw up to 0.3 seconds late.
 
 ### Answers that can't be read are never passed off as none
 
@@ -119,9 +126,9 @@ The claims in app.stet cover every handler, action and task, including any that'
 
 **Proved** (session, tally, notebook, discarding, app):
 - The reply to a check is never recorded as an answer, nor an answer as a check. A check adds no answer to a tally, and a discarded session leaves none in it.
-- A tally finds its speeds, its curve, its likely candidates and each ordinary question's drift from its answers, and from no check. The page finds likely candidates in no other way.
+- A tally finds its four speeds, its likely candidates and each ordinary question's drift from its answers, and from no check. The page finds likely candidates in no other way.
 
-**Only tested:** that the page asks the question that the newest tally gives, and replaces one whose session another tab has ended. So is that the screen shows each direction's own findings.
+**Only tested:** that the curve rests on nothing but those four speeds, and that the page asks the question that the newest tally gives, and replaces one whose session another tab has ended. So is that the screen shows each direction's own findings.
 
 ### A session is discarded just when it has two misses, and takes no other session's answers
 
@@ -136,24 +143,25 @@ The claims in app.stet cover every handler, action and task, including any that'
 
 ### Every range includes the figure above it
 
-**Proved** (range, fade):
-- The ends of each range that's worked out include the measured first speed, the curve's half-life, or its lifetime in whole seconds.
-- There's a curve only if all the likely candidates that were found go its way.
+**Proved** (range): each range that's worked out includes its figure, which is the measured first speed, the curve's half-life, or its lifetime in whole seconds.
 
-**Only tested:** finding the likely candidates, which is compared with a slow model that puts every answer to every candidate. So are that a range is no wider or narrower than they make it, its wording and its place under its figure, and the chart's shading.
+**Checked at run time:** there's a curve only if all the likely candidates go its way. It's proved (fade) that no curve skips that check, but the check itself is only tested.
+
+**Only tested:** finding the likely candidates, which is compared with a slow model that puts every answer to every candidate. So are each range's width, the printing of it and of its figure, and the chart's shading.
 
 ### A changed answer is as if it had been given in the first place, and alters nothing else
 
 **Proved** (changing, session, tally, notebook, app):
 - A slip that's changed leaves the same notebook as the changed answer would have, and the session goes on, finishes or is discarded alike. That goes for checks too. It assumes that the slip didn't end the session, and that no other tab saved in between.
 - Whatever other tabs have saved, a change adds no answer or check, and alters only its tally's last one. An answer keeps its wait and drift. The exception is a check that's changed to a second miss, which discards its own session.
-- A session allows a change just for the opposite key, less than 2 seconds after the answer, with no pause since, and with a frame in the last 0.3 seconds, unless the page has withdrawn the offer. It allows one at most, to the question that was answered, and its stare is left exactly as it was. The page makes only changes that a session has just allowed.
+- A session allows a change just when it's to the opposite answer, and comes less than 2 seconds after the first, with no pause or frozen picture since. The page can end that time early.
+- A session allows one change at most, to the question that was answered, and its stare is left exactly as it was. The page makes only changes that a session has just allowed.
 
-**Only tested:** that the page saves a change, starts it from the notebook that the slip was added to, and plans the next question afresh. So is that another tab's answer is never mistaken for yours, and that the offer is withdrawn early only if another tab has changed the tally. So are held keys, the buttons, and the line with its 2 seconds.
+**Only tested:** that the page saves a change, starts it from the notebook that the slip was added to, and plans the next question afresh. So is that another tab's answer is never mistaken for yours, and that the page ends the 2 seconds early only if another tab has changed the tally. So are held keys, the buttons, and the line with its 2 seconds.
 
 ### The rest
 
-It's proved that each drift moves against the last answer, until it reaches its limit of 25% a second. The order of the waits, and how many ordinary questions a session asks, are only tested.
+It's proved that each ordinary question's drift moves against the last answer at its wait, until it reaches its limit of 25% a second. The order of the waits, and how many ordinary questions a session asks, are only tested.
 
 The replay and everything that's painted are only tested. Those tests measure the motion and the direction of turning in the canvas's pixels, and read the chart against its own axes. The session's layout is tested in windows from 320 by 256 up. Keeping a phone's screen awake is tested against a fake of the browser's lock.
 
