@@ -2,7 +2,10 @@ import json
 import test_tabs { BrowserTab, css, role, wait }
 import ./answer { Answer, Wait }
 import ./notebook { Notebook }
-import ./visitor { growth_during, measured_both_ways, open_with, saved_in, turn_during }
+import ./visitor {
+  growth_during, lose_picture, measured_both_ways, open_with, restore_picture, saved_in,
+  turn_during,
+}
 
 with test_tabs
 
@@ -131,6 +134,7 @@ table Break    | notice: Str {
   hidden_tab   | "You left the page"
   locked_phone | "You left the page"
   slow_frames  | "The picture froze"
+  lost_picture | "The picture froze"
 }
 
 fn watch(kind: Kind) -> BrowserTab {
@@ -155,6 +159,12 @@ fn break_off(tab: BrowserTab, way: Break) {
       tab.set_frame_rate(3)
       wait(1s)
       tab.set_frame_rate(4)
+    }
+
+    // However briefly it's gone.
+    :lost_picture => {
+      lose_picture(tab)
+      restore_picture(tab)
     }
   }
 }

@@ -2,7 +2,9 @@
 import test_tabs { BrowserTab, css, role, wait }
 import ./answer { Answer, Wait }
 import ./notebook { Notebook }
-import ./visitor { lose_picture, open_with, restore_picture, saved_in, seconds_staring }
+import ./visitor {
+  lose_picture, measured_both_ways, open_with, restore_picture, saved_in, seconds_staring,
+}
 
 with test_tabs
 
@@ -44,4 +46,52 @@ test "a demonstration whose stopped snake is lost never says that it didn't move
   tab.click("Stare again")
   wait(33s)
   expect tab.texts(css("h2")) == ["It never moved"]
+}
+
+// Every way to start the snake, and the seconds that it's then on show.
+table Start     | button: Str              | seconds: Int {
+  session       | "Refine clockwise"       | 20
+  illusion      | "See the illusion first" | 32
+  holding_still | "Hold the snake still"   | 32
+}
+
+type Before = running | hidden | left_to_end
+
+test "whatever came before, nothing runs while the picture is missing, or by itself afterward" {
+  set_time_limit(120s)
+  (start, before) = (Start.all[each(0..Start.all.size)], Before.all[each(0..Before.all.size)])
+  tab = open_with(measured_both_ways())
+  tab.resize(360, 640)  // A small disc is quicker to paint.
+  if start == :holding_still { tab.click("Clockwise results") }
+  tab.click(start.button)
+  wait(if before == :left_to_end { 40s } else { 5s })
+  if before == :hidden {
+    tab.hide()
+    tab.show()
+  }
+
+  notice = tab.texts(css("h2"))
+  lose_picture(tab)
+  expect tab.texts(css("h2")) == if before == :running { ["The picture froze"] } else { notice }
+  for _ in 0..2 {
+    tab.click(if tab.is_visible("Watch again") { "Watch again" } else { "Stare again" })
+    expect tab.texts(css("h2")) == ["The picture froze"] and tab.is_focused("Stare again")
+    wait(35s)
+  }
+
+  restore_picture(tab)
+  wait(35s)
+  expect tab.texts(css("h2")) == ["The picture froze"] and saved_in(tab) == measured_both_ways()
+  tab.click("Stare again")
+  wait(Duration.from_ms(start.seconds * 1000 - 500))
+  expect tab.count(role(:img, "A snake coiled in a spiral")) == 1 and tab.count(css("h2")) == 0
+}
+
+test "a picture that was lost on one screen doesn't stop the next one" {
+  tab = open_with(Notebook())
+  tab.click("See the illusion first")
+  lose_picture(tab)
+  tab.click("Leave")
+  tab.click("Measure clockwise")
+  expect seconds_staring(tab) == 20
 }

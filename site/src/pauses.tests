@@ -2,7 +2,9 @@
 import test_tabs { BrowserTab, becomes_true, css, role, wait }
 import ./answer { Answer }
 import ./notebook { Notebook }
-import ./visitor { open_with, saved_in, seconds_staring, wait_for_question }
+import ./visitor {
+  lose_picture, open_with, restore_picture, saved_in, seconds_staring, wait_for_question,
+}
 
 with test_tabs
 
@@ -14,6 +16,7 @@ table Way      | notice: Str {
   locked_phone | "You left the page"
   left_window  | "You left the page"
   slow_frames  | "The picture froze"
+  lost_picture | "The picture froze"
 }
 
 // Each part is known by what the disc shows.
@@ -45,6 +48,12 @@ fn interrupt(tab: BrowserTab, way: Way) {
       tab.set_frame_rate(1)
       wait(2s)
       tab.set_frame_rate(4)
+    }
+
+    // However briefly it's gone.
+    :lost_picture => {
+      lose_picture(tab)
+      restore_picture(tab)
     }
   }
 }
