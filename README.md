@@ -5,7 +5,7 @@ Stare at a turning spiral, and still things seem to swell or shrink afterward. T
 It's written in Stet, whose pages are experimental. It has been tried only in Chromium, and only with simulated players.
 
     stet run --watch    # serves it at http://127.0.0.1:8080, with Node 22.15 or later
-    stet test           # needs Chromium
+    stet test --scripts # needs Chromium
     stet prove
     stet release        # writes the site to site/dist
 
@@ -16,7 +16,9 @@ It's written in Stet, whose pages are experimental. It has been tried only in Ch
 - **The results** have your fading curve, its speed, half-life and lifetime with a likely range for each, and a replay of what you saw.
 - **Hold the snake still** is one more stare, after which the snake really moves against your curve. If the curve is right, it looks still.
 
-In either demonstration, over 0.3 seconds without a frame stops it with "The picture froze", and a hidden tab with "You left the page". That goes for the 20-second stare and the 12 seconds after it. The first notice stays, and the screen may sleep, until you leave or press "Stare again", which starts the same demonstration from the beginning. One that has ended keeps its ending. Unlike a session, it goes on in a window that has only lost the focus.
+In either demonstration, over 0.3 seconds without a frame, or a lost picture, stops it with "The picture froze", and a hidden tab with "You left the page". That goes for the 20-second stare and the 12 seconds after it. The first notice stays, and the screen may sleep, until you leave or press "Stare again", which starts the same demonstration from the beginning. One that has ended keeps its ending. Unlike a session, it goes on in a window that has only lost the focus.
+
+A browser loses its pictures when its graphics restart. That pauses a session or breaks off a demonstration, with "The picture froze", and "Stare again" only gives the same notice until the browser can draw. Then every picture comes back, still ones too.
 
 Each answer is saved in the browser as it's given, so you can leave a session and continue it. If the browser refuses, the page says "Not saved", and keeps the answers for as long as it's open. Later sessions add to the same tally, so erase it before a friend has a turn.
 
@@ -33,7 +35,7 @@ While the saved text can't be read, the first screen and the results warn "Your 
 - Each answer has an arrow on the chart, beside its wait's dot. Answers that would cover each other share one arrow at their average, with their number. On a phone the chart is taller.
 - It's a toy and not an instrument. Five answers a wait give a rough figure, and the page can't tell where you're looking.
 
-A pause is the Pause button or key, a hidden tab, leaving the window, 8 seconds without an answer, or over 0.3 seconds without a frame. A reload starts afresh too. A fresh stare is 20 seconds, where the usual one between questions is 8.
+A pause is the Pause button or key, a hidden tab, leaving the window, 8 seconds without an answer, over 0.3 seconds without a frame, or a lost picture. A reload starts afresh too. A fresh stare is 20 seconds, where the usual one between questions is 8.
 
 ### Changing an answer
 
@@ -108,7 +110,7 @@ These are only tested, whatever the rule:
 
 **Where that stops:** the proofs about a whole session's timing follow a list of events that's written by hand, so a new method of a session has to be added there for them to cover the length of a later stare, or the limits on answering and on changing an answer. No claim stops a new function in session.stet from making up a whole session, or a new one in lab.stet from putting back a copy from before a pause. A copy that's over 0.3 seconds old would pause at its next frame or answer.
 
-**Only tested:** that the page pauses for the button, Escape, P, a hidden tab and leaving the window. Each of those, and slow frames, is tried in a later stare, the wait, the rings and the question.
+**Only tested:** that the page pauses for the button, Escape, P, a hidden tab, leaving the window and a lost picture. Each of those, and slow frames, is tried in a later stare, the wait, the rings and the question.
 
 ### A demonstration ends only after an unbroken run, and says why if it's broken off
 
@@ -117,6 +119,12 @@ These are only tested, whatever the rule:
 - Any longer gap breaks it off as frozen, and no other frame does. Once it's broken off or over, no method changes it, so it keeps its reason or its ending.
 
 **Only tested:** that a hidden tab breaks it off, and the notice and its button. No claim stops a new function in demo.stet from making up a whole demonstration. The 12 seconds are timed from the stare's twentieth second, which a slow device can draw up to 0.3 seconds late.
+
+### No answer counts, and no demonstration ends, on a picture that was lost
+
+**Proved** (lab): once the page is told that the picture is lost, its session is paused or its demonstration isn't running. The two rules above say what follows from that.
+
+**Only tested:** that the page is told, both at the loss and at each new start while the picture is missing. Those tests send the browser's events by hand. test/graphics_reset.mjs really crashes Chromium's graphics, to see the pictures of the first screen and the replay come back.
 
 ### Answers that can't be read are never passed off as none
 

@@ -146,6 +146,7 @@ const checks = {
 
   "the results, with the replay paused": () => inChromium({}, async (page) => {
     await page.press("Clockwise results");
+    await sleep(1000);  // The halves differ by now.
     await page.press("Pause the replay");
     await comesBackUnchanged(page);
   }),

@@ -19,7 +19,7 @@ pub view DemoStage(demo: Demo) {
       <button class="ghost" on.click={leave()}><Icon name={icons.arrow_left}/>"Leave"</button>
     </header>
     <div class="window">
-      <Disc picture={@shown} label={@shown.pattern.label()}/>
+      <Disc picture={@shown} label={@shown.pattern.label()} on.lost={lab.lose_picture()}/>
       if demo.part() == :over { <Ending demo={demo}/> }
       if demo.part() is :broken_off(cause) { <BreakNotice demo={demo} cause={cause}/> }
     </div>

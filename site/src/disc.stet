@@ -21,8 +21,11 @@ const sage = "rgb(150 160 138)"
 // The outlines that never change.
 data Shapes { body: Path2D, stripe: Path2D, scales: Path2D }
 
-pub view Disc(picture: Picture, label: Str) {
+// `on.lost` is called when the browser loses the picture, as it does if its graphics restart, and
+// again for each picture that can't be painted until they're back.
+pub view Disc(picture: Picture, label: Str, on.lost) {
   var pen: CanvasRenderingContext2D? = none
+  var is_lost = false
   var pixels = 0
   var shapes = Shapes { body: coil(0.27), stripe: coil(0.035), scales: scales() }
 
@@ -35,12 +38,24 @@ pub view Disc(picture: Picture, label: Str) {
     @pen = canvas.get_context("2d")
     fit_to_screen(canvas)
     ResizeObserver(_ => fit_to_screen(canvas)).observe(canvas)
+    canvas.on_contextlost(_ => set_lost(true))
+    canvas.on_contextrestored(_ => set_lost(false))
   }
 
-  task repaint {
+  fn set_lost(value: Bool) {
+    @is_lost = value
+    repaint()
+  }
+
+  fn repaint() {
+    if @is_lost { return on.lost() }
+    if @pen is some(pen) { paint(pen, @pixels, @shapes, picture) }
+  }
+
+  task follow_picture {
     restart on picture, @pixels
 
-    if @pen is some(pen) { paint(pen, @pixels, @shapes, picture) }
+    repaint()
   }
 
   <canvas class="disc" role="img" aria-label={label} on.mount={set_up(element)}></canvas>

@@ -55,6 +55,15 @@ pub fn pause(cause: Interruption) {
   if edit @screen is :measuring(session) { session.pause(cause) }
 }
 
+// Frames keep coming while there's no picture, so no gap between them would show it.
+pub fn lose_picture() {
+  claim if @screen is :measuring(session) { session.is_paused() }
+  claim if @screen is :watching(demo) { not demo.is_running() }
+
+  pause(:frozen)
+  if edit @screen is :watching(demo) { demo.break_off(:frozen) }
+}
+
 pub fn resume() {
   claim if old @screen is :measuring(paused) and paused.is_paused() {
     @screen is :measuring(session) and session.spin == paused.spin and session.stared == 0

@@ -95,3 +95,13 @@ test "a picture that was lost on one screen doesn't stop the next one" {
   tab.click("Measure clockwise")
   expect seconds_staring(tab) == 20
 }
+
+test "a disc comes back with the picture that's due now, and not the one that it lost" {
+  tab = open_with(Notebook())
+  tab.click("Measure clockwise")
+  wait(1s)
+  lose_for_half_a_second(tab)
+  middle = (tab.bounding_box(css(".disc")).width / 2.0).floor()
+  color = tab.color_at(css(".disc"), middle, middle)
+  expect (color.r, color.g, color.b) == (150, 160, 138)
+}

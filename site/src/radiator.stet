@@ -26,9 +26,11 @@ pub view Radiator() {
 
 fn animate(canvas: HTMLCanvasElement) {
   pen = canvas.get_context("2d") else return
-  pen.scale(2, 2)
   paint(pen, 0.0)
-  if Window.matches_media("(prefers-reduced-motion: reduce)") { return }
+  if Window.matches_media("(prefers-reduced-motion: reduce)") {
+    return canvas.on_contextrestored(_ => paint(pen, 0.0))
+  }
+
   start = await Window.next_frame()
   loop {
     now = await Window.next_frame()
@@ -37,6 +39,8 @@ fn animate(canvas: HTMLCanvasElement) {
 }
 
 fn paint(pen: CanvasRenderingContext2D, seconds: F64) {
+  // The pen forgets its scale if the browser's graphics restart.
+  pen.set_transform(2, 0, 0, 2, 0, 0)
   pen.clear_rect(0, 0, width, height)
   paint_warm_air(pen, seconds)
   paint_radiator(pen)

@@ -78,7 +78,7 @@ pub view Stage(session: Session) {
       </button>
     </header>
     <div id="window" class="window">
-      <Disc picture={@shown} label={@shown.pattern.label()}/>
+      <Disc picture={@shown} label={@shown.pattern.label()} on.lost={lab.lose_picture()}/>
       if session.phase is :paused(cause) { <PauseNotice cause={cause}/> }
     </div>
     <footer>
