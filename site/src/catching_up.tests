@@ -1,9 +1,11 @@
 // What becomes of changes that the browser refused, once another tab has saved.
+import json
+import random
 import test_tabs { BrowserTab, css, open_tab, role }
-import ./answer { Spin }
+import ./answer { Answer, Motion, Spin, Wait }
 import ./notebook { Notebook }
 import ./players { play_session }
-import ./visitor { open_with, saved_in, wait_for_question }
+import ./visitor { open_with, saved_in, seconds_showing, seconds_staring, wait_for_question }
 
 with test_tabs
 
@@ -98,4 +100,133 @@ test "catching up doesn't bring back answers that another tab has erased" {
   answer_twice_and_leave(tab)
   expect_counts(tab, "2 answers so far", "Not measured yet")
   expect tab.texts(role(:alert)) == [notice(:clockwise)] and said(tab) == "shrinking shrinking"
+}
+
+// A plain model of one direction: what's saved, and what the tab has instead if it was refused.
+data Direction {
+  saved: List<Motion> = [],
+  refused: List<Motion>? = none,
+  was_dropped: Bool = false,
+}
+
+fn Direction.shown(self) -> List<Motion> { @refused else @saved }
+
+// The other tab gives an answer, or erases some.
+fn change_elsewhere(
+  tab: BrowserTab,
+  edit model: Direction,
+  spin: Spin,
+  erases: Bool,
+  is_heard: Bool,
+) {
+  var book = saved_in(tab)
+  if erases and not model.saved.is_empty() {
+    book.erase(spin)
+    model.saved.clear()
+  } else {
+    _ = book.record(Answer { spin, wait: :long, drift: 0, seen: :swelling })
+    model.saved.push(:swelling)
+  }
+
+  tab.store(:local, "notebook", json.encode(book), is_heard: is_heard)
+  if model.refused.take() is not none { model.was_dropped = true }
+}
+
+fn expect_as_modeled(tab: BrowserTab, models: [Direction]) {
+  var alerts = List<Text>()
+  for at, spin in Spin.all {
+    model = models[at]
+    expect saved_in(tab).tally(spin).answers.map(it => it.seen) == model.saved
+    count = model.shown().size.with_noun("answer", "answers")
+    expect tab.texts(css(".spin p"))[at]
+      .ends_with(if model.shown().is_empty() { "Not measured yet" } else { " {count} so far" })
+    if model.was_dropped { alerts.push(notice(spin)) }
+  }
+
+  expect tab.texts(role(:alert)).filter(it => not it.starts_with("Not saved")) == alerts
+  expect tab.has_text(css("main"), "Not saved") == models.any(it => it.refused is not none)
+}
+
+test "whatever two tabs do and the browser refuses, what's saved and shown follows a plain model" {
+  set_time_limit(180s)
+  var rng = random.new(each(1..=6)), models = [Direction {}, Direction {}]
+  tab = open_with(Notebook())
+  tab.resize(360, 640)
+  for _ in 0..12 {
+    (at, other_at) = (rng.below(2), rng.below(2))
+    (spin, other_spin) = (Spin.all[at], Spin.all[other_at])
+
+    // Erasing at four answers keeps the checks out of it.
+    erases = models[at].shown().size >= if rng.below(4) == 0 { 1 } else { 4 }
+    is_full = rng.below(2) == 0
+    tab.set_storage_full(is_full)
+    if erases {
+      for button in ["{spin.label} results", "Erase these answers"] { tab.click(button) }
+    } else {
+      start(tab, spin)
+      wait_for_question(tab)
+    }
+
+    // The other tab may save at the last moment, unheard.
+    if rng.below(5) == 0 {
+      change_elsewhere(tab, edit models[other_at], other_spin, rng.below(3) == 0, false)
+    }
+
+    seen = Motion.all[rng.below(2)]
+    tab.click(if erases { "Erase" } else { seen.label })
+    tab.click(if erases { "Back to the start" } else { "Leave" })
+    now: List<Motion> = if erases { [] } else { models[at].shown() + [seen] }
+    models[at].refused = if now == models[at].saved { none } else { now }
+    if not is_full {
+      for edit model in models { model.saved = model.refused.take() else model.saved }
+    }
+
+    expect_as_modeled(tab, models)
+    if rng.below(3) == 0 {
+      change_elsewhere(tab, edit models[other_at], other_spin, rng.below(3) == 0, true)
+      expect_as_modeled(tab, models)
+    }
+
+    if rng.below(8) == 0 {
+      tab.reload()
+      tab.set_frame_rate(4)
+      for edit model in models { model = Direction { saved: model.saved } }
+      expect_as_modeled(tab, models)
+    }
+  }
+}
+
+// The two answers can be exactly alike, so the tally alone can't tell whose it is.
+test "changing a refused answer never alters the one that another tab saved in its place" {
+  tab = open_with(Notebook())
+  start(tab, :clockwise)
+  tab.set_storage_full(true)
+  _ = seconds_staring(tab)
+  waited = seconds_showing(tab, "Still scales")
+  answer(tab, "up")
+
+  var book = Notebook()
+  delay = Wait.all.first_where(it => it.seconds == waited) else panic("that's no wait")
+  _ = book.record(Answer { spin: :clockwise, wait: delay, drift: -22, seen: :swelling })
+  tab.set_storage_full(false)
+  tab.store(:local, "notebook", json.encode(book), is_heard: each(true, false))
+  tab.press("down")
+  expect saved_in(tab) == book and not tab.has_text(css("footer"), "Changed")
+  tab.click("Leave")
+  expect tab.texts(role(:alert)) == [notice(:clockwise)]
+}
+
+test "a refused answer can still be changed after another tab saves the other direction" {
+  tab = open_with(Notebook())
+  start(tab, :clockwise)
+  tab.set_storage_full(true)
+  answer(tab, "up")
+
+  var book = Notebook()
+  _ = book.record(Answer { spin: :counterclockwise, wait: :long, drift: 22, seen: :swelling })
+  tab.set_storage_full(false)
+  tab.store(:local, "notebook", json.encode(book), is_heard: each(true, false))
+  tab.press("down")
+  expect said(tab) == "shrinking" and tab.count(role(:alert)) == 0
+  expect saved_in(tab).tally(:counterclockwise) == book.tally(:counterclockwise)
 }

@@ -98,3 +98,11 @@ test "the warning outlasts a save that fails, and goes with one that works" {
   expect not warns(tab) and saved_in(tab).tally(:clockwise).answers.size == 2
   expect tab.stored(:local, "notebook.unread") == "oops"
 }
+
+test "the warning goes when another tab replaces the text, though this tab's save was refused" {
+  tab = open_on("oops")
+  tab.set_storage_full(true)
+  give_one_answer(tab, "Measure clockwise")
+  tab.store(:local, "notebook", json.encode(Notebook()))
+  expect not warns(tab) and tab.texts(css(".spin"))[0].contains(" 1 answer so far ")
+}
