@@ -22,6 +22,8 @@ A browser loses its pictures when its graphics restart. That pauses a session or
 
 Each answer is saved in the browser as it's given, so you can leave a session and continue it. If the browser refuses, the page says "Not saved", and keeps the answers for as long as it's open. Later sessions add to the same tally, so erase it before a friend has a turn.
 
+Once there's room, the next answer is saved with the refused ones, beside all that other tabs have saved, and "Not saved" goes. But if another tab changes a direction in which this one has refused changes, the saved tally stands. This tab drops its refused changes to that direction alone, as soon as it hears, and its new answers are added to the saved ones. Until it's reloaded, its first screen and results say "Another tab changed your clockwise answers, so this tab’s unsaved ones were dropped." If that leaves nothing unsaved, "Not saved" goes at once.
+
 While the saved text can't be read, the first screen and the results warn "Your saved answers couldn’t be read. Measuring will start a new tally." Nothing is salvaged from it, and it's left untouched until a new answer is saved in its place. Then the warning goes, and the old text is kept under the storage key `notebook.unread`. A session has no such warning, so text that's damaged in the middle of one is set aside by its next answer or change.
 
 ## How it measures
@@ -80,7 +82,7 @@ These are only tested, whatever the rule:
 ### The two directions are tallied separately
 
 **Proved** (notebook, tally, app):
-- A tally holds only answers and checks from its own direction. Recording an answer adds it to that tally, and no recording, changing or erasing touches the other one. No method of a notebook can change both.
+- A tally holds only answers and checks from its own direction. Recording an answer adds it to that tally, and no recording, changing or erasing touches the other one. No method of a notebook can change both. A tally that's taken from another tab replaces only that direction's.
 - The page records an answer or a check only if a session has just counted it, with that session's spin. It erases a tally only after a yes to a question that names that direction.
 - The page saves only through `save_answer`, `save_check`, `save_change` and `erase_answers` in lab.stet, and makes a blank notebook only as the default for when none can be read.
 
@@ -125,6 +127,14 @@ These are only tested, whatever the rule:
 **Proved** (lab): once the page is told that the picture is lost, its session is paused or its demonstration isn't running. The two rules above say what follows from that.
 
 **Only tested:** that the page is told, both at the loss and at each new start while the picture is missing. Those tests send the browser's events by hand. test/graphics_reset.mjs really crashes Chromium's graphics, to see the pictures of the first screen and the replay come back.
+
+### Catching up on refused changes never undoes what another tab saved or erased
+
+**Proved** (draft, app):
+- When a tab takes in a newer saved notebook, each direction that has changed there becomes exactly what was saved. Any other keeps the tab's refused changes. A direction is marked for the notice just when refused changes to it are dropped.
+- The page reads the saved notebook again before every save.
+
+**Only tested:** that reading again takes in the newer notebook, that the save is made from it, that each new answer is saved while there's room, and the two warnings. Drawn runs of answers, erasures, refusals, reloads and another tab's changes are compared with a plain model.
 
 ### Answers that can't be read are never passed off as none
 
@@ -173,7 +183,7 @@ It's proved that each ordinary question's drift moves against the last answer at
 
 The replay and everything that's painted are only tested. Those tests measure the motion and the direction of turning in the canvas's pixels, and read the chart against its own axes. The session's layout is tested in windows from 320 by 256 up. Keeping a phone's screen awake is tested against a fake of the browser's lock.
 
-The arrows are tested with 1,000 answers, on a phone too. Speed is only measured by hand, with `stet profile`: with 1,000 answers the results opened in 0.2 seconds, a frame of the replay took 6 milliseconds, and an answer and its change took 18 together.
+The arrows are tested with 1,000 answers, on a phone too. Speed is only measured by hand: with 1,000 answers the results opened in 0.2 seconds, a frame of the replay took 6 milliseconds, and an answer and its change took 20 to 30 together.
 
 ## The code
 
@@ -181,7 +191,7 @@ It's all in site/src.
 
 | | |
 |-|-|
-| Rules | answer, bracket, staircase, tally, notebook, session, fade, candidates, range, demo |
+| Rules | answer, bracket, staircase, tally, notebook, draft, session, fade, candidates, range, demo |
 | Proofs about sessions, which never run | fresh_stare, timetable, discarding, changing |
 | What to show, as plain values | picture, plot, report |
 | State | lab, wake_lock |

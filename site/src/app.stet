@@ -6,6 +6,7 @@ import ./bracket
 import ./candidates
 import ./demo { Demo }
 import ./demo_stage { DemoStage }
+import ./draft { Draft }
 import ./home { Home }
 import ./lab
 import ./notebook { Notebook }
@@ -48,7 +49,12 @@ claim never uses Storage.set except [
   lab.erase_answers,
 ]
 
-claim never uses Notebook.new except [lab.saved]
+claim never uses Draft.keep except [lab.save]
+claim never uses Notebook.new except [lab.saved, lab.writer]
+
+// Every save starts from what other tabs have saved, and no tally is replaced but by one of theirs.
+claim before lab.save { lab.newest_notebook called }
+claim never uses Notebook.adopt except [Draft.catch_up]
 
 // No screen finds a speed by itself, where it could mix the answers of two spins or two waits.
 claim never uses bracket.find except [Tally.bracket_at]

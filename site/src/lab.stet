@@ -3,6 +3,7 @@ import storage
 import widgets/dialog
 import ./answer { Answer, Check, Motion, Reply, Spin, Trial }
 import ./demo { Demo }
+import ./draft { Draft }
 import ./fade { Fade }
 import ./notebook { Notebook }
 import ./session { Interruption, Session, change_time }
@@ -18,17 +19,24 @@ pub type Screen =
 // Twelve rolls divide evenly among the four, three or two waits or checks that are left.
 const rolls = 12
 
+const notebook_key = "notebook"
+
 pub var screen = Screen.home
 
 // The notebook that this tab's latest reply was added to. A change starts again from there.
 var before_reply: Notebook? = none
 
-// The screens say when a save has failed, since Stet's own notice would hide the answer buttons.
-live saved =
-  storage.slot("notebook", Notebook(), shows_notice: false, on.outside_change: drop_stale_trial())
+// A slot whose save has failed stops hearing other tabs. So this one only reads.
+live saved = storage.slot(notebook_key, Notebook(), on.outside_change: catch_up())
 
-pub live notebook = @saved.value
-pub live is_unsaved = @saved.has_failed
+// The screens say when a save has failed, since Stet's own notice would hide the answer buttons.
+live writer = storage.slot(notebook_key, Notebook(), shows_notice: false)
+
+var draft = Draft(@saved.value)
+
+pub live notebook = @draft.book
+pub live is_unsaved = @draft.is_unsaved()
+pub live dropped = Spin.all.filter(spin => @draft.dropped.has(spin))
 pub live is_unreadable = @saved.is_unreadable
 
 live is_running = match @screen {
@@ -125,25 +133,61 @@ pub action ask_to_erase(spin: Spin) {
 fn save_answer(given: Answer) -> Outcome {
   claim Notebook.record(_, given) called
 
-  (before, outcome) = @saved.change(it => (copy it, it.record(given)))
-  @before_reply = before
+  var book = newest_notebook()
+  @before_reply = book
+  outcome = book.record(given)
+  save(book)
   outcome
 }
 
 fn save_check(given: Check) -> Outcome {
   claim Notebook.record_check(_, given) called
 
-  (before, outcome) = @saved.change(it => (copy it, it.record_check(given)))
-  @before_reply = before
+  var book = newest_notebook()
+  @before_reply = book
+  outcome = book.record_check(given)
+  save(book)
   outcome
 }
 
 fn save_change(changed: Reply) -> Outcome? {
-  before = try @before_reply
-  @saved.change(it => it.change_reply(before, changed))
+  var book = newest_notebook()
+  outcome = book.change_reply(try @before_reply, changed)
+  save(book)
+  outcome
 }
 
-fn erase_answers(spin: Spin) { @saved.change(it => it.erase(spin)) }
+fn erase_answers(spin: Spin) {
+  var book = newest_notebook()
+  book.erase(spin)
+  save(book)
+}
+
+// A save replaces whatever is there, so each change starts here. Reading again runs `catch_up` if
+// there's a save that this tab hasn't heard of.
+fn newest_notebook() -> Notebook {
+  @saved.read_again()
+  @notebook
+}
+
+fn save(book: Notebook) {
+  @writer.set(book)
+  @draft.keep(book, not @writer.has_failed)
+}
+
+fn catch_up() {
+  newest = @saved.value
+  if newest == @draft.saved { return }  // It was this tab's own save.
+
+  // Another tab's answer can be exactly like a refused one, and mustn't be changed in its place.
+  if @screen is :measuring(session)
+      and newest.tally(session.spin) != @draft.saved.tally(session.spin) {
+    @before_reply = none
+  }
+
+  @draft.catch_up(newest)
+  drop_stale_trial()
+}
 
 fn take_reply(seen: Motion) -> Reply? {
   if edit @screen is :measuring(session) { return session.answer(seen, now()) }

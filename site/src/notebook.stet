@@ -17,7 +17,7 @@ pub fn Notebook.new() -> Notebook {
   Notebook { clockwise: Tally(:clockwise), counterclockwise: Tally(:counterclockwise) }
 }
 
-pub fn Notebook.tally(self, spin: Spin) -> Tally {
+pub fn Notebook.tally(self, spin: Spin) -> read Tally {
   claim result.spin == spin
   claim every given in result.answers { given.spin == spin }
 
@@ -62,5 +62,16 @@ pub fn Notebook.erase(edit self, spin: Spin) {
   match spin {
     :clockwise => @clockwise = Tally(spin)
     :counterclockwise => @counterclockwise = Tally(spin)
+  }
+}
+
+// Puts a tally that another tab has saved in place of this notebook's.
+pub fn Notebook.adopt(edit self, tally: Tally) {
+  claim identical(@tally(tally.spin), tally)
+  claim identical(@tally(tally.spin.opposite()), (old self).tally(tally.spin.opposite()))
+
+  match tally.spin {
+    :clockwise => @clockwise = tally
+    :counterclockwise => @counterclockwise = tally
   }
 }

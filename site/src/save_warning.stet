@@ -1,5 +1,5 @@
-// Tells the player when their saved answers can't be read, and when the browser has refused to
-// save, as it does if its storage is full.
+// Tells the player when their saved answers can't be read, when the browser has refused to save, as
+// it does if its storage is full, and when what it refused has given way to another tab's changes.
 import ./lab
 
 pub view SaveWarning() {
@@ -12,6 +12,11 @@ pub view SaveWarning() {
     <p class="alert warning" role="alert">
       "Not saved. This browser refused your latest changes, so they’ll be lost if you close or "
       "reload the page."
+    </p>
+  }
+  for spin in lab.dropped {
+    <p class="alert warning" role="alert">
+      "Another tab changed your {spin.name} answers, so this tab’s unsaved ones were dropped."
     </p>
   }
 }
