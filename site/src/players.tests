@@ -68,11 +68,16 @@ pub fn saved_before_checks(illusion: [Int], count: Int) -> Text {
 
 // Has one answer just to each side of each wait's speed, so that those very speeds are found.
 pub fn measured_at(spin: Spin, illusion: [Int]) -> Notebook {
+  bracketed(spin, illusion.map(speed => (-speed - 2, -speed + 2)))
+}
+
+// Has a "shrinking" and a "swelling" at each wait, at these drifts.
+pub fn bracketed(spin: Spin, drifts: [(Int, Int)]) -> Notebook {
   var book = Notebook()
   for wait in Wait.all {
-    canceling = -illusion[Int(wait)]
-    _ = book.record(Answer { spin, wait, drift: canceling - 2, seen: :shrinking })
-    _ = book.record(Answer { spin, wait, drift: canceling + 2, seen: :swelling })
+    (low, high) = drifts[Int(wait)]
+    _ = book.record(Answer { spin, wait, drift: low, seen: :shrinking })
+    _ = book.record(Answer { spin, wait, drift: high, seen: :swelling })
   }
 
   book

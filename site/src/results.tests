@@ -3,7 +3,9 @@ import test_tabs { BrowserTab, css }
 import ./answer { Answer, Spin, Wait }
 import ./fade
 import ./notebook { Notebook }
-import ./players { measured_at, play_session, saved_before_checks }
+import ./players {
+  bracketed, measured_at, play_session, record_reply, saved_before_checks, seen_by,
+}
 import ./visitor {
   answer_check, measured_both_ways, open_with, open_with_text, saved_in, seconds_showing,
   seconds_staring, wait_for_question,
@@ -201,10 +203,57 @@ test "a curve whose direction is in doubt is too close to call, and keeps its ta
   tab = open_with(book)
   tab.click("{spin.label} results")
   expect headline(tab) == ["Too close to call"] and tab.has_text(css("hgroup"), "Another session")
+  expect tab.has_text(css("hgroup"), "Having no illusion, or one that goes the other way,")
   expect figures(tab).is_empty() and tab.count(css(".curve, .shading, .swatch, .replay")) == 0
   expect not tab.is_visible("Hold the snake still") and tab.is_visible("Refine {spin.name}")
   expect tab.texts(css("tbody td:last-child")).join(" ") == drifts
   expect tab.count(css(".reading")) == 4
+}
+
+// This player's one slip is at the second question with this wait.
+fn after_a_slip(illusion: [Int], wait: Wait) -> Notebook {
+  var book = Notebook()
+  loop {
+    tally = book.tally(:clockwise)
+    trial = tally.next_trial(0)
+    slips = not trial.is_check and trial.wait == wait and tally.answers_at(wait).size == 1
+    seen = seen_by(illusion, trial)
+    reply = trial.reply(:clockwise, if slips { seen.opposite() } else { seen })
+    if record_reply(edit book, reply) != :goes_on { return book }
+  }
+}
+
+fn steadily(illusion: [Int]) -> Notebook {
+  var book = Notebook()
+  play_session(edit book, :clockwise, illusion)
+  book
+}
+
+test "a player whose slip leaves room for an illusion isn't told that they had none" {
+  tab = results_of(after_a_slip([15, 3, 1, 1], :at_once))
+  expect rows(tab)[0].contains("−2.2%/s and +2.6%/s")
+  expect headline(tab) == ["Too close to call"]
+  expect tab.is_visible(
+    "Your answers leave room for a faint illusion, or for none. "
+      + "Another session adds to them, and may settle it."
+  )
+  expect figures(tab).is_empty() and tab.count(css(".curve, .replay")) == 0
+}
+
+test "a steady player with no illusion is told so" {
+  tab = results_of(steadily([0, 0, 0, 0]))
+  expect rows(tab).count(row => row.contains("−0.2%/s and +0.2%/s")) == 4
+  expect headline(tab) == ["The snake didn’t fool you"]
+}
+
+test "answers at 1.0% a second on each side rule an illusion out, and one at 1.1 doesn't" {
+  (low, high, expected) = each(
+    (-10, 10, "The snake didn’t fool you"),
+    (-10, 11, "Too close to call"),
+    (-11, 10, "Too close to call"),
+  )
+  book = bracketed(:clockwise, [(low, high), (-2, 2), (-2, 2), (-2, 2)])
+  expect headline(results_of(book)) == [expected]
 }
 
 test "erasing asks first, and keeps the other direction" {
