@@ -28,6 +28,12 @@ pub fn find(tally: Tally) -> Finding {
   // A curve implies a speed at every wait, so there's none until each has answers on both sides.
   claim (result == :incomplete) == any wait in Wait.all { tally.bracket_at(wait) is none }
 
+  // Nobody is told that they had no illusion, if the table leaves room for one of over 1.0% a
+  // second as the spin stopped.
+  claim if result == :faint {
+    tally.bracket_at(:at_once) is some(first) and first.low.abs() <= 10 and first.high.abs() <= 10
+  }
+
   // Nobody is told that their illusion faded, if it was over a quarter faster at the last wait than
   // at the first.
   claim if result is :fading(_) {
