@@ -11,6 +11,9 @@ pub const longest_half_life = 200
 // A curve that starts slower than this is within a step or so of no illusion at all.
 const faintest_speed = 5.0
 
+// Only answers this close to zero, on both sides, show that there was no illusion.
+const widest_faint_drift = 10
+
 // An illusion that hardly fades can be measured this many times faster at the end, just by chance.
 const most_growth = 1.25
 
@@ -20,7 +23,7 @@ pub const seconds_shown = 16.0
 // An illusion that starts at `speed`, and loses half of what's left in each half-life.
 pub data Fade { speed: F64, half_life: Int }
 
-pub type Finding = incomplete | faint | scattered | too_close | fading(Fade)
+pub type Finding = incomplete | faint | faint_or_none | scattered | too_close | fading(Fade)
 
 data Point { seconds: F64, speed: F64 }
 
@@ -72,8 +75,17 @@ pub fn find(tally: Tally) -> Finding {
   }
 
   finding = judge(points)
-  :fading(curve) = finding else return finding
-  if tally.likely().all_go(curve.motion()) { finding } else { :too_close }
+  match finding {
+    :faint if not rules_out_an_illusion(tally) => :faint_or_none
+    :fading(curve) if not tally.likely().all_go(curve.motion()) => :too_close
+    else => finding
+  }
+}
+
+fn rules_out_an_illusion(tally: Tally) -> Bool {
+  tally.bracket_at(:at_once) is some(first)
+    and -widest_faint_drift <= first.low
+    and first.high <= widest_faint_drift
 }
 
 // Rounding can't hide a speed that has grown by over a quarter.

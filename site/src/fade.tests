@@ -1,6 +1,6 @@
 import random
 import ./notebook { Notebook }
-import ./players { measured_at, play_session, record_reply, seen_by }
+import ./players { bracketed, measured_at, play_session, record_reply, seen_by }
 import ./range
 
 fn judged(speeds: [F64]) -> Finding {
@@ -45,6 +45,16 @@ test "tiny or erratic speeds get no curve" {
 // This fit starts at 4.4, which is over twice the first speed.
 test "a curve that's too faint says so, even if it starts far from the first speed" {
   expect judged([2.0, 6.0, 4.0, 4.0]) == :faint
+}
+
+// The speeds are all tiny in the first case, and only their fit is in the second.
+test "a faint finding is no illusion just if the answers at once are from −1.0 to +1.0" {
+  (speeds, sign) = (each([4, 0, 0, 0], [2, 6, 4, 4]), each(1, -1))
+  for room in 1..=12 {
+    drifts = speeds.map(speed => (sign * speed - room, sign * speed + room))
+    expect find(bracketed(:clockwise, drifts).tally(:clockwise))
+      == if speeds[0] + room <= 10 { Finding.faint } else { Finding.faint_or_none }
+  }
 }
 
 test "exactly a third above or below is within, and a hair more isn't" {

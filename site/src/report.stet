@@ -53,7 +53,7 @@ pub fn headline(finding: Finding) -> Str {
     :incomplete => "There’s no curve yet"
     :faint => "The snake didn’t fool you"
     :scattered => "Your answers don’t make a curve"
-    :too_close => "Too close to call"
+    :faint_or_none | :too_close => "Too close to call"
     :fading(fade) if fade.motion() == :swelling => "You saw still things swell"
     :fading(_) => "You saw still things shrink"
   }
@@ -65,6 +65,8 @@ pub fn explanation(finding: Finding, spin: Spin) -> Text {
       + "answers on both sides of it."
     :faint => "Any illusion was too slow to measure. Try sitting closer, and not letting your gaze "
       + "leave the eye."
+    :faint_or_none => "Your answers leave room for a faint illusion, or for none. Another session "
+      + "adds to them, and may settle it."
     :scattered => "The four speeds don’t follow a steady fading. Another session adds to these "
       + "answers, and may settle them."
     :too_close => "Having no illusion, or one that goes the other way, would explain your answers "
