@@ -256,6 +256,17 @@ test "answers at 1.0% a second on each side rule an illusion out, and one at 1.1
   expect headline(results_of(book)) == [expected]
 }
 
+test "a half-life at either limit of the fit isn't passed off as a bound" {
+  (book, large, likely) = if each(true, false) {
+    (steadily([13, 11, 9, 7]), "20.0 s, 66 s", "likely 3.6 or more, likely 12 or more")
+  } else {
+    (after_a_slip([41, 21, 11, 3], :short), "0.5 s, 2 s", "likely 4.1 or less, likely 14 or less")
+  }
+
+  tab = results_of(book)
+  expect ranges(tab)[1..].join(", ") == likely and figures(tab)[1..].join(", ") == large
+}
+
 test "erasing asks first, and keeps the other direction" {
   spin = each(Spin.clockwise, Spin.counterclockwise)
   book = measured_both_ways()
