@@ -19,6 +19,15 @@ test "any curve's motion is told as a change in its own direction, once it has b
   }
 }
 
+// Only the range under a figure says how far to trust it.
+test "every half-life and lifetime is printed as a bare number of seconds" {
+  for tenths_of_a_second in shortest_half_life..=longest_half_life {
+    curve = Fade { speed: 40.0, half_life: tenths_of_a_second }
+    expect half_life(curve).strip_suffix(" s")?.to_float() == curve.half_life_seconds()
+    expect lifetime(curve).strip_suffix(" s")?.to_int() == whole_lifetime(curve.half_life)
+  }
+}
+
 // Each large figure with the range that's under it, or nothing if there's no curve.
 fn figures_and_ranges(tally: Tally) -> List<(Text, Text)> {
   :fading(curve) = fade.find(tally) else return []
