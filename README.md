@@ -33,6 +33,7 @@ While the saved text can't be read, the first screen and the results warn "Your 
 - The canceling drift is midway between the closest "shrinking" below it and "swelling" above it, once answers that contradict each other have been set aside in pairs.
 - A speed belongs to the start of the rings' one second. So if you judge the whole second, the first speed may read low, by about 15% at a half-life of 2 seconds.
 - The curve is a least-squares exponential through the four speeds, and is a projection past 8 seconds. The lifetime is when a tenth of it is left.
+- The half-life is fitted only from 0.5 to 20.0 seconds, so the truth may lie beyond either end.
 - There's no curve if the speeds are tiny or erratic, or if the last is over a quarter faster than the first. Nor is there one unless it starts within a third of the speed at 0 seconds, above or below. Exactly a third is within, and they're compared before rounding. The table and the chart's dots stay.
 - Tiny speeds get "The snake didn’t fool you" only if both "Answers on each side" at 0 seconds are from −1.0 to +1.0% a second, inclusive. Otherwise they're "Too close to call", and leave room for a faint illusion or for none.
 - Each answer has an arrow on the chart, beside its wait's dot. Answers that would cover each other share one arrow at their average, with their number. On a phone the chart is taller.

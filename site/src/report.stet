@@ -2,7 +2,7 @@
 import fields
 import ./answer { Spin, Wait }
 import ./candidates { Likely }
-import ./fade { Fade, Finding, longest_half_life, shortest_half_life, whole_lifetime }
+import ./fade { Fade, Finding, whole_lifetime }
 import ./range { Range }
 import ./tally { Tally }
 
@@ -89,9 +89,9 @@ pub fn first_speed(tally: Tally) -> Text? {
   "{tenths(found.canceling.abs())}%/s"
 }
 
-pub fn half_life(fade: Fade) -> Text { "{bound(fade)}{tenths(fade.half_life)} s" }
+pub fn half_life(fade: Fade) -> Text { "{tenths(fade.half_life)} s" }
 
-pub fn lifetime(fade: Fade) -> Text { "{bound(fade)}{whole_lifetime(fade.half_life)} s" }
+pub fn lifetime(fade: Fade) -> Text { "{whole_lifetime(fade.half_life)} s" }
 
 pub fn likely_speed(tally: Tally, likely: Likely) -> Text? {
   in_words(range.of_speed(try tally.bracket_at(:at_once), likely), tenths)
@@ -112,12 +112,6 @@ fn in_words(ends: Range, write: fn(Int) -> Text) -> Text {
     (none, some(high)) => "likely {write(high)} or less"
     (none, none) => "not pinned down"
   }
-}
-
-// A fit that ran into one of its limits only gives a bound.
-fn bound(fade: Fade) -> Str {
-  if fade.half_life == shortest_half_life { return "≤ " }
-  if fade.half_life == longest_half_life { "≥ " } else { "" }
 }
 
 pub fn status(tally: Tally) -> Text {
@@ -170,5 +164,5 @@ expect signed_rate(-6) == "−0.6%/s"
   and signed_rate(0) == "0.0%/s"
   and signed_rate(250) == "+25.0%/s"
 
-expect half_life(Fade { speed: 40.0, half_life: 5 }) == "≤ 0.5 s"
-expect lifetime(Fade { speed: 40.0, half_life: 200 }) == "≥ 66 s"
+expect half_life(Fade { speed: 40.0, half_life: 5 }) == "0.5 s"
+expect lifetime(Fade { speed: 40.0, half_life: 200 }) == "66 s"

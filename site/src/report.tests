@@ -1,4 +1,5 @@
 import random
+import ./fade { longest_half_life, shortest_half_life }
 import ./notebook { Notebook }
 import ./players { measured_at, play_session }
 
