@@ -267,6 +267,24 @@ test "a half-life at either limit of the fit isn't passed off as a bound" {
   expect ranges(tab)[1..].join(", ") == likely and figures(tab)[1..].join(", ") == large
 }
 
+test "a lifetime that's over while the table has over a third of the speed left gets no curve" {
+  (illusion, drifts) = each(
+    ([81, 1, 1, 45], "−8.2%/s 0.0%/s 0.0%/s −4.4%/s"),
+    ([77, 1, 1, 25], "−7.4%/s 0.0%/s 0.0%/s −2.6%/s"),
+  )
+  tab = results_of(steadily(illusion))
+  expect tab.texts(css("tbody td:last-child")).join(" ") == drifts
+  expect headline(tab) == ["Your answers don’t make a curve"]
+  expect figures(tab).is_empty() and tab.count(css(".curve, .replay")) == 0
+  expect tab.count(css(".reading")) == 4
+}
+
+test "exactly a third of the speed may be left after the lifetime" {
+  tab = results_of(steadily([101, 1, 1, 33]))
+  expect tab.texts(css("tbody td:last-child")).join(" ") == "−10.2%/s 0.0%/s 0.0%/s −3.4%/s"
+  expect figures(tab)[2] == "2 s"
+}
+
 test "erasing asks first, and keeps the other direction" {
   spin = each(Spin.clockwise, Spin.counterclockwise)
   book = measured_both_ways()
