@@ -52,6 +52,16 @@ pub fn find(tally: Tally) -> Finding {
     3.0 * (curve.speed - measured).abs() <= measured.abs()
   }
 
+  // Nor one that's gone by a wait at which the table has over a third of the first speed left.
+  claim if result is :fading(curve) and tally.bracket_at(:at_once) is some(first) {
+    every wait in Wait.all {
+      if wait.seconds >= whole_lifetime(curve.half_life) and tally.bracket_at(wait) is some(late) {
+        left = if first.canceling < 0 { -late.canceling } else { late.canceling }
+        3 * left <= first.canceling.abs()
+      }
+    }
+  }
+
   // Nor one that's in doubt, because a likely candidate starts at zero or goes the other way.
   claim if result is :fading(curve) { tally.likely().all_go(curve.motion()) }
 
