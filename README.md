@@ -35,6 +35,7 @@ While the saved text can't be read, the first screen and the results warn "Your 
 - The curve is a least-squares exponential through the four speeds, and is a projection past 8 seconds. The lifetime is when a tenth of it is left.
 - The half-life is fitted only from 0.5 to 20.0 seconds, so the truth may lie beyond either end.
 - There's no curve if the speeds are tiny or erratic, or if the last is over a quarter faster than the first. Nor is there one unless it starts within a third of the speed at 0 seconds, above or below. Exactly a third is within, and they're compared before rounding. The table and the chart's dots stay.
+- Nor is there a curve if a wait that's at least as long as its lifetime, in whole seconds as it's shown, has a speed that goes the same way as the one at 0 seconds and is over a third of it. Exactly a third is allowed. That's "Your answers don’t make a curve", and comes before the test of the likely candidates.
 - Tiny speeds get "The snake didn’t fool you" only if both "Answers on each side" at 0 seconds are from −1.0 to +1.0% a second, inclusive. Otherwise they're "Too close to call", and leave room for a faint illusion or for none.
 - Each answer has an arrow on the chart, beside its wait's dot. Answers that would cover each other share one arrow at their average, with their number. On a phone the chart is taller.
 - It's a toy and not an instrument. Five answers a wait give a rough figure, and the page can't tell where you're looking.
@@ -102,6 +103,14 @@ These are only tested, whatever the rule:
 - Any curve that's found starts within a third of the speed at 0 seconds. That's checked on every fit, and one that misses is dropped.
 
 **Only tested:** that the screen shows those texts, where the chart's dots go, the fit itself with its half-life and lifetime, that a good fit is given unaltered as the curve, that the chart, the replay and the snake use the curve that was found, and that the headline goes the same way as the "Speed" figure.
+
+### Nobody is told that they had no illusion, or that it was gone, when the table says otherwise
+
+**Proved** (fade):
+- The finding of no illusion is given only if both answers on each side at 0 seconds are from −1.0 to +1.0% a second.
+- No curve is given if any wait that's at least as long as its lifetime has over a third of the first speed left, going the same way.
+
+Both are checked on every finding, and one that misses is replaced. **Only tested:** that a finding which passes is kept, the words for each finding, and that the lifetime in the rule is the one on the screen.
 
 ### Any pause or hidden tab forces a fresh stare before the next answer counts
 

@@ -87,6 +87,7 @@ pub fn find(tally: Tally) -> Finding {
   finding = judge(points)
   match finding {
     :faint if not rules_out_an_illusion(tally) => :faint_or_none
+    :fading(curve) if Wait.all.any(wait => is_outlived(curve, tally, wait)) => :scattered
     :fading(curve) if not tally.likely().all_go(curve.motion()) => :too_close
     else => finding
   }
@@ -96,6 +97,14 @@ fn rules_out_an_illusion(tally: Tally) -> Bool {
   tally.bracket_at(:at_once) is some(first)
     and -widest_faint_drift <= first.low
     and first.high <= widest_faint_drift
+}
+
+// Whether the curve's lifetime is over by this wait, while the illusion that was measured there
+// still has over a third of its first speed.
+fn is_outlived(curve: Fade, tally: Tally, wait: Wait) -> Bool {
+  if wait.seconds < whole_lifetime(curve.half_life) { return false }
+  (some(first), some(late)) = (tally.bracket_at(:at_once), tally.bracket_at(wait)) else return false
+  (late.canceling < 0) == (first.canceling < 0) and 3 * late.canceling.abs() > first.canceling.abs()
 }
 
 // Rounding can't hide a speed that has grown by over a quarter.

@@ -63,6 +63,35 @@ test "exactly a third above or below is within, and a hair more isn't" {
   for speed in [39.999, 80.001, -60.0] { expect not is_within_a_third(speed * sign, 60.0 * sign) }
 }
 
+// The lifetime that a player with these speeds is given, if they get a curve.
+fn lifetime_of(illusion: [Int]) -> Int? {
+  :fading(curve) = find(measured_at(:clockwise, illusion).tally(:clockwise)) else return none
+  whole_lifetime(curve.half_life)
+}
+
+test "a lifetime answers to each wait that's as long, and to speeds that go the same way" {
+  sign = each(1, -1)
+  cases: List<(List<Int>, Int?)> = [
+    ([90, 6, 0, 30], 2),
+    ([90, 6, 0, 31], none),
+    ([90, 6, 0, -40], 2),
+    // The lifetime is 4.3 seconds, which is shown as 4.
+    ([90, 16, 30, 0], 4),
+    ([90, 16, 31, 0], none),
+    ([90, 20, 31, 0], 5),
+    ([90, 44, 20, 31], 9),
+  ]
+
+  for (illusion, expected) in cases {
+    expect lifetime_of(illusion.map(speed => sign * speed)) == expected
+  }
+}
+
+test "a lifetime that the table contradicts is no curve, even if it's also too close to call" {
+  expect find(measured_at(:clockwise, [9, 0, 0, 3]).tally(:clockwise)) == :too_close
+  expect find(measured_at(:clockwise, [9, 0, 0, 4]).tally(:clockwise)) == :scattered
+}
+
 type Speed = Int where 10 <= it <= 240
 type HalfLife = Int where shortest_half_life <= it <= longest_half_life
 
