@@ -152,7 +152,9 @@ const checks = {
   }),
 };
 
+// Without `unref`, the server would keep this waiting for a browser that has died.
 await once(server.listen(PORT, "127.0.0.1"), "listening");
+server.unref();
 for (const [name, check] of Object.entries(checks)) {
   try {
     await check();
