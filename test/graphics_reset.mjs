@@ -10,7 +10,7 @@ import os from "node:os";
 import path from "node:path";
 import { setTimeout as sleep } from "node:timers/promises";
 
-const { SITE, PORT, CHROME_PATH = "chromium" } = process.env;
+const { SITE, CHROME_PATH = "chromium" } = process.env;
 
 const types = { ".html": "text/html", ".js": "text/javascript", ".css": "text/css" };
 const server = http.createServer((request, response) => {
@@ -90,7 +90,7 @@ async function inChromium({ isMotionReduced }, use) {
     const source = `(${addProbes})(${JSON.stringify(notebook)})`;
     await send("Page.enable", {}, sessionId);
     await send("Page.addScriptToEvaluateOnNewDocument", { source }, sessionId);
-    await send("Page.navigate", { url: `http://127.0.0.1:${PORT}/` }, sessionId);
+    await send("Page.navigate", { url: `http://127.0.0.1:${server.address().port}/` }, sessionId);
     const run = async (expression) =>
       (await send("Runtime.evaluate", { expression, returnByValue: true }, sessionId)).result.value;
     await use({
@@ -153,7 +153,7 @@ const checks = {
 };
 
 // Without `unref`, the server would keep this waiting for a browser that has died.
-await once(server.listen(PORT, "127.0.0.1"), "listening");
+await once(server.listen(0, "127.0.0.1"), "listening");
 server.unref();
 for (const [name, check] of Object.entries(checks)) {
   try {
