@@ -59,7 +59,7 @@ A pause is the Pause button or key, a hidden tab, leaving the window, 8 seconds 
 - A session's second miss ends it, and discards its answers and checks, so its direction is as it was before the session began. Leaving or reloading doesn't forget a miss.
 - That direction's results then open with a notice, until you leave them. Switching to the other direction's tab counts as leaving.
 - A session is owed one check for every four answers, up to four, so one that was left unfinished before there were checks catches up first. If two tabs ask the same check, only the first reply counts. If another tab ends the session, a question that was left over from it is paused and replaced.
-- **A lucky guesser can still pass.** Random keys get through the checks in 5 sessions of 16, and earn a curve in about one of 25.
+- **A lucky guesser can still pass.** Random keys get through the checks in 5 sessions of 16, and earn a curve in about one of 30.
 
 ### Ranges
 
