@@ -24,7 +24,7 @@ Each answer is saved in the browser as it's given, so you can leave a session an
 
 Once there's room, the next answer is saved with the refused ones, beside all that other tabs have saved, and "Not saved" goes. But if another tab changes a direction in which this one has refused changes, the saved tally stands. This tab drops its refused changes to that direction alone, as soon as it hears, and its new answers are added to the saved ones. Until it's reloaded, its first screen and results say "Another tab changed your clockwise answers, so this tab’s unsaved ones were dropped." If that leaves nothing unsaved, "Not saved" goes at once.
 
-While the saved text can't be read, the first screen and the results warn "Your saved answers couldn’t be read. Measuring will start a new tally." Nothing is salvaged from it, and it's left untouched until a new answer is saved in its place. Then the warning goes, and the old text is kept under the storage key `notebook.unread`. A session has no such warning, so text that's damaged in the middle of one is set aside by its next answer or change.
+While the saved text can't be read, the first screen and the results warn "Your saved answers couldn’t be read. Measuring will start a new tally." Nothing is salvaged from it, and it's left untouched until a new answer is saved in its place. Then the warning goes, and the old text is kept under the storage key `notebook.unread`. A session has no such warning, so text that's damaged in the middle of one is set aside by its next answer or change. If the text is damaged while the page is open, the warning still promises a new tally. The page has the old answers, though, and saves them again with the next.
 
 ## How it measures
 
@@ -64,6 +64,13 @@ A pause is the Pause button or key, a hidden tab, leaving the window, 8 seconds 
 ### Ranges
 
 **The ranges are a rough guide,** and not confidence intervals. For simulated players who wobble and slip, one session's range has the true half-life nearly nine times in ten.
+
+These rates are from 1,500 simulated first sessions for each kind of player. A wobble is the largest error, either way, in each judgment.
+
+- An honest player with no illusion, and a wobble of 1 to 3% a second, gets a curve in about one session of 14.
+- Speed's range often misses a faint illusion. At 2.1% a second and a half-life of 3 seconds, it missed in about a quarter of curves with a wobble of 1.5% a second, and in half with 3.
+
+The ranges are worked out like this:
 
 - The candidates are all curves with a start from −25.0 to +25.0% a second and a half-life from 0.5 to 20.0 seconds, in steps of a tenth. One explains an answer if its speed at that wait, plus the drift, goes the way you said. A sum of exactly zero explains neither answer.
 - A candidate is likely if it explains at most one fewer of the direction's answers than the best one does, and one more for each full 40 answers. Contradictory answers count too, and so do those from before there were checks.
