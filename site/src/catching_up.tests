@@ -4,8 +4,8 @@ import random
 import test_tabs { BrowserTab, css, open_tab, role }
 import ./answer { Answer, Motion, Spin, Wait }
 import ./notebook { Notebook }
-import ./players { play_session }
-import ./visitor { open_with, saved_in, seconds_showing, seconds_staring, wait_for_question }
+import ./players { play_session, usual_illusion }
+import ./visitor { open_with, said, saved_in, seconds_showing, seconds_staring, wait_for_question }
 
 with test_tabs
 
@@ -57,10 +57,6 @@ fn notice(spin: Spin) -> Text {
   "Another tab changed your {spin.name} answers, so this tab’s unsaved ones were dropped."
 }
 
-fn said(tab: BrowserTab) -> Text {
-  saved_in(tab).tally(:clockwise).answers.map(it => it.seen.name).join(" ")
-}
-
 test "a refused answer is saved with the next, beside another tab's in the other direction" {
   tab = after_a_refusal(another_tab())
   answer_once_elsewhere(:counterclockwise, "up")
@@ -91,7 +87,7 @@ test "a refused answer gives way to another tab's in the same direction, with a 
 
 test "catching up doesn't bring back answers that another tab has erased" {
   var book = Notebook()
-  play_session(edit book, :clockwise, [81, 49, 33, 11], up_to: 6)
+  play_session(edit book, :clockwise, usual_illusion, up_to: 6)
   expect book.tally(:clockwise).answers.size == 5
   tab = after_a_refusal(open_with(book))
   other = another_tab()

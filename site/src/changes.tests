@@ -3,16 +3,15 @@ import json
 import test_tabs { BrowserTab, css, open_tab, role, wait }
 import ./answer { Spin }
 import ./notebook { Notebook }
-import ./players { long_measured, play_session }
+import ./players { long_measured, play_session, usual_illusion }
 import ./staircase
 import ./visitor {
-  answer_check, open_with, saved_in, seconds_showing, seconds_staring, turn_during,
-  wait_for_question,
+  answer_check, figures, headline, line, open_with, progress, ranges, rows, said, saved_in,
+  seconds_showing, seconds_staring, status, turn_during, wait_for_question,
 }
 
 with test_tabs
 
-const steady: List<Int> = [81, 49, 33, 11]
 const stare = "Look the snake in the eye."
 
 fn at_first_question(spin: Spin) -> BrowserTab {
@@ -28,17 +27,8 @@ fn continuing(book: Notebook) -> BrowserTab {
   tab
 }
 
-fn line(tab: BrowserTab) -> Text { tab.texts(css("footer p"))[0] }
-fn progress(tab: BrowserTab) -> Text { tab.texts(css(".progress"))[0] }
-fn status(tab: BrowserTab) -> List<Text> { tab.texts(css(".status-line span")) }
-fn rows(tab: BrowserTab) -> List<Text> { tab.texts(css("tbody tr")) }
-
 fn are_both_disabled(tab: BrowserTab) -> Bool {
   tab.is_disabled("Swelling") and tab.is_disabled("Shrinking")
-}
-
-fn said(tab: BrowserTab) -> Text {
-  saved_in(tab).tally(:clockwise).answers.map(it => it.seen.name).join(" ")
 }
 
 test "the opposite key changes an answer, and leaves the stare and the progress alone" {
@@ -153,8 +143,8 @@ test "a session with three slips that are changed has a steady player's results"
   }
 
   expect status(tab) == ["20 answers in 1 session", "Checks: 4 of 4 right"]
-  expect tab.texts(css(".figures dt + dd")) == ["8.2%/s", "2.9 s", "10 s"]
-  expect tab.texts(css(".range")) == ["likely 7.1 to 9.6", "likely 2.3 to 3.6", "likely 8 to 12"]
+  expect figures(tab) == ["8.2%/s", "2.9 s", "10 s"]
+  expect ranges(tab) == ["likely 7.1 to 9.6", "likely 2.3 to 3.6", "likely 8 to 12"]
 }
 
 test "a change that completes the session opens the results, where the keys do nothing" {
@@ -169,7 +159,7 @@ test "a change that completes the session opens the results, where the keys do n
   for key in ["up", "down"] {
     tab.press(key)
     expect status(tab)[0] == "21 answers in 1 session"
-    expect tab.texts(css("h1")) == ["Your answers don’t make a curve"]
+    expect headline(tab) == ["Your answers don’t make a curve"]
     expect rows(tab)[3] == "8 s 5 shrinking, 1 swelling +23.4%/s and +25.0%/s +24.2%/s"
   }
 
@@ -209,7 +199,7 @@ test "the question that was planned after a slip gives way to the one that the c
 test "a check is changed like any answer, to a miss or from one" {
   (rightly, checks) = each((true, "Checks: 0 of 1 right"), (false, "Checks: 1 of 1 right"))
   var book = Notebook()
-  play_session(edit book, :clockwise, steady, up_to: 4)
+  play_session(edit book, :clockwise, usual_illusion, up_to: 4)
   tab = continuing(book)
   said_swelling = answer_check(tab, rightly) == rightly
   tab.click(if said_swelling { "Shrinking" } else { "Swelling" })
@@ -222,7 +212,7 @@ test "a check is changed like any answer, to a miss or from one" {
 
 test "a second miss discards the session for good, whether or not a change made it" {
   var book = Notebook()
-  play_session(edit book, :clockwise, steady, slips: [5], up_to: 9)
+  play_session(edit book, :clockwise, usual_illusion, slips: [5], up_to: 9)
   tab = continuing(book)
   rightly = each(true, false)
   tab.press(if answer_check(tab, rightly) == rightly { "down" } else { "up" })
@@ -287,7 +277,7 @@ test "two tabs that answer at once never change each other's answers" {
 test "a change keeps what another tab saved, even if this tab hasn't heard of it" {
   is_before_answer = each(true, false)
   var book = Notebook()
-  play_session(edit book, :clockwise, steady, up_to: 2)
+  play_session(edit book, :clockwise, usual_illusion, up_to: 2)
   tab = at_first_question(:clockwise)
   if not is_before_answer { tab.press("up") }
   tab.store(:local, "notebook", json.encode(book), is_heard: false)

@@ -1,7 +1,7 @@
 import test_tabs { BoundingBox, BrowserTab, css }
 import ./answer { Spin }
 import ./notebook { Notebook }
-import ./players { long_measured, play_session }
+import ./players { long_measured, play_session, usual_illusion }
 import ./plot
 import ./visitor { measured_both_ways, open_with }
 
@@ -77,7 +77,7 @@ fn speeds_at(places: [(F64, F64)], seconds: F64) -> List<F64> {
 test "the shading spans the likely speeds at each time, and has the curve and the axis round it" {
   set_time_limit(120s)
   (illusion, sessions, seconds, low, high) = each(
-    ([81, 49, 33, 11], 1, 4.0, 2.55, 3.66),
+    (usual_illusion, 1, 4.0, 2.55, 3.66),
     ([21, 31, 21, 11], 2, 0.0, 2.6, 5.9),
     ([21, 31, 5, 1], 2, 0.0, 1.9, 25.0),
     ([-41, -19, -9, -1], 1, 4.0, -1.23, -0.49),

@@ -3,26 +3,21 @@ import json
 import test_tabs { BrowserTab, becomes_true, css, open_tab, role, wait }
 import ./answer { Wait }
 import ./notebook { Notebook }
-import ./players { play_session, saved_before_checks }
+import ./players { play_session, saved_before_checks, usual_illusion }
 import ./visitor {
-  answer_check, open_with, open_with_text, saved_in, seconds_showing, seconds_staring,
-  wait_for_question,
+  answer_check, open_with, open_with_text, progress, saved_in, seconds_showing, seconds_staring,
+  status, wait_for_question,
 }
 
 with test_tabs
 
-const steady: List<Int> = [81, 49, 33, 11]
-
 const notice = "That session was discarded, because you missed two easy checks. "
   + "Press ↑ for swelling and ↓ for shrinking."
-
-fn progress(tab: BrowserTab) -> Text { tab.texts(css(".progress"))[0] }
-fn status(tab: BrowserTab) -> List<Text> { tab.texts(css(".status-line span")) }
 
 test "a check is paused like any question, stays a check, and isn't counted as an answer" {
   set_time_limit(120s)
   var book = Notebook()
-  play_session(edit book, :clockwise, steady, up_to: 4)
+  play_session(edit book, :clockwise, usual_illusion, up_to: 4)
   tab = open_with(book)
   tab.click("Continue clockwise")
   expect becomes_true(30s, () => tab.count(role(:img, "Rings")) == 1)
@@ -47,7 +42,7 @@ test "a check is paused like any question, stays a check, and isn't counted as a
 
 test "a session that was left with nine answers before there were checks has two at once" {
   set_time_limit(120s)
-  tab = open_with_text(saved_before_checks(steady, 9))
+  tab = open_with_text(saved_before_checks(usual_illusion, 9))
   tab.click("Clockwise results")
   expect status(tab) == ["9 answers so far"]
   tab.click("Continue clockwise")
@@ -70,9 +65,9 @@ test "a session that was left with nine answers before there were checks has two
 
 test "the checks of every kept session are counted, until that direction is erased" {
   var book = Notebook()
-  play_session(edit book, :clockwise, steady, slips: [20])
-  play_session(edit book, :clockwise, steady, slips: [5], up_to: 10)
-  play_session(edit book, :counterclockwise, steady)
+  play_session(edit book, :clockwise, usual_illusion, slips: [20])
+  play_session(edit book, :clockwise, usual_illusion, slips: [5], up_to: 10)
+  play_session(edit book, :counterclockwise, usual_illusion)
   tab = open_with(book)
   tab.click("Clockwise results")
   expect status(tab) == ["28 answers in 1 session and a bit", "Checks: 4 of 6 right"]
@@ -93,7 +88,7 @@ fn answer_ordinary(tab: BrowserTab, count: Int) {
 test "a miss outlasts a reload, and a second one puts the results back as they were" {
   set_time_limit(120s)
   var book = Notebook()
-  play_session(edit book, :clockwise, steady)
+  play_session(edit book, :clockwise, usual_illusion)
   tab = open_with(book)
   tab.click("Clockwise results")
   before = tab.texts(css(".verdict, tbody"))
@@ -124,7 +119,7 @@ test "a first session that's discarded leaves nothing but a notice, until the re
   var book = Notebook()
   play_session(edit book, :counterclockwise, [-41, -19, -9, -1])
   before = book
-  play_session(edit book, :clockwise, steady, slips: [5], up_to: 9)
+  play_session(edit book, :clockwise, usual_illusion, slips: [5], up_to: 9)
   tab = open_with(book)
   tab.click("Continue clockwise")
   _ = answer_check(tab, rightly: false)
@@ -149,9 +144,9 @@ test "a first session that's discarded leaves nothing but a notice, until the re
 test "when two tabs miss the same second check, only that session is lost" {
   set_time_limit(120s)
   var book = Notebook()
-  play_session(edit book, :clockwise, steady)
+  play_session(edit book, :clockwise, usual_illusion)
   before = book
-  play_session(edit book, :clockwise, steady, slips: [5], up_to: 19)
+  play_session(edit book, :clockwise, usual_illusion, slips: [5], up_to: 19)
   was_swelling = book.tally(:clockwise).next_trial(0).drift > 0
   first = open_with(book)
   second = open_tab("/")
@@ -170,11 +165,11 @@ test "when two tabs miss the same second check, only that session is lost" {
 
 test "a question is dropped if another tab discards the answers that chose its drift" {
   var book = Notebook()
-  play_session(edit book, :clockwise, steady, slips: [5], up_to: 7)
+  play_session(edit book, :clockwise, usual_illusion, slips: [5], up_to: 7)
   tab = open_with(book)
   tab.click("Continue clockwise")
   wait_for_question(tab)
-  play_session(edit book, :clockwise, steady, slips: [10])
+  play_session(edit book, :clockwise, usual_illusion, slips: [10])
   tab.store(:local, "notebook", json.encode(book))
   tab.press("up")
   expect tab.texts(css("h2")) == ["You left the page"] and saved_in(tab) == Notebook()

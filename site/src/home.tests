@@ -1,15 +1,15 @@
 import test_tabs { BrowserTab, css, open_blank_tab, wait }
 import ./answer { Answer }
 import ./notebook { Notebook }
-import ./players { play_session }
+import ./players { play_session, usual_illusion }
 import ./visitor { open_with, wait_for_question }
 
 with test_tabs
 
 test "each card tells how far its own direction has got" {
   var book = Notebook()
-  play_session(edit book, :clockwise, [81, 49, 33, 11])
-  play_session(edit book, :clockwise, [81, 49, 33, 11])
+  play_session(edit book, :clockwise, usual_illusion)
+  play_session(edit book, :clockwise, usual_illusion)
   expect open_with(book).texts(css(".spin")) == [
     "Clockwise Usually leaves a swelling 40 answers in 2 sessions Refine clockwise Clockwise results",
     "Counterclockwise Usually leaves a shrinking Not measured yet Measure counterclockwise",

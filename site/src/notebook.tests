@@ -1,5 +1,5 @@
 import ./answer { Motion, Wait }
-import ./players { play_session, record_reply }
+import ./players { play_session, record_reply, usual_illusion }
 
 fn speeds(tally: Tally) -> List<Int?> {
   Wait.all.map(wait => tally.bracket_at(wait).map(found => Int(found.canceling)))
@@ -9,7 +9,7 @@ fn counts(tally: Tally) -> List<Int> { Wait.all.map(wait => Int(tally.answers_at
 
 test "a session asks five times at each wait, and finds each speed" {
   var book = Notebook()
-  play_session(edit book, :clockwise, [81, 49, 33, 11])
+  play_session(edit book, :clockwise, usual_illusion)
   tally = book.tally(:clockwise)
   expect counts(tally) == [5, 5, 5, 5]
   expect speeds(tally) == [some(-82), some(-50), some(-34), some(-10)]
@@ -26,8 +26,8 @@ test "a wait whose answers are all on one side is asked three more times, and ha
 
 test "a second session goes on from the first one's answers" {
   var book = Notebook()
-  play_session(edit book, :clockwise, [81, 49, 33, 11])
-  play_session(edit book, :clockwise, [81, 49, 33, 11])
+  play_session(edit book, :clockwise, usual_illusion)
+  play_session(edit book, :clockwise, usual_illusion)
   tally = book.tally(:clockwise)
   expect counts(tally) == [10, 10, 10, 10] and tally.finished_sessions == 2
   expect speeds(tally) == [some(-80), some(-48), some(-32), some(-12)]
@@ -82,7 +82,7 @@ test "a notebook is read from the text that a browser has saved" {
 
 test "saved checks are read back, unless they're in the wrong tally or a session has two misses" {
   var book = Notebook()
-  play_session(edit book, :clockwise, [81, 49, 33, 11], slips: [5], up_to: 5)
+  play_session(edit book, :clockwise, usual_illusion, slips: [5], up_to: 5)
   saved = json.encode(book)
   expect json.try_decode<Notebook>(saved) == book
   miss = json.encode(book.tally(:clockwise).checks()[0])

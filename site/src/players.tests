@@ -5,6 +5,10 @@ import ./answer { Answer, Motion, Reply, Spin, Trial, Wait }
 import ./notebook { Notebook }
 import ./tally { Outcome }
 
+// A player's illusion is the speed that they see after each wait, in tenths of a percent a second,
+// where shrinking is negative. This is the usual player's.
+pub const usual_illusion: List<Int> = [81, 49, 33, 11]
+
 pub fn record_reply(edit book: Notebook, reply: Reply) -> Outcome {
   match reply {
     :answer(given) => book.record(given)
@@ -12,8 +16,6 @@ pub fn record_reply(edit book: Notebook, reply: Reply) -> Outcome {
   }
 }
 
-// `illusion` has the speed that the player sees after each wait, in tenths of a percent a second,
-// where shrinking is negative.
 pub fn seen_by(illusion: [Int], trial: Trial) -> Motion {
   if trial.drift + illusion[Int(trial.wait)] > 0 { :swelling } else { :shrinking }
 }
@@ -45,7 +47,7 @@ pub fn long_measured(wobble: Int) -> Notebook {
   var rng = random.new(1), book = Notebook()
   while book.tally(:clockwise).finished_sessions < 50 {
     trial = book.tally(:clockwise).next_trial(rng.below(12))
-    illusion = [81, 49, 33, 11].map(speed => speed + rng.below(2 * wobble + 1) - wobble)
+    illusion = usual_illusion.map(speed => speed + rng.below(2 * wobble + 1) - wobble)
     _ = record_reply(edit book, trial.reply(:clockwise, seen_by(illusion, trial)))
   }
 

@@ -4,11 +4,11 @@ import ./answer { Answer, Spin, Wait }
 import ./fade
 import ./notebook { Notebook }
 import ./players {
-  bracketed, measured_at, play_session, record_reply, saved_before_checks, seen_by,
+  bracketed, measured_at, play_session, record_reply, saved_before_checks, seen_by, usual_illusion,
 }
 import ./visitor {
-  answer_check, measured_both_ways, open_with, open_with_text, saved_in, seconds_showing,
-  seconds_staring, wait_for_question,
+  answer_check, figures, headline, measured_both_ways, open_with, open_with_text, ranges, rows,
+  saved_in, seconds_showing, seconds_staring, wait_for_question,
 }
 
 with test_tabs
@@ -18,11 +18,6 @@ fn results_of(book: Notebook) -> BrowserTab {
   tab.click("Clockwise results")
   tab
 }
-
-fn headline(tab: BrowserTab) -> List<Text> { tab.texts(css("h1")) }
-fn figures(tab: BrowserTab) -> List<Text> { tab.texts(css(".figures dt + dd")) }
-fn ranges(tab: BrowserTab) -> List<Text> { tab.texts(css(".range")) }
-fn rows(tab: BrowserTab) -> List<Text> { tab.texts(css("tbody tr")) }
 
 // The brackets were worked out by hand, and the fits by a separate search over speed and half-life.
 const clockwise_figures: List<Text> = ["8.2%/s", "2.9 s", "10 s"]
@@ -80,7 +75,7 @@ test "each direction has its own results" {
 
 test "a second session narrows the ranges, and is kept in spite of one miss" {
   var book = measured_both_ways()
-  play_session(edit book, :clockwise, [81, 49, 33, 11], slips: [10])
+  play_session(edit book, :clockwise, usual_illusion, slips: [10])
   tab = results_of(book)
   expect tab.is_visible("40 answers in 2 sessions") and tab.is_visible("Checks: 7 of 8 right")
   expect figures(tab) == ["8.0%/s", "2.9 s", "10 s"]

@@ -1,12 +1,12 @@
 import json
-import test_tabs { BrowserTab, css, open_tab, role, wait }
+import test_tabs { BrowserTab, css, open_tab, wait }
 import ./answer { Spin }
 import ./notebook { Notebook }
 import ./players { play_session }
 import ./staircase
 import ./visitor {
-  growth_during, measured_both_ways, open_with, saved_in, seconds_showing, seconds_staring,
-  turn_during, wait_for_question,
+  growth_during, measured_both_ways, open_with, progress, saved_in, seconds_showing,
+  seconds_staring, turn_during, wait_for_question,
 }
 
 with test_tabs
@@ -16,8 +16,6 @@ fn start(spin: Spin) -> BrowserTab {
   tab.click("Measure {spin.name}")
   tab
 }
-
-fn progress(tab: BrowserTab) -> List<Text> { tab.texts(css(".progress")) }
 
 test "the answer that's saved has the wait and the drift that were really shown" {
   spin = each(Spin.clockwise, Spin.counterclockwise)
@@ -85,7 +83,7 @@ test "the first stare is twenty seconds, and the next is eight" {
   expect seconds_staring(tab) == 20
   wait_for_question(tab)
   tab.press("up")
-  expect progress(tab) == ["Clockwise · 2 of 24"]
+  expect progress(tab) == "Clockwise · 2 of 24"
   expect seconds_staring(tab) == 8
   expect saved_in(tab).tally(:clockwise).answers[0].seen == :swelling
 }
@@ -97,11 +95,11 @@ test "an answer counts only once, and only when it's asked for" {
   wait_for_question(tab)
   tab.key_repeat("down")
   tab.key_up("down")
-  expect progress(tab) == ["Clockwise · 1 of 24"]
+  expect progress(tab) == "Clockwise · 1 of 24"
   tab.double_click("Swelling")
   wait(2s)
   tab.press("down")
-  expect progress(tab) == ["Clockwise · 2 of 24"]
+  expect progress(tab) == "Clockwise · 2 of 24"
 
   // The keys still work after a button has been used.
   wait_for_question(tab)
@@ -140,10 +138,10 @@ test "every kind of pause drops the question, and forces a fresh stare" {
   wait(1m)
   tab.press("enter")
   expect seconds_staring(tab) == 20
-  expect progress(tab) == ["Clockwise · 1 of 24"]
+  expect progress(tab) == "Clockwise · 1 of 24"
   wait_for_question(tab)
   tab.press("up")
-  expect progress(tab) == ["Clockwise · 2 of 24"]
+  expect progress(tab) == "Clockwise · 2 of 24"
 }
 
 test "staring that was done before the tab was hidden doesn't count" {
@@ -163,7 +161,7 @@ test "a session goes on after a reload, with a fresh stare" {
   tab.reload()
   tab.set_frame_rate(4)
   tab.click("Continue counterclockwise")
-  expect progress(tab) == ["Counterclockwise · 2 of 24"]
+  expect progress(tab) == "Counterclockwise · 2 of 24"
   expect seconds_staring(tab) == 20
 }
 
@@ -198,7 +196,7 @@ test "answers still add up when the browser's storage is full" {
     tab.press("up")
   }
 
-  expect progress(tab) == ["Clockwise · 3 of 24 Not saved"]
+  expect progress(tab) == "Clockwise · 3 of 24 Not saved"
 }
 
 test "a question goes on from answers that another tab gave during a pause" {
@@ -219,5 +217,5 @@ test "a wait whose answers are all on one side leads to extra questions" {
   play_session(edit book, :clockwise, [999, 49, 33, 11], up_to: 24)
   tab = open_with(book)
   tab.click("Continue clockwise")
-  expect progress(tab) == ["Clockwise · extra 1"]
+  expect progress(tab) == "Clockwise · extra 1"
 }

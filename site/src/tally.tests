@@ -2,9 +2,7 @@ import json
 import random
 import ./answer { Reply }
 import ./notebook { Notebook }
-import ./players { play_session, record_reply, saved_before_checks, seen_by }
-
-const steady: List<Int> = [81, 49, 33, 11]
+import ./players { play_session, record_reply, saved_before_checks, seen_by, usual_illusion }
 
 // Plays the rest of a clockwise session, and returns the number and the drift of each check.
 fn checks_asked(edit book: Notebook, illusion: [Int], rolls: [Int]) -> List<(Int, Int)> {
@@ -23,7 +21,7 @@ fn checks_asked(edit book: Notebook, illusion: [Int], rolls: [Int]) -> List<(Int
 }
 
 test "every session's 5th, 10th, 15th and 20th questions are checks, and no extra one is" {
-  illusion = each(steady, [999, 999, 33, 999])
+  illusion = each(usual_illusion, [999, 999, 33, 999])
   var book = Notebook()
   for _ in 0..2 {
     checks = checks_asked(edit book, illusion, [1])
@@ -36,7 +34,8 @@ test "each of the six orders of two swelling and two shrinking checks is as like
   var orders = Map<List<Int>, Int>()
   for roll in 0..24 {
     var book = Notebook()
-    drifts = checks_asked(edit book, steady, [roll % 4, roll / 4 % 3, roll / 12, 0]).map(it => it.1)
+    drifts = checks_asked(edit book, usual_illusion, [roll % 4, roll / 4 % 3, roll / 12, 0])
+      .map(it => it.1)
     expect drifts.sum() == 0
     orders.get_or_insert(drifts, 0) += 1
   }
@@ -47,24 +46,24 @@ test "each of the six orders of two swelling and two shrinking checks is as like
 test "a session that was left before there were checks catches up first" {
   (answers, numbers) =
     each((3, [5, 10, 15, 20]), (4, [5, 10, 15, 20]), (9, [10, 11, 15, 20]), (19, [20, 21, 22, 23]))
-  var book = json.decode<Notebook>(saved_before_checks(steady, answers))
-  checks = checks_asked(edit book, steady, [2])
+  var book = json.decode<Notebook>(saved_before_checks(usual_illusion, answers))
+  checks = checks_asked(edit book, usual_illusion, [2])
   expect checks.map(it => it.0) == numbers and checks.count(it => it.1 == 250) == 2
   expect book.tally(:clockwise).answers.size == 20
 }
 
 test "a session isn't finished while it's owed a check" {
-  var book = json.decode<Notebook>(saved_before_checks(steady, 19))
+  var book = json.decode<Notebook>(saved_before_checks(usual_illusion, 19))
   for wait in Wait.all {
     expect book.record(Answer { spin: :clockwise, wait, drift: 2, seen: :swelling }) == :goes_on
   }
 
-  expect checks_asked(edit book, steady, [0]).map(it => it.0) == [24, 25, 26, 27]
+  expect checks_asked(edit book, usual_illusion, [0]).map(it => it.0) == [24, 25, 26, 27]
 }
 
 test "a check that another tab has had already changes nothing" {
   var book = Notebook()
-  play_session(edit book, :clockwise, steady, up_to: each(5, 99))
+  play_session(edit book, :clockwise, usual_illusion, up_to: each(5, 99))
   before = book
   expect book.record_check(Check { spin: :clockwise, shown: :swelling, seen: :shrinking })
     == :goes_on
@@ -75,25 +74,27 @@ test "a session ends at its second miss, and leaves the notebook as it was befor
   earlier_sessions = each(0, 2)
   (first, second) = each((5, 10), (5, 15), (5, 20), (10, 15), (10, 20), (15, 20))
   var book = Notebook()
-  for _ in 0..earlier_sessions { play_session(edit book, :clockwise, steady, slips: [20]) }
+  for _ in 0..earlier_sessions {
+    play_session(edit book, :clockwise, usual_illusion, slips: [20])
+  }
 
-  play_session(edit book, :counterclockwise, steady, slips: [5], up_to: 7)
+  play_session(edit book, :counterclockwise, usual_illusion, slips: [5], up_to: 7)
   before = book
-  play_session(edit book, :clockwise, steady, slips: [first], up_to: second - 1)
+  play_session(edit book, :clockwise, usual_illusion, slips: [first], up_to: second - 1)
   expect book.tally(:clockwise).questions_asked() == second - 1
-  play_session(edit book, :clockwise, steady, slips: [second])
+  play_session(edit book, :clockwise, usual_illusion, slips: [second])
   expect book == before
 }
 
 test "a session from before there were checks is discarded whole" {
-  var book = json.decode<Notebook>(saved_before_checks(steady, 9))
-  play_session(edit book, :clockwise, steady, slips: [10, 11])
+  var book = json.decode<Notebook>(saved_before_checks(usual_illusion, 9))
+  play_session(edit book, :clockwise, usual_illusion, slips: [10, 11])
   expect book == Notebook()
 }
 
 test "a miss isn't counted twice if two tabs ask the same check" {
   var book = Notebook()
-  play_session(edit book, :clockwise, steady, up_to: 4)
+  play_session(edit book, :clockwise, usual_illusion, up_to: 4)
   miss = Check { spin: :clockwise, shown: :swelling, seen: :shrinking }
   expect book.record_check(miss) == :goes_on and book.record_check(miss) == :goes_on
   expect book.tally(:clockwise).checks() == [miss]
@@ -146,14 +147,14 @@ test "a player who changes every slip has the notebook of one who never slips" (
 
 test "an answer isn't changed once another tab has added to its tally, ended its session or erased it" {
   var book = Notebook()
-  play_session(edit book, :clockwise, steady, slips: [5], up_to: 6)
+  play_session(edit book, :clockwise, usual_illusion, slips: [5], up_to: 6)
   before = book
   given = book.tally(:clockwise).next_trial(0).reply(:clockwise, :swelling)
   _ = record_reply(edit book, given)
   match each("the same answer", "finished", "discarded", "erased") {
     "the same answer" => _ = record_reply(edit book, given)
-    "finished" => play_session(edit book, :clockwise, steady)
-    "discarded" => play_session(edit book, :clockwise, steady, slips: [10])
+    "finished" => play_session(edit book, :clockwise, usual_illusion)
+    "discarded" => play_session(edit book, :clockwise, usual_illusion, slips: [10])
     else => book.erase(:clockwise)
   }
 
@@ -163,7 +164,7 @@ test "an answer isn't changed once another tab has added to its tally, ended its
 
 test "changing a check that another tab had already leaves that tab's reply alone" {
   var book = Notebook()
-  play_session(edit book, :clockwise, steady, up_to: 5)
+  play_session(edit book, :clockwise, usual_illusion, up_to: 5)
   before = book
   given = book.tally(:clockwise).checks()[0]
   _ = book.record_check(given)

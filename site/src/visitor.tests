@@ -3,7 +3,7 @@ import json
 import math { tau }
 import test_tabs { BrowserTab, becomes_true, css, open_blank_tab, role, wait }
 import ./notebook { Notebook }
-import ./players { play_session }
+import ./players { play_session, usual_illusion }
 
 // Frames come four times a second, which makes minutes of staring quick to test.
 pub fn open_with(book: Notebook) -> BrowserTab { open_with_text(json.encode(book)) }
@@ -19,6 +19,27 @@ pub fn open_with_text(saved: Str) -> BrowserTab {
 pub fn saved_in(tab: BrowserTab) -> Notebook {
   json.decode<Notebook>(tab.stored(:local, "notebook") else panic("nothing was saved"))
 }
+
+// The clockwise answers that are saved, as in "swelling shrinking".
+pub fn said(tab: BrowserTab) -> Text {
+  saved_in(tab).tally(:clockwise).answers.map(it => it.seen.name).join(" ")
+}
+
+// What a session shows above its disc, and below it.
+pub fn progress(tab: BrowserTab) -> Text { only_text(tab, css(".progress")) }
+pub fn line(tab: BrowserTab) -> Text { only_text(tab, css("footer p")) }
+
+fn only_text(tab: BrowserTab, target: Str) -> Text {
+  expect tab.count(target) == 1
+  tab.texts(target)[0]
+}
+
+// What the results show, from the top.
+pub fn status(tab: BrowserTab) -> List<Text> { tab.texts(css(".status-line span")) }
+pub fn headline(tab: BrowserTab) -> List<Text> { tab.texts(css("h1")) }
+pub fn figures(tab: BrowserTab) -> List<Text> { tab.texts(css(".figures dt + dd")) }
+pub fn ranges(tab: BrowserTab) -> List<Text> { tab.texts(css(".range")) }
+pub fn rows(tab: BrowserTab) -> List<Text> { tab.texts(css("tbody tr")) }
 
 // Waits for the disc with this label to go, and returns the whole seconds that it took.
 pub fn seconds_showing(tab: BrowserTab, label: Str) -> Int {
@@ -94,7 +115,7 @@ fn edge_angle(tab: BrowserTab) -> Int {
 // counterclockwise one they're −4.0, −1.8, −1.0 and 0.0.
 pub fn measured_both_ways() -> Notebook {
   var book = Notebook()
-  play_session(edit book, :clockwise, [81, 49, 33, 11])
+  play_session(edit book, :clockwise, usual_illusion)
   play_session(edit book, :counterclockwise, [-41, -19, -9, -1])
   book
 }
