@@ -1,33 +1,22 @@
 // What becomes of changes that the browser refused, once another tab has saved.
 import json
 import random
-import test_tabs { BrowserTab, css, open_tab, role }
+import test_tabs { BrowserTab, css, role }
 import ./answer { Answer, Motion, Spin, Wait }
 import ./notebook { Notebook }
 import ./players { play_session, usual_illusion }
-import ./visitor { open_with, said, saved_in, seconds_showing, seconds_staring, wait_for_question }
+import ./visitor {
+  another_tab, give_answer, open_with, reload, said, saved_in, seconds_showing, seconds_staring,
+  start_session, use_small_window, wait_for_question,
+}
 
 with test_tabs
-
-fn another_tab() -> BrowserTab {
-  tab = open_tab("/")
-  tab.set_frame_rate(4)
-  tab.resize(360, 640)  // A small disc is quicker to paint.
-  tab
-}
-
-fn start(tab: BrowserTab, spin: Spin) { tab.click(css(".spin[aria-label={spin.label}] .primary")) }
-
-fn answer(tab: BrowserTab, key: Str) {
-  wait_for_question(tab)
-  tab.press(key)
-}
 
 // Returns a tab whose one clockwise answer was refused, and which is paused. There's room again.
 fn after_a_refusal(take tab: BrowserTab) -> BrowserTab {
   tab.set_storage_full(true)
-  start(tab, :clockwise)
-  answer(tab, "up")
+  start_session(tab, :clockwise)
+  give_answer(tab, "up")
   tab.press("escape")
   expect tab.is_visible("Not saved")
   tab.set_storage_full(false)
@@ -36,14 +25,14 @@ fn after_a_refusal(take tab: BrowserTab) -> BrowserTab {
 
 fn answer_once_elsewhere(spin: Spin, key: Str) {
   tab = another_tab()
-  start(tab, spin)
-  answer(tab, key)
+  start_session(tab, spin)
+  give_answer(tab, key)
   tab.close()
 }
 
 fn answer_twice_and_leave(tab: BrowserTab) {
   tab.click("Stare again")
-  for _ in 0..2 { answer(tab, "down") }
+  for _ in 0..2 { give_answer(tab, "down") }
   expect not tab.is_visible("Not saved")
   tab.click("Leave")
 }
@@ -147,7 +136,7 @@ test "whatever two tabs do and the browser refuses, what's saved and shown follo
   set_time_limit(180s)
   var rng = random.new(each(1..=6)), models = [Direction {}, Direction {}]
   tab = open_with(Notebook())
-  tab.resize(360, 640)
+  use_small_window(tab)
   for _ in 0..12 {
     (at, other_at) = (rng.below(2), rng.below(2))
     (spin, other_spin) = (Spin.all[at], Spin.all[other_at])
@@ -159,7 +148,7 @@ test "whatever two tabs do and the browser refuses, what's saved and shown follo
     if erases {
       for button in ["{spin.label} results", "Erase these answers"] { tab.click(button) }
     } else {
-      start(tab, spin)
+      start_session(tab, spin)
       wait_for_question(tab)
     }
 
@@ -184,8 +173,7 @@ test "whatever two tabs do and the browser refuses, what's saved and shown follo
     }
 
     if rng.below(8) == 0 {
-      tab.reload()
-      tab.set_frame_rate(4)
+      reload(tab)
       for edit model in models { model = Direction { saved: model.saved } }
       expect_as_modeled(tab, models)
     }
@@ -195,11 +183,11 @@ test "whatever two tabs do and the browser refuses, what's saved and shown follo
 // The two answers can be exactly alike, so the tally alone can't tell whose it is.
 test "changing a refused answer never alters the one that another tab saved in its place" {
   tab = open_with(Notebook())
-  start(tab, :clockwise)
+  start_session(tab, :clockwise)
   tab.set_storage_full(true)
   _ = seconds_staring(tab)
   waited = seconds_showing(tab, "Still scales")
-  answer(tab, "up")
+  give_answer(tab, "up")
 
   var book = Notebook()
   delay = Wait.all.first_where(it => it.seconds == waited) else panic("that's no wait")
@@ -214,9 +202,9 @@ test "changing a refused answer never alters the one that another tab saved in i
 
 test "a refused answer can still be changed after another tab saves the other direction" {
   tab = open_with(Notebook())
-  start(tab, :clockwise)
+  start_session(tab, :clockwise)
   tab.set_storage_full(true)
-  answer(tab, "up")
+  give_answer(tab, "up")
 
   var book = Notebook()
   _ = book.record(Answer { spin: :counterclockwise, wait: :long, drift: 22, seen: :swelling })

@@ -1,31 +1,19 @@
 // Fixing a wrong key, as a player meets it.
 import json
-import test_tabs { BrowserTab, css, open_tab, role, wait }
+import test_tabs { BrowserTab, css, role, wait }
 import ./answer { Spin }
 import ./notebook { Notebook }
 import ./players { long_measured, play_session, usual_illusion }
 import ./staircase
 import ./visitor {
-  answer_check, figures, headline, line, open_with, progress, ranges, rows, said, saved_in,
-  seconds_showing, seconds_staring, status, turn_during, wait_for_question,
+  another_tab, answer_check, at_first_question, continuing, figures, give_answer, headline,
+  in_first_session, line, open_with, progress, ranges, rows, said, saved_in, seconds_showing,
+  seconds_staring, status, turn_during, wait_for_question,
 }
 
 with test_tabs
 
 const stare = "Look the snake in the eye."
-
-fn at_first_question(spin: Spin) -> BrowserTab {
-  tab = open_with(Notebook())
-  tab.click("Measure {spin.name}")
-  wait_for_question(tab)
-  tab
-}
-
-fn continuing(book: Notebook) -> BrowserTab {
-  tab = open_with(book)
-  tab.click("Continue clockwise")
-  tab
-}
 
 fn are_both_disabled(tab: BrowserTab) -> Bool {
   tab.is_disabled("Swelling") and tab.is_disabled("Shrinking")
@@ -122,8 +110,7 @@ test "a session with three slips that are changed has a steady player's results"
   swells[4] = [true, false, false, true, true]
   swells[8] = [false, true, true, false, false]
 
-  tab = open_with(Notebook())
-  tab.click("Measure clockwise")
+  tab = in_first_session(:clockwise)
   for question in 1..=24 {
     expect progress(tab) == "Clockwise · {question} of 24"
     if question is 5 | 10 | 15 | 20 {
@@ -168,11 +155,9 @@ test "a change that completes the session opens the results, where the keys do n
 }
 
 test "a key that's being held down changes nothing" {
-  tab = open_with(Notebook())
-  tab.click("Measure clockwise")
+  tab = in_first_session(:clockwise)
   tab.key_down("down")
-  wait_for_question(tab)
-  tab.press("up")
+  give_answer(tab, "up")
   tab.key_repeat("down")
   tab.key_up("down")
   expect said(tab) == "swelling" and line(tab) == stare
@@ -187,11 +172,9 @@ test "the question that was planned after a slip gives way to the one that the c
   play_session(edit book, :clockwise, [81, 49, 33, -999], up_to: 24)
   saved = json.encode(book).replace(`"drift":234`, `"drift":250`)
   tab = continuing(json.decode<Notebook>(saved))
-  wait_for_question(tab)
-  tab.press("down")
+  give_answer(tab, "down")
   tab.press("up")
-  wait_for_question(tab)
-  tab.press("up")
+  give_answer(tab, "up")
   drifts = saved_in(tab).tally(:clockwise).answers[20..].map(it => Int(it.drift))
   expect drifts == [250, 186]
 }
@@ -223,8 +206,7 @@ test "the answer that completes a session stands" {
   var book = Notebook()
   play_session(edit book, :clockwise, [81, 49, 33, -999], up_to: 24)
   tab = continuing(book)
-  wait_for_question(tab)
-  tab.press("up")
+  give_answer(tab, "up")
   finished = saved_in(tab)
   tab.press("down")
   tab.click("Refine clockwise")
@@ -255,8 +237,7 @@ test "two tabs that answer at once never change each other's answers" {
   set_time_limit(120s)
   spin = each(Spin.clockwise, Spin.counterclockwise)
   first = open_with(Notebook())
-  second = open_tab("/")
-  second.set_frame_rate(4)
+  second = another_tab()
   first.click("Measure clockwise")
   second.click("Measure {spin.name}")
   for tab in [first, second] { wait_for_question(tab) }
@@ -299,8 +280,7 @@ test "a change counts when the storage is full, and warns just if it wasn't save
   expect line(tab) == "Changed to shrinking." and tab.is_visible("Not saved") == is_full_at_change
 
   tab.set_storage_full(false)
-  wait_for_question(tab)
-  tab.press("up")
+  give_answer(tab, "up")
   expect said(tab) == "shrinking swelling"
 }
 
@@ -317,8 +297,7 @@ test "with a thousand answers, a change alters just the last" {
   book = long_measured(20)
   tab = open_with(book)
   tab.click("Refine clockwise")
-  wait_for_question(tab)
-  tab.press("up")
+  give_answer(tab, "up")
   tab.press("down")
   (earlier, answers) = (book.tally(:clockwise).answers, saved_in(tab).tally(:clockwise).answers)
   expect earlier.size >= 1_000 and answers[..earlier.size] == earlier

@@ -1,12 +1,12 @@
 // The easy questions that catch guessing, as a player meets them.
 import json
-import test_tabs { BrowserTab, becomes_true, css, open_tab, role, wait }
+import test_tabs { BrowserTab, becomes_true, css, role, wait }
 import ./answer { Wait }
 import ./notebook { Notebook }
 import ./players { play_session, saved_before_checks, usual_illusion }
 import ./visitor {
-  answer_check, open_with, open_with_text, progress, saved_in, seconds_showing, seconds_staring,
-  status, wait_for_question,
+  another_tab, answer_check, continuing, give_answer, open_with, open_with_text, progress, reload,
+  saved_in, seconds_showing, seconds_staring, status, wait_for_question,
 }
 
 with test_tabs
@@ -18,8 +18,7 @@ test "a check is paused like any question, stays a check, and isn't counted as a
   set_time_limit(120s)
   var book = Notebook()
   play_session(edit book, :clockwise, usual_illusion, up_to: 4)
-  tab = open_with(book)
-  tab.click("Continue clockwise")
+  tab = continuing(book)
   expect becomes_true(30s, () => tab.count(role(:img, "Rings")) == 1)
   tab.hide()
   tab.show()
@@ -52,8 +51,7 @@ test "a session that was left with nine answers before there were checks has two
     if question is 10 | 11 | 15 | 20 {
       swelled.push(answer_check(tab, rightly: true))
     } else {
-      wait_for_question(tab)
-      tab.press("up")
+      give_answer(tab, "up")
     }
   }
 
@@ -79,10 +77,7 @@ test "the checks of every kept session are counted, until that direction is eras
 }
 
 fn answer_ordinary(tab: BrowserTab, count: Int) {
-  for _ in 0..count {
-    wait_for_question(tab)
-    tab.press("up")
-  }
+  for _ in 0..count { give_answer(tab, "up") }
 }
 
 test "a miss outlasts a reload, and a second one puts the results back as they were" {
@@ -95,8 +90,7 @@ test "a miss outlasts a reload, and a second one puts the results back as they w
   tab.click("Refine clockwise")
   answer_ordinary(tab, 4)
   _ = answer_check(tab, rightly: false)
-  tab.reload()
-  tab.set_frame_rate(4)
+  reload(tab)
   tab.click("Continue clockwise")
   answer_ordinary(tab, 4)
   _ = answer_check(tab, rightly: true)
@@ -120,8 +114,7 @@ test "a first session that's discarded leaves nothing but a notice, until the re
   play_session(edit book, :counterclockwise, [-41, -19, -9, -1])
   before = book
   play_session(edit book, :clockwise, usual_illusion, slips: [5], up_to: 9)
-  tab = open_with(book)
-  tab.click("Continue clockwise")
+  tab = continuing(book)
   _ = answer_check(tab, rightly: false)
   expect status(tab) == ["Not measured yet"] and saved_in(tab) == before
   wait(1m)
@@ -149,8 +142,7 @@ test "when two tabs miss the same second check, only that session is lost" {
   play_session(edit book, :clockwise, usual_illusion, slips: [5], up_to: 19)
   was_swelling = book.tally(:clockwise).next_trial(0).drift > 0
   first = open_with(book)
-  second = open_tab("/")
-  second.set_frame_rate(4)
+  second = another_tab()
   for tab in [first, second] { tab.click("Continue clockwise") }
 
   for tab in [first, second] { wait_for_question(tab) }
@@ -166,8 +158,7 @@ test "when two tabs miss the same second check, only that session is lost" {
 test "a question is dropped if another tab discards the answers that chose its drift" {
   var book = Notebook()
   play_session(edit book, :clockwise, usual_illusion, slips: [5], up_to: 7)
-  tab = open_with(book)
-  tab.click("Continue clockwise")
+  tab = continuing(book)
   wait_for_question(tab)
   play_session(edit book, :clockwise, usual_illusion, slips: [10])
   tab.store(:local, "notebook", json.encode(book))

@@ -4,7 +4,7 @@ import ./answer { Answer, Wait }
 import ./notebook { Notebook }
 import ./visitor {
   growth_during, lose_picture, measured_both_ways, open_with, restore_picture, saved_in,
-  turn_during,
+  turn_during, use_small_window,
 }
 
 with test_tabs
@@ -139,7 +139,7 @@ table Break    | notice: Str {
 
 fn watch(kind: Kind) -> BrowserTab {
   tab = open_with(measured_both_ways())
-  tab.resize(360, 640)  // A small disc is quicker to paint.
+  use_small_window(tab)
   if kind == :canceled { tab.click("Counterclockwise results") }
   tab.click(kind.button)
   tab

@@ -2,7 +2,7 @@ import test_tabs { BrowserTab, css, open_blank_tab, wait }
 import ./answer { Answer }
 import ./notebook { Notebook }
 import ./players { play_session, usual_illusion }
-import ./visitor { open_with, wait_for_question }
+import ./visitor { give_answer, in_first_session, open_with }
 
 with test_tabs
 
@@ -32,10 +32,8 @@ test "it says how to fix a wrong key" {
 }
 
 test "a session that's left is offered again" {
-  tab = open_with(Notebook())
-  tab.click("Measure clockwise")
-  wait_for_question(tab)
-  tab.press("up")
+  tab = in_first_session(:clockwise)
+  give_answer(tab, "up")
   tab.click("Leave")
   expect tab.has_text(css(".spin"), "1 answer so far") and tab.is_visible("Continue clockwise")
 }

@@ -3,7 +3,8 @@ import test_tabs { BrowserTab, css, role, wait }
 import ./answer { Answer, Wait }
 import ./notebook { Notebook }
 import ./visitor {
-  lose_picture, measured_both_ways, open_with, restore_picture, saved_in, seconds_staring,
+  continuing, in_first_session, lose_picture, measured_both_ways, open_with, restore_picture,
+  saved_in, seconds_staring, use_small_window,
 }
 
 with test_tabs
@@ -20,8 +21,7 @@ test "a picture that's lost during the wait pauses the session, and no answer co
     _ = book.record(Answer { spin: :clockwise, wait: delay, drift: -22, seen: :swelling })
   }
 
-  tab = open_with(book)
-  tab.click("Continue clockwise")
+  tab = continuing(book)
   _ = seconds_staring(tab)
   wait(1s)
   expect tab.count(role(:img, "Still scales")) == 1
@@ -61,7 +61,7 @@ test "whatever came before, nothing runs while the picture is missing, or by its
   set_time_limit(120s)
   (start, before) = (Start.all[each(0..Start.all.size)], Before.all[each(0..Before.all.size)])
   tab = open_with(measured_both_ways())
-  tab.resize(360, 640)  // A small disc is quicker to paint.
+  use_small_window(tab)
   if start == :holding_still { tab.click("Clockwise results") }
   tab.click(start.button)
   wait(if before == :left_to_end { 40s } else { 5s })
@@ -97,8 +97,7 @@ test "a picture that was lost on one screen doesn't stop the next one" {
 }
 
 test "a disc comes back with the picture that's due now, and not the one that it lost" {
-  tab = open_with(Notebook())
-  tab.click("Measure clockwise")
+  tab = in_first_session(:clockwise)
   wait(1s)
   lose_for_half_a_second(tab)
   middle = (tab.bounding_box(css(".disc")).width / 2.0).floor()

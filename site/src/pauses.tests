@@ -3,7 +3,8 @@ import test_tabs { BrowserTab, becomes_true, css, role, wait }
 import ./answer { Answer }
 import ./notebook { Notebook }
 import ./visitor {
-  lose_picture, open_with, restore_picture, saved_in, seconds_staring, wait_for_question,
+  give_answer, lose_picture, open_with, restore_picture, saved_in, seconds_staring,
+  use_small_window,
 }
 
 with test_tabs
@@ -64,10 +65,9 @@ fn after_an_answer() -> BrowserTab {
   var book = Notebook()
   _ = book.record(Answer { spin: :clockwise, wait: :at_once, drift: -22, seen: :swelling })
   tab = open_with(book)
-  tab.resize(360, 640)  // A small disc is quicker to paint.
+  use_small_window(tab)
   tab.click("Continue clockwise")
-  wait_for_question(tab)
-  tab.press("up")
+  give_answer(tab, "up")
   tab
 }
 
@@ -88,8 +88,7 @@ test "a pause during a later stare, the wait, the rings or the question forces a
     expect seconds_staring(tab) == 20 and answers_saved(tab) == 2
   }
 
-  wait_for_question(tab)
-  tab.press("up")
+  give_answer(tab, "up")
   expect answers_saved(tab) == 3
 }
 

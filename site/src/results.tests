@@ -7,8 +7,8 @@ import ./players {
   bracketed, measured_at, play_session, record_reply, saved_before_checks, seen_by, usual_illusion,
 }
 import ./visitor {
-  answer_check, figures, headline, measured_both_ways, open_with, open_with_text, ranges, rows,
-  saved_in, seconds_showing, seconds_staring, wait_for_question,
+  answer_check, figures, headline, in_first_session, measured_both_ways, open_with, open_with_text,
+  ranges, rows, saved_in, seconds_showing, seconds_staring, wait_for_question,
 }
 
 with test_tabs
@@ -37,8 +37,7 @@ test "a whole session, played from the first screen, ends at its results" {
   keys[4] = ["up", "down", "down", "up", "up"]
   keys[8] = ["down", "up", "up", "down", "down"]
 
-  tab = open_with(Notebook())
-  tab.click("Measure clockwise")
+  tab = in_first_session(:clockwise)
   for question in 1..=24 {
     expect tab.is_visible("Clockwise · {question} of 24")
     if question is 5 | 10 | 15 | 20 {

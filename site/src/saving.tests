@@ -1,7 +1,7 @@
 // What the player is told when the browser won't save.
 import test_tabs { BrowserTab, css, role }
 import ./notebook { Notebook }
-import ./visitor { open_with, saved_in, wait_for_question }
+import ./visitor { give_answer, open_with, saved_in, wait_for_question }
 
 with test_tabs
 
@@ -11,8 +11,7 @@ fn after_a_failed_save() -> BrowserTab {
   tab.resize(360, 640)
   tab.set_storage_full(true)
   tab.click("Measure clockwise")
-  wait_for_question(tab)
-  tab.press("up")
+  give_answer(tab, "up")
   tab
 }
 
@@ -28,8 +27,7 @@ test "each screen that counts answers has a warning, just while a reload would l
   tab = after_a_failed_save()
   for is_full in [true, false, true] {
     tab.set_storage_full(is_full)
-    wait_for_question(tab)
-    tab.press("up")
+    give_answer(tab, "up")
     for next in ["Pause", "Leave", "Clockwise results", "Continue clockwise"] {
       expect tab.count(css("main [role=alert]"), showing: "Not saved")
         == if is_full { 1 } else { 0 }
@@ -48,8 +46,7 @@ test "a pause doesn't say that answers are kept when they couldn't be saved" {
 
   tab.set_storage_full(false)
   tab.click("Stare again")
-  wait_for_question(tab)
-  tab.press("up")
+  give_answer(tab, "up")
   tab.press("escape")
   expect tab.has_text(css(".notice"), "Your answers are kept.")
 }

@@ -1,25 +1,20 @@
 import json
-import test_tabs { BrowserTab, css, open_tab, wait }
+import test_tabs { css, wait }
 import ./answer { Spin }
 import ./notebook { Notebook }
 import ./players { play_session }
 import ./staircase
 import ./visitor {
-  growth_during, measured_both_ways, open_with, progress, saved_in, seconds_showing,
-  seconds_staring, turn_during, wait_for_question,
+  another_tab, continuing, give_answer, growth_during, in_first_session, measured_both_ways,
+  open_with, progress, reload, saved_in, seconds_showing, seconds_staring, turn_during,
+  wait_for_question,
 }
 
 with test_tabs
 
-fn start(spin: Spin) -> BrowserTab {
-  tab = open_with(Notebook())
-  tab.click("Measure {spin.name}")
-  tab
-}
-
 test "the answer that's saved has the wait and the drift that were really shown" {
   spin = each(Spin.clockwise, Spin.counterclockwise)
-  tab = start(spin)
+  tab = in_first_session(spin)
   for round in 0..2 {
     _ = seconds_staring(tab)
     waited = seconds_showing(tab, "Still scales")
@@ -41,8 +36,7 @@ test "an answer adds one to its own direction's tally, and leaves the other as i
   book = measured_both_ways()
   tab = open_with(book)
   tab.click("Refine {spin.name}")
-  wait_for_question(tab)
-  tab.press("down")
+  give_answer(tab, "down")
 
   answers = saved_in(tab).tally(spin).answers
   expect answers.size == 21 and answers[..20] == book.tally(spin).answers
@@ -51,7 +45,7 @@ test "an answer adds one to its own direction's tally, and leaves the other as i
 
 test "a clockwise snake pours inward, and a counterclockwise one outward" {
   spin = each(Spin.clockwise, Spin.counterclockwise)
-  tab = start(spin)
+  tab = in_first_session(spin)
   tab.set_frame_rate(20)
   wait(2s)
   growth = growth_during(tab, css(".disc"), 100ms)
@@ -61,35 +55,33 @@ test "a clockwise snake pours inward, and a counterclockwise one outward" {
 // A snake that was drawn in a mirror would pour the same way, but turn the wrong one.
 test "the snake turns the way that's being measured, in the first stare and in a later one" {
   (spin, degrees) = each((Spin.clockwise, 135), (Spin.counterclockwise, -135))
-  tab = start(spin)
+  tab = in_first_session(spin)
   wait(2s)
   expect (turn_during(tab, 250ms) - degrees).abs() <= 10
-  wait_for_question(tab)
-  tab.press("up")
+  give_answer(tab, "up")
   wait(2s)
   expect (turn_during(tab, 250ms) - degrees).abs() <= 10
 }
 
 // At this rate the snake would jump half a turn in each frame, which looks the same both ways.
 test "a stare doesn't count at three frames a second" {
-  tab = start(:clockwise)
+  tab = in_first_session(:clockwise)
   tab.set_frame_rate(3)
   wait(5s)
   expect tab.texts(css("h2")) == ["The picture froze"]
 }
 
 test "the first stare is twenty seconds, and the next is eight" {
-  tab = start(:clockwise)
+  tab = in_first_session(:clockwise)
   expect seconds_staring(tab) == 20
-  wait_for_question(tab)
-  tab.press("up")
+  give_answer(tab, "up")
   expect progress(tab) == "Clockwise · 2 of 24"
   expect seconds_staring(tab) == 8
   expect saved_in(tab).tally(:clockwise).answers[0].seen == :swelling
 }
 
 test "an answer counts only once, and only when it's asked for" {
-  tab = start(:clockwise)
+  tab = in_first_session(:clockwise)
   tab.press("up")
   tab.key_down("down")
   wait_for_question(tab)
@@ -102,8 +94,7 @@ test "an answer counts only once, and only when it's asked for" {
   expect progress(tab) == "Clockwise · 2 of 24"
 
   // The keys still work after a button has been used.
-  wait_for_question(tab)
-  tab.press("down")
+  give_answer(tab, "down")
   expect saved_in(tab).tally(:clockwise).answers.map(it => it.seen) == [:swelling, :shrinking]
 }
 
@@ -116,7 +107,7 @@ test "every kind of pause drops the question, and forces a fresh stare" {
     ("silence", "No answer came"),
     ("slow", "The picture froze"),
   )
-  tab = start(:clockwise)
+  tab = in_first_session(:clockwise)
   wait_for_question(tab)
   match how {
     "button" => tab.click("Pause")
@@ -139,13 +130,12 @@ test "every kind of pause drops the question, and forces a fresh stare" {
   tab.press("enter")
   expect seconds_staring(tab) == 20
   expect progress(tab) == "Clockwise · 1 of 24"
-  wait_for_question(tab)
-  tab.press("up")
+  give_answer(tab, "up")
   expect progress(tab) == "Clockwise · 2 of 24"
 }
 
 test "staring that was done before the tab was hidden doesn't count" {
-  tab = start(:clockwise)
+  tab = in_first_session(:clockwise)
   wait(19s)
   tab.hide()
   wait(5s)
@@ -155,11 +145,9 @@ test "staring that was done before the tab was hidden doesn't count" {
 }
 
 test "a session goes on after a reload, with a fresh stare" {
-  tab = start(:counterclockwise)
-  wait_for_question(tab)
-  tab.press("down")
-  tab.reload()
-  tab.set_frame_rate(4)
+  tab = in_first_session(:counterclockwise)
+  give_answer(tab, "down")
+  reload(tab)
   tab.click("Continue counterclockwise")
   expect progress(tab) == "Counterclockwise · 2 of 24"
   expect seconds_staring(tab) == 20
@@ -167,9 +155,8 @@ test "a session goes on after a reload, with a fresh stare" {
 
 test "two tabs that are answered in turn keep each other's answers" {
   set_time_limit(120s)
-  first = start(:clockwise)
-  second = open_tab("/")
-  second.set_frame_rate(4)
+  first = in_first_session(:clockwise)
+  second = another_tab()
   second.click("Measure counterclockwise")
   wait_for_question(first)
   wait_for_question(second)
@@ -179,7 +166,7 @@ test "two tabs that are answered in turn keep each other's answers" {
 }
 
 test "an answer is added to the newest notebook, even if this tab hasn't heard of it" {
-  tab = start(:clockwise)
+  tab = in_first_session(:clockwise)
   wait_for_question(tab)
   book = measured_both_ways()
   tab.store(:local, "notebook", json.encode(book), is_heard: false)
@@ -189,24 +176,20 @@ test "an answer is added to the newest notebook, even if this tab hasn't heard o
 }
 
 test "answers still add up when the browser's storage is full" {
-  tab = start(:clockwise)
+  tab = in_first_session(:clockwise)
   tab.set_storage_full(true)
-  for _ in 0..2 {
-    wait_for_question(tab)
-    tab.press("up")
-  }
+  for _ in 0..2 { give_answer(tab, "up") }
 
   expect progress(tab) == "Clockwise · 3 of 24 Not saved"
 }
 
 test "a question goes on from answers that another tab gave during a pause" {
-  tab = start(:clockwise)
+  tab = in_first_session(:clockwise)
   tab.click("Pause")
   book = measured_both_ways()
   tab.store(:local, "notebook", json.encode(book))
   tab.click("Stare again")
-  wait_for_question(tab)
-  tab.press("up")
+  give_answer(tab, "up")
   given = saved_in(tab).tally(:clockwise).answers[20]
   earlier = book.tally(:clockwise).answers_at(given.wait)
   expect given.drift == staircase.next_drift(:clockwise, earlier) and given.drift != -22
@@ -215,7 +198,6 @@ test "a question goes on from answers that another tab gave during a pause" {
 test "a wait whose answers are all on one side leads to extra questions" {
   var book = Notebook()
   play_session(edit book, :clockwise, [999, 49, 33, 11], up_to: 24)
-  tab = open_with(book)
-  tab.click("Continue clockwise")
+  tab = continuing(book)
   expect progress(tab) == "Clockwise · extra 1"
 }

@@ -1,19 +1,11 @@
 // What the player is told when the saved answers can't be read.
 import json
-import test_tabs { BrowserTab, css, open_blank_tab, role, wait }
+import test_tabs { BrowserTab, css, role, wait }
 import ./answer { Spin }
 import ./notebook { Notebook }
-import ./visitor { measured_both_ways, open_with, saved_in, wait_for_question }
+import ./visitor { give_answer, measured_both_ways, open_with, open_with_text, saved_in }
 
 with test_tabs
-
-fn open_on(text: Str?) -> BrowserTab {
-  tab = open_blank_tab()
-  if text is some(saved) { tab.store(:local, "notebook", saved) }
-  tab.visit("/")
-  tab.set_frame_rate(4)
-  tab
-}
 
 fn warns(tab: BrowserTab) -> Bool {
   tab.texts(role(:alert))
@@ -22,13 +14,12 @@ fn warns(tab: BrowserTab) -> Bool {
 
 fn give_one_answer(tab: BrowserTab, start: Str) {
   tab.click(start)
-  wait_for_question(tab)
-  tab.press("up")
+  give_answer(tab, "up")
   tab.click("Leave")
 }
 
 test "the warning stays, and the text is untouched, until an answer replaces it" {
-  tab = open_on("oops")
+  tab = open_with_text("oops")
   expect warns(tab)
   tab.click("See the illusion first")
   wait(33s)
@@ -44,7 +35,7 @@ test "the warning stays, and the text is untouched, until an answer replaces it"
 }
 
 test "there's no warning on a first visit, or once everything has been erased" {
-  expect not warns(open_on(none))
+  expect not warns(open_with_text(none))
 
   tab = open_with(measured_both_ways())
   for spin in Spin.all {
@@ -88,7 +79,7 @@ test "each screen that could say “Not measured yet” warns just while the tex
 }
 
 test "the warning outlasts a save that fails, and goes with one that works" {
-  tab = open_on("oops")
+  tab = open_with_text("oops")
   tab.set_storage_full(true)
   give_one_answer(tab, "Measure clockwise")
   expect warns(tab) and tab.stored(:local, "notebook") == "oops"
@@ -100,7 +91,7 @@ test "the warning outlasts a save that fails, and goes with one that works" {
 }
 
 test "the warning goes when another tab replaces the text, though this tab's save was refused" {
-  tab = open_on("oops")
+  tab = open_with_text("oops")
   tab.set_storage_full(true)
   give_one_answer(tab, "Measure clockwise")
   tab.store(:local, "notebook", json.encode(Notebook()))

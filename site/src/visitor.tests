@@ -2,17 +2,59 @@
 import json
 import math { tau }
 import test_tabs { BrowserTab, becomes_true, css, open_blank_tab, role, wait }
+import ./answer { Spin }
 import ./notebook { Notebook }
 import ./players { play_session, usual_illusion }
 
-// Frames come four times a second, which makes minutes of staring quick to test.
+// So few frames make minutes of staring quick to test.
+pub const frames_a_second = 4
+
 pub fn open_with(book: Notebook) -> BrowserTab { open_with_text(json.encode(book)) }
 
-pub fn open_with_text(saved: Str) -> BrowserTab {
+// With no text, it's a first visit.
+pub fn open_with_text(text: Str?) -> BrowserTab {
   tab = open_blank_tab()
-  tab.store(:local, "notebook", saved)
+  if text is some(saved) { tab.store(:local, "notebook", saved) }
   tab.visit("/")
-  tab.set_frame_rate(4)
+  tab.set_frame_rate(frames_a_second)
+  tab
+}
+
+// It shares the storage of any tab that's open already.
+pub fn another_tab() -> BrowserTab {
+  tab = open_with_text(none)
+  use_small_window(tab)
+  tab
+}
+
+// A small disc is quicker to paint.
+pub fn use_small_window(tab: BrowserTab) { tab.resize(360, 640) }
+
+pub fn reload(tab: BrowserTab) {
+  tab.reload()
+  tab.set_frame_rate(frames_a_second)
+}
+
+// Presses the first screen's button, whether that says "Measure", "Continue" or "Refine".
+pub fn start_session(tab: BrowserTab, spin: Spin) {
+  tab.click(css(".spin[aria-label={spin.label}] .primary"))
+}
+
+pub fn in_first_session(spin: Spin) -> BrowserTab {
+  tab = open_with(Notebook())
+  tab.click("Measure {spin.name}")
+  tab
+}
+
+pub fn at_first_question(spin: Spin) -> BrowserTab {
+  tab = in_first_session(spin)
+  wait_for_question(tab)
+  tab
+}
+
+pub fn continuing(book: Notebook) -> BrowserTab {
+  tab = open_with(book)
+  tab.click("Continue clockwise")
   tab
 }
 
@@ -57,6 +99,11 @@ pub fn wait_for_question(tab: BrowserTab) {
   expect becomes_true(40s, () => tab.is_enabled("Swelling") and tab.is_enabled("Shrinking"))
 }
 
+pub fn give_answer(tab: BrowserTab, key: Str) {
+  wait_for_question(tab)
+  tab.press(key)
+}
+
 // Sits through a check, and gives the right answer or the wrong one. It fails unless the rings come
 // after four seconds, and are painted drifting at 25% a second. Returns whether they swelled.
 pub fn answer_check(tab: BrowserTab, rightly: Bool) -> Bool {
@@ -64,8 +111,7 @@ pub fn answer_check(tab: BrowserTab, rightly: Bool) -> Bool {
   expect seconds_showing(tab, "Still scales") == 4
   per_second = growth_during(tab, css(".disc"), 250ms).ln() / 0.25
   expect per_second.abs().is_near(0.25, 0.02)
-  wait_for_question(tab)
-  tab.press(if (per_second > 0.0) == rightly { "up" } else { "down" })
+  give_answer(tab, if (per_second > 0.0) == rightly { "up" } else { "down" })
   per_second > 0.0
 }
 
