@@ -2,6 +2,7 @@
 import json
 import test_tabs { BrowserTab, becomes_true, css, role, wait }
 import ./answer { Wait }
+import ./interruptions { interrupt }
 import ./notebook { Notebook }
 import ./players { play_session, saved_before_checks, usual_illusion }
 import ./visitor {
@@ -20,8 +21,7 @@ test "a check is paused like any question, stays a check, and isn't counted as a
   play_session(edit book, :clockwise, usual_illusion, up_to: 4)
   tab = continuing(book)
   expect becomes_true(30s, () => tab.count(role(:img, "Rings")) == 1)
-  tab.hide()
-  tab.show()
+  interrupt(tab, :hidden_tab)
   tab.click("Stare again")
   expect seconds_staring(tab) == 20 and progress(tab) == "Clockwise · 5 of 24"
   expect seconds_showing(tab, "Still scales") == 4

@@ -1,10 +1,10 @@
 import json
 import test_tabs { BrowserTab, css, role, wait }
 import ./answer { Answer, Wait }
+import ./interruptions { Way, interrupt }
 import ./notebook { Notebook }
 import ./visitor {
-  growth_during, lose_picture, measured_both_ways, open_with, restore_picture, saved_in,
-  turn_during, use_small_window,
+  growth_during, measured_both_ways, open_with, saved_in, turn_during, use_small_window,
 }
 
 with test_tabs
@@ -63,8 +63,7 @@ test "a hidden tab stops it, and it starts again with the same spin and curve" {
   tab.click("Counterclockwise results")
   tab.click("Hold the snake still")
   wait(25s)
-  tab.hide()
-  tab.show()
+  interrupt(tab, :hidden_tab)
   expect tab.texts(css("h2")) == ["You left the page"]
 
   tab.click("Stare again")
@@ -78,8 +77,7 @@ test "a hidden tab stops it, and it starts again with the same spin and curve" {
   expect tab.texts(css("h2")) == ["It never stopped"]
   expect tab.has_text(css(".notice"), "really got 11% larger.")
 
-  tab.hide()
-  tab.show()
+  interrupt(tab, :hidden_tab)
   expect tab.texts(css("h2")) == ["It never stopped"] and saved_in(tab) == measured_both_ways()
 }
 
@@ -130,13 +128,6 @@ table Kind | button: Str              | ending: Str {
   canceled | "Hold the snake still"   | "It never stopped"
 }
 
-table Break    | notice: Str {
-  hidden_tab   | "You left the page"
-  locked_phone | "You left the page"
-  slow_frames  | "The picture froze"
-  lost_picture | "The picture froze"
-}
-
 fn watch(kind: Kind) -> BrowserTab {
   tab = open_with(measured_both_ways())
   use_small_window(tab)
@@ -145,43 +136,20 @@ fn watch(kind: Kind) -> BrowserTab {
   tab
 }
 
-fn break_off(tab: BrowserTab, way: Break) {
-  match way {
-    // No time passes, so it isn't a missed frame that stops the demonstration.
-    :hidden_tab => {
-      tab.hide()
-      tab.show()
-    }
-
-    // `hide` takes the focus away too, which a real browser needn't do.
-    :locked_phone => tab.fire_event(css("body"), "visibilitychange")
-    :slow_frames => {
-      tab.set_frame_rate(3)
-      wait(1s)
-      tab.set_frame_rate(4)
-    }
-
-    // However briefly it's gone.
-    :lost_picture => {
-      lose_picture(tab)
-      restore_picture(tab)
-    }
-  }
-}
-
 test "however and whenever it's broken off, it says why, and only an unbroken run ends" {
   set_time_limit(120s)
-  (kind, way) = (Kind.all[each(0..Kind.all.size)], Break.all[each(0..Break.all.size)])
+  ways = Way.all.filter(it => it.stops_a_demo)
+  (kind, way) = (Kind.all[each(0..Kind.all.size)], ways[each(0..ways.size)])
   tab = watch(kind)
   for moment in [0s, 19500ms, 20500ms, 31250ms] {
     wait(moment)
-    break_off(tab, way)
+    interrupt(tab, way)
     expect tab.texts(css("h2")) == [way.notice]
 
     // Neither time nor a second break changes the notice.
     wait(40s)
-    for later in Break.all {
-      break_off(tab, later)
+    for later in ways {
+      interrupt(tab, later)
       expect tab.texts(css("h2")) == [way.notice]
     }
 
@@ -191,14 +159,14 @@ test "however and whenever it's broken off, it says why, and only an unbroken ru
   wait(31750ms)
   expect tab.count(css("h2")) == 0
   wait(500ms)
-  break_off(tab, way)
+  interrupt(tab, way)
   expect tab.texts(css("h2")) == [kind.ending]
 }
 
 test "while it's broken off no snake shows, and Leave and Escape go where they always do" {
   (kind, uses_key) = (Kind.all[each(0..Kind.all.size)], each(false, true))
   tab = watch(kind)
-  break_off(tab, :slow_frames)
+  interrupt(tab, :slow_frames)
   expect tab.count(role(:img, "A blank disc")) == 1 and tab.is_focused("Stare again")
   if uses_key { tab.press("escape") } else { tab.click("Leave") }
   expect tab.is_visible(kind.button)
@@ -219,7 +187,7 @@ test "Escape leaves one that's being watched again" {
 test "it goes on in a window that has lost the focus but is still on show" {
   tab = watch(:illusion)
   wait(5s)
-  tab.press_in("Leave", "shift+tab")
+  interrupt(tab, :left_window)
   wait(28s)
   expect tab.texts(css("h2")) == ["It never moved"]
 }

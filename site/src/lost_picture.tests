@@ -1,10 +1,11 @@
 // What happens to a session or a demonstration when the browser loses its picture.
 import test_tabs { BrowserTab, css, role, wait }
 import ./answer { Answer, Wait }
+import ./interruptions { interrupt, lose_picture, restore_picture }
 import ./notebook { Notebook }
 import ./visitor {
-  continuing, in_first_session, lose_picture, measured_both_ways, open_with, restore_picture,
-  saved_in, seconds_staring, use_small_window,
+  continuing, in_first_session, measured_both_ways, open_with, saved_in, seconds_staring,
+  use_small_window,
 }
 
 with test_tabs
@@ -65,10 +66,7 @@ test "whatever came before, nothing runs while the picture is missing, or by its
   if start == :holding_still { tab.click("Clockwise results") }
   tab.click(start.button)
   wait(if before == :left_to_end { 40s } else { 5s })
-  if before == :hidden {
-    tab.hide()
-    tab.show()
-  }
+  if before == :hidden { interrupt(tab, :hidden_tab) }
 
   notice = tab.texts(css("h2"))
   lose_picture(tab)

@@ -1,24 +1,14 @@
 // Every way to pause, in every part of a question.
 import test_tabs { BrowserTab, becomes_true, css, role, wait }
 import ./answer { Answer }
+import ./interruptions { Way, interrupt }
 import ./notebook { Notebook }
 import ./visitor {
-  give_answer, lose_picture, open_with, restore_picture, saved_in, seconds_staring,
-  use_small_window,
+  at_first_question, give_answer, in_first_session, open_with, progress, reload, saved_in,
+  seconds_staring, use_small_window,
 }
 
 with test_tabs
-
-table Way      | notice: Str {
-  button       | "Rest your eyes"
-  escape_key   | "Rest your eyes"
-  p_key        | "Rest your eyes"
-  hidden_tab   | "You left the page"
-  locked_phone | "You left the page"
-  left_window  | "You left the page"
-  slow_frames  | "The picture froze"
-  lost_picture | "The picture froze"
-}
 
 // Each part is known by what the disc shows.
 table Part | disc: Str {
@@ -26,37 +16,6 @@ table Part | disc: Str {
   waiting  | "Still scales"
   rings    | "Rings"
   question | "A blank disc"
-}
-
-fn interrupt(tab: BrowserTab, way: Way) {
-  match way {
-    :button => tab.click("Pause")
-    :escape_key => tab.press("escape")
-    :p_key => tab.press("p")
-
-    // No time passes, so it isn't a missed frame that pauses the session.
-    :hidden_tab => {
-      tab.hide()
-      tab.show()
-    }
-
-    // `hide` takes the focus away too, which a real browser needn't do.
-    :locked_phone => tab.fire_event(css("body"), "visibilitychange")
-
-    // Going back from the first control takes the focus out of the window, which stays on show.
-    :left_window => tab.press_in("Leave", "shift+tab")
-    :slow_frames => {
-      tab.set_frame_rate(1)
-      wait(2s)
-      tab.set_frame_rate(4)
-    }
-
-    // However briefly it's gone.
-    :lost_picture => {
-      lose_picture(tab)
-      restore_picture(tab)
-    }
-  }
 }
 
 // Returns a session that has just had an answer, so that its next stare would be a short one. The
@@ -96,5 +55,58 @@ test "leaving a session and continuing it forces a fresh stare" {
   tab = after_an_answer()
   tab.click("Leave")
   tab.click("Continue clockwise")
+  expect seconds_staring(tab) == 20
+}
+
+fn expect_the_question_dropped(tab: BrowserTab, notice: Str) {
+  expect tab.texts(css("h2")) == [notice] and tab.is_disabled("Swelling")
+  tab.press("up")
+  wait(1m)
+  tab.press("enter")
+  expect seconds_staring(tab) == 20
+  expect progress(tab) == "Clockwise · 1 of 24"
+  give_answer(tab, "up")
+  expect progress(tab) == "Clockwise · 2 of 24"
+}
+
+test "every way to pause drops the open question, until Enter starts a fresh stare" {
+  set_time_limit(120s)
+  way = Way.all[each(0..Way.all.size)]
+  tab = at_first_question(:clockwise)
+  use_small_window(tab)
+  interrupt(tab, way)
+  expect_the_question_dropped(tab, way.notice)
+}
+
+test "eight seconds without an answer drop the question in the same way" {
+  tab = at_first_question(:clockwise)
+  wait(8500ms)
+  expect_the_question_dropped(tab, "No answer came")
+}
+
+// At this rate the snake would jump half a turn in each frame, which looks the same both ways.
+test "a stare doesn't count at three frames a second" {
+  tab = in_first_session(:clockwise)
+  tab.set_frame_rate(3)
+  wait(5s)
+  expect tab.texts(css("h2")) == ["The picture froze"]
+}
+
+test "staring that was done before the tab was hidden doesn't count" {
+  tab = in_first_session(:clockwise)
+  wait(19s)
+  tab.hide()
+  wait(5s)
+  tab.show()
+  tab.click("Stare again")
+  expect seconds_staring(tab) == 20
+}
+
+test "a session goes on after a reload, with a fresh stare" {
+  tab = in_first_session(:counterclockwise)
+  give_answer(tab, "down")
+  reload(tab)
+  tab.click("Continue counterclockwise")
+  expect progress(tab) == "Counterclockwise · 2 of 24"
   expect seconds_staring(tab) == 20
 }

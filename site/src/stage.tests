@@ -6,8 +6,7 @@ import ./players { play_session }
 import ./staircase
 import ./visitor {
   another_tab, continuing, give_answer, growth_during, in_first_session, measured_both_ways,
-  open_with, progress, reload, saved_in, seconds_showing, seconds_staring, turn_during,
-  wait_for_question,
+  open_with, progress, saved_in, seconds_showing, seconds_staring, turn_during, wait_for_question,
 }
 
 with test_tabs
@@ -63,14 +62,6 @@ test "the snake turns the way that's being measured, in the first stare and in a
   expect (turn_during(tab, 250ms) - degrees).abs() <= 10
 }
 
-// At this rate the snake would jump half a turn in each frame, which looks the same both ways.
-test "a stare doesn't count at three frames a second" {
-  tab = in_first_session(:clockwise)
-  tab.set_frame_rate(3)
-  wait(5s)
-  expect tab.texts(css("h2")) == ["The picture froze"]
-}
-
 test "the first stare is twenty seconds, and the next is eight" {
   tab = in_first_session(:clockwise)
   expect seconds_staring(tab) == 20
@@ -96,61 +87,6 @@ test "an answer counts only once, and only when it's asked for" {
   // The keys still work after a button has been used.
   give_answer(tab, "down")
   expect saved_in(tab).tally(:clockwise).answers.map(it => it.seen) == [:swelling, :shrinking]
-}
-
-test "every kind of pause drops the question, and forces a fresh stare" {
-  set_time_limit(120s)
-  (how, notice) = each(
-    ("button", "Rest your eyes"),
-    ("key", "Rest your eyes"),
-    ("hidden", "You left the page"),
-    ("silence", "No answer came"),
-    ("slow", "The picture froze"),
-  )
-  tab = in_first_session(:clockwise)
-  wait_for_question(tab)
-  match how {
-    "button" => tab.click("Pause")
-    "key" => tab.press("escape")
-    "hidden" => {
-      tab.hide()
-      tab.show()
-    }
-    "silence" => wait(8500ms)
-    else => {
-      tab.set_frame_rate(1)
-      wait(2s)
-      tab.set_frame_rate(4)
-    }
-  }
-
-  expect tab.texts(css("h2")) == [notice] and tab.is_disabled("Swelling")
-  tab.press("up")
-  wait(1m)
-  tab.press("enter")
-  expect seconds_staring(tab) == 20
-  expect progress(tab) == "Clockwise · 1 of 24"
-  give_answer(tab, "up")
-  expect progress(tab) == "Clockwise · 2 of 24"
-}
-
-test "staring that was done before the tab was hidden doesn't count" {
-  tab = in_first_session(:clockwise)
-  wait(19s)
-  tab.hide()
-  wait(5s)
-  tab.show()
-  tab.click("Stare again")
-  expect seconds_staring(tab) == 20
-}
-
-test "a session goes on after a reload, with a fresh stare" {
-  tab = in_first_session(:counterclockwise)
-  give_answer(tab, "down")
-  reload(tab)
-  tab.click("Continue counterclockwise")
-  expect progress(tab) == "Counterclockwise · 2 of 24"
-  expect seconds_staring(tab) == 20
 }
 
 test "two tabs that are answered in turn keep each other's answers" {

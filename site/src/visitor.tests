@@ -165,8 +165,3 @@ pub fn measured_both_ways() -> Notebook {
   play_session(edit book, :counterclockwise, [-41, -19, -9, -1])
   book
 }
-
-// These send the events that a browser does when its graphics restart. The pixels aren't wiped.
-pub fn lose_picture(tab: BrowserTab) { tab.fire_event(css(".disc"), "contextlost") }
-
-pub fn restore_picture(tab: BrowserTab) { tab.fire_event(css(".disc"), "contextrestored") }
