@@ -7,8 +7,8 @@ import ./players { long_measured, play_session, usual_illusion }
 import ./staircase
 import ./visitor {
   another_tab, answer_check, at_first_question, continuing, figures, give_answer, headline,
-  in_first_session, line, open_with, progress, ranges, rows, said, saved_in, seconds_showing,
-  seconds_staring, status, turn_during, wait_for_question,
+  in_first_session, line, open_with, play_usual_session, progress, ranges, rows, said, saved_in,
+  status, turn_during, wait_for_question,
 }
 
 with test_tabs
@@ -104,31 +104,8 @@ test "the same key doesn't use up the change, and there's only one" {
 
 test "a session with three slips that are changed has a steady player's results" {
   set_time_limit(180s)
-  var swells = Map<Int, List<Bool>>()
-  swells[0] = [true, true, false, true, true]
-  swells[2] = [true, false, true, true, false]
-  swells[4] = [true, false, false, true, true]
-  swells[8] = [false, true, true, false, false]
-
   tab = in_first_session(:clockwise)
-  for question in 1..=24 {
-    expect progress(tab) == "Clockwise · {question} of 24"
-    if question is 5 | 10 | 15 | 20 {
-      _ = answer_check(tab, rightly: true)
-      continue
-    }
-
-    _ = seconds_staring(tab)
-    is_swelling = swells.get_or_insert(seconds_showing(tab, "Still scales"), []).remove(0)
-    wait_for_question(tab)
-    if question is 2 | 11 | 19 {
-      tab.press(if is_swelling { "down" } else { "up" })
-      wait(1s)
-    }
-
-    tab.press(if is_swelling { "up" } else { "down" })
-  }
-
+  play_usual_session(tab, changed_slips: [2, 11, 19])
   expect status(tab) == ["20 answers in 1 session", "Checks: 4 of 4 right"]
   expect figures(tab) == ["8.2%/s", "2.9 s", "10 s"]
   expect ranges(tab) == ["likely 7.1 to 9.6", "likely 2.3 to 3.6", "likely 8 to 12"]

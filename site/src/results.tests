@@ -7,8 +7,8 @@ import ./players {
   bracketed, measured_at, play_session, record_reply, saved_before_checks, seen_by, usual_illusion,
 }
 import ./visitor {
-  answer_check, figures, headline, in_first_session, measured_both_ways, open_with, open_with_text,
-  ranges, rows, saved_in, seconds_showing, seconds_staring, wait_for_question,
+  figures, headline, in_first_session, measured_both_ways, open_with, open_with_text,
+  play_usual_session, ranges, rows, saved_in,
 }
 
 with test_tabs
@@ -31,26 +31,8 @@ const clockwise_rows: List<Text> = [
 
 test "a whole session, played from the first screen, ends at its results" {
   set_time_limit(180s)
-  var keys = Map<Int, List<Text>>()
-  keys[0] = ["up", "up", "down", "up", "up"]
-  keys[2] = ["up", "down", "up", "up", "down"]
-  keys[4] = ["up", "down", "down", "up", "up"]
-  keys[8] = ["down", "up", "up", "down", "down"]
-
   tab = in_first_session(:clockwise)
-  for question in 1..=24 {
-    expect tab.is_visible("Clockwise · {question} of 24")
-    if question is 5 | 10 | 15 | 20 {
-      _ = answer_check(tab, rightly: true)
-      continue
-    }
-
-    _ = seconds_staring(tab)
-    waited = seconds_showing(tab, "Still scales")
-    wait_for_question(tab)
-    tab.press(keys.get_or_insert(waited, []).remove(0))
-  }
-
+  play_usual_session(tab)
   expect tab.is_visible("20 answers in 1 session") and tab.is_visible("Checks: 4 of 4 right")
   expect figures(tab) == clockwise_figures and rows(tab) == clockwise_rows
   expect ranges(tab) == ["likely 7.1 to 9.6", "likely 2.3 to 3.6", "likely 8 to 12"]

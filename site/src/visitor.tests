@@ -115,6 +115,35 @@ pub fn answer_check(tab: BrowserTab, rightly: Bool) -> Bool {
   per_second > 0.0
 }
 
+// Plays the 24 questions of a first clockwise session as the usual player, from keys that were
+// worked out by hand. At the questions in `changed_slips`, the wrong key comes a second earlier.
+pub fn play_usual_session(tab: BrowserTab, changed_slips: [Int] = []) {
+  var keys_by_wait = Map<Int, List<Text>>()
+  keys_by_wait[0] = ["up", "up", "down", "up", "up"]
+  keys_by_wait[2] = ["up", "down", "up", "up", "down"]
+  keys_by_wait[4] = ["up", "down", "down", "up", "up"]
+  keys_by_wait[8] = ["down", "up", "up", "down", "down"]
+
+  for question in 1..=24 {
+    label = "Clockwise · {question} of 24"
+    expect progress(tab) == label and tab.is_visible(label)
+    if question is 5 | 10 | 15 | 20 {
+      _ = answer_check(tab, rightly: true)
+      continue
+    }
+
+    _ = seconds_staring(tab)
+    key = keys_by_wait.get_or_insert(seconds_showing(tab, "Still scales"), []).remove(0)
+    wait_for_question(tab)
+    if changed_slips.has(question) {
+      tab.press(if key == "up" { "down" } else { "up" })
+      wait(1s)
+    }
+
+    tab.press(key)
+  }
+}
+
 // How many times wider one band of a disc gets in this time, as measured in the painted pixels.
 pub fn growth_during(tab: BrowserTab, disc: Str, time: Duration) -> F64 {
   center = (tab.bounding_box(disc).width / 2.0).floor()
