@@ -1,23 +1,16 @@
 // Fixing a wrong key, as a player meets it.
 import json
-import test_tabs { BrowserTab, css, role, wait }
-import ./answer { Spin }
+import test_tabs { css, role, wait }
 import ./notebook { Notebook }
 import ./players { long_measured, play_session, usual_illusion }
 import ./staircase
 import ./visitor {
-  another_tab, answer_check, at_first_question, continuing, figures, give_answer, headline,
+  answer_check, are_both_disabled, at_first_question, continuing, figures, give_answer, headline,
   in_first_session, line, open_with, play_usual_session, progress, ranges, rows, said, saved_in,
-  status, turn_during, wait_for_question,
+  stare_line, status, turn_during, wait_for_question,
 }
 
 with test_tabs
-
-const stare = "Look the snake in the eye."
-
-fn are_both_disabled(tab: BrowserTab) -> Bool {
-  tab.is_disabled("Swelling") and tab.is_disabled("Shrinking")
-}
 
 test "the opposite key changes an answer, and leaves the stare and the progress alone" {
   tab = at_first_question(:clockwise)
@@ -30,13 +23,13 @@ test "the opposite key changes an answer, and leaves the stare and the progress 
   wait(1999ms)
   expect line(tab) == "Changed to shrinking."
   wait(1ms)
-  expect line(tab) == stare
+  expect line(tab) == stare_line
 
   // The snake stops at the first frame that's 8 seconds after the first key.
   wait(4999ms)
-  expect line(tab) == stare and tab.count(role(:img, "A snake coiled in a spiral")) == 1
+  expect line(tab) == stare_line and tab.count(role(:img, "A snake coiled in a spiral")) == 1
   wait(250ms)
-  expect line(tab) != stare and tab.count(role(:img, "A snake coiled in a spiral")) == 0
+  expect line(tab) != stare_line and tab.count(role(:img, "A snake coiled in a spiral")) == 0
 
   tab.click("Leave")
   tab.click("Clockwise results")
@@ -89,7 +82,7 @@ test "exactly two seconds is too late, wherever that falls between frames" {
   wait(1ms)
   expect are_both_disabled(tab)
   tab.press("down")
-  expect line(tab) == stare and said(tab) == "swelling"
+  expect line(tab) == stare_line and said(tab) == "swelling"
 }
 
 test "the same key doesn't use up the change, and there's only one" {
@@ -137,7 +130,7 @@ test "a key that's being held down changes nothing" {
   give_answer(tab, "up")
   tab.key_repeat("down")
   tab.key_up("down")
-  expect said(tab) == "swelling" and line(tab) == stare
+  expect said(tab) == "swelling" and line(tab) == stare_line
   tab.press("down")
   expect said(tab) == "shrinking"
 }
@@ -200,7 +193,7 @@ test "a pause, or leaving, ends the chance to change an answer" {
     tab.press("down")
   }
 
-  expect said(tab) == "swelling" and are_both_disabled(tab) and line(tab) == stare
+  expect said(tab) == "swelling" and are_both_disabled(tab) and line(tab) == stare_line
 }
 
 test "a pause keeps a change, and takes its place on the line" {
@@ -208,65 +201,6 @@ test "a pause keeps a change, and takes its place on the line" {
   for key in ["up", "down", "escape"] { tab.press(key) }
 
   expect said(tab) == "shrinking" and line(tab) == "Paused."
-}
-
-test "two tabs that answer at once never change each other's answers" {
-  set_time_limit(120s)
-  spin = each(Spin.clockwise, Spin.counterclockwise)
-  first = open_with(Notebook())
-  second = another_tab()
-  first.click("Measure clockwise")
-  second.click("Measure {spin.name}")
-  for tab in [first, second] { wait_for_question(tab) }
-
-  for key in ["up", "down"] {
-    for tab in [first, second] { tab.press(key) }
-  }
-
-  expect line(second) == "Changed to shrinking." and are_both_disabled(first)
-  if spin == :clockwise {
-    expect said(first) == "swelling shrinking" and line(first) == stare
-  } else {
-    expect said(first) == "shrinking" and line(first) == "Changed to shrinking."
-    expect saved_in(first).tally(spin).answers.map(it => it.seen) == [:shrinking]
-  }
-}
-
-test "a change keeps what another tab saved, even if this tab hasn't heard of it" {
-  is_before_answer = each(true, false)
-  var book = Notebook()
-  play_session(edit book, :clockwise, usual_illusion, up_to: 2)
-  tab = at_first_question(:clockwise)
-  if not is_before_answer { tab.press("up") }
-  tab.store(:local, "notebook", json.encode(book), is_heard: false)
-  tab.press("up")
-  tab.press("down")
-  answers = saved_in(tab).tally(:clockwise).answers
-  expect answers[..2] == book.tally(:clockwise).answers
-  expect answers[2..].map(it => it.seen.name).join(" ")
-    == if is_before_answer { "shrinking" } else { "" }
-}
-
-test "a change counts when the storage is full, and warns just if it wasn't saved" {
-  (is_full_at_answer, is_full_at_change) = each((true, true), (true, false), (false, true))
-  tab = at_first_question(:clockwise)
-  tab.set_storage_full(is_full_at_answer)
-  tab.press("up")
-  tab.set_storage_full(is_full_at_change)
-  tab.press("down")
-  expect line(tab) == "Changed to shrinking." and tab.is_visible("Not saved") == is_full_at_change
-
-  tab.set_storage_full(false)
-  give_answer(tab, "up")
-  expect said(tab) == "shrinking swelling"
-}
-
-test "a change sets aside saved text that has just been damaged, as an answer does" {
-  tab = at_first_question(:clockwise)
-  tab.press("up")
-  tab.store(:local, "notebook", "oops", is_heard: each(true, false))
-  tab.press("down")
-  expect said(tab) == "shrinking" and tab.stored(:local, "notebook.unread") == "oops"
 }
 
 test "with a thousand answers, a change alters just the last" {

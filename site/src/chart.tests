@@ -3,7 +3,7 @@ import ./answer { Spin }
 import ./notebook { Notebook }
 import ./players { long_measured, play_session, usual_illusion }
 import ./plot
-import ./visitor { measured_both_ways, open_with }
+import ./visitor { measured_both_ways, open_with, results_of }
 
 with test_tabs
 
@@ -133,8 +133,7 @@ test "arrows are large, and cover neither each other nor a dot, however many ans
     (long_measured(25), 1000)
   }
 
-  tab = open_with(book)
-  tab.click("Clockwise results")
+  tab = results_of(book)
   for (width, least_size, least_gap) in [(1280, 13.0, 7.0), (360, 9.5, 2.0), (320, 8.5, 1.5)] {
     tab.resize(width, 800)
     expect answers_drawn(tab) == answers and not tab.overflows_horizontally(css("html"))
@@ -153,8 +152,7 @@ test "arrows are large, and cover neither each other nor a dot, however many ans
 test "a wait with answers on one side has no dot, and no curve is drawn" {
   var book = Notebook()
   play_session(edit book, :clockwise, [999, 49, 33, 11])
-  tab = open_with(book)
-  tab.click("Clockwise results")
+  tab = results_of(book)
   expect tab.count(css(".reading")) == 3 and tab.count(css(".curve")) == 0
   expect answers_drawn(tab) == 23
 }

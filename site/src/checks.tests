@@ -1,19 +1,15 @@
 // The easy questions that catch guessing, as a player meets them.
-import json
 import test_tabs { BrowserTab, becomes_true, css, role, wait }
 import ./answer { Wait }
 import ./interruptions { interrupt }
 import ./notebook { Notebook }
 import ./players { play_session, saved_before_checks, usual_illusion }
 import ./visitor {
-  another_tab, answer_check, continuing, give_answer, open_with, open_with_text, progress, reload,
-  saved_in, seconds_showing, seconds_staring, status, wait_for_question,
+  answer_check, continuing, discard_notice, give_answer, open_with_text, progress, reload,
+  results_of, saved_in, seconds_showing, seconds_staring, status, wait_for_question,
 }
 
 with test_tabs
-
-const notice = "That session was discarded, because you missed two easy checks. "
-  + "Press ↑ for swelling and ↓ for shrinking."
 
 test "a check is paused like any question, stays a check, and isn't counted as an answer" {
   set_time_limit(120s)
@@ -66,8 +62,7 @@ test "the checks of every kept session are counted, until that direction is eras
   play_session(edit book, :clockwise, usual_illusion, slips: [20])
   play_session(edit book, :clockwise, usual_illusion, slips: [5], up_to: 10)
   play_session(edit book, :counterclockwise, usual_illusion)
-  tab = open_with(book)
-  tab.click("Clockwise results")
+  tab = results_of(book)
   expect status(tab) == ["28 answers in 1 session and a bit", "Checks: 4 of 6 right"]
   tab.click("Erase these answers")
   tab.click("Erase")
@@ -84,8 +79,7 @@ test "a miss outlasts a reload, and a second one puts the results back as they w
   set_time_limit(120s)
   var book = Notebook()
   play_session(edit book, :clockwise, usual_illusion)
-  tab = open_with(book)
-  tab.click("Clockwise results")
+  tab = results_of(book)
   before = tab.texts(css(".verdict, tbody"))
   tab.click("Refine clockwise")
   answer_ordinary(tab, 4)
@@ -98,7 +92,7 @@ test "a miss outlasts a reload, and a second one puts the results back as they w
   expect progress(tab) == "Clockwise · 15 of 24"
   _ = answer_check(tab, rightly: false)
 
-  expect tab.texts(role(:alert)) == [notice] and tab.texts(css(".verdict, tbody")) == before
+  expect tab.texts(role(:alert)) == [discard_notice] and tab.texts(css(".verdict, tbody")) == before
   expect status(tab) == ["20 answers in 1 session", "Checks: 4 of 4 right"]
   expect saved_in(tab) == book
   trials = Wait.all.map(it => saved_in(tab).tally(:clockwise).next_trial(Int(it)))
@@ -119,7 +113,7 @@ test "a first session that's discarded leaves nothing but a notice, until the re
   expect status(tab) == ["Not measured yet"] and saved_in(tab) == before
   wait(1m)
   tab.click("Clockwise")
-  expect tab.texts(role(:alert)) == [notice]
+  expect tab.texts(role(:alert)) == [discard_notice]
 
   if each(true, false) {
     tab.click("Counterclockwise")
@@ -132,40 +126,4 @@ test "a first session that's discarded leaves nothing but a notice, until the re
   expect tab.count(role(:alert)) == 0
   tab.click("Clockwise")
   expect tab.count(role(:alert)) == 0
-}
-
-test "when two tabs miss the same second check, only that session is lost" {
-  set_time_limit(120s)
-  var book = Notebook()
-  play_session(edit book, :clockwise, usual_illusion)
-  before = book
-  play_session(edit book, :clockwise, usual_illusion, slips: [5], up_to: 19)
-  was_swelling = book.tally(:clockwise).next_trial(0).drift > 0
-  first = open_with(book)
-  second = another_tab()
-  for tab in [first, second] { tab.click("Continue clockwise") }
-
-  for tab in [first, second] { wait_for_question(tab) }
-
-  for tab in [first, second] {
-    tab.press(if was_swelling { "down" } else { "up" })
-  }
-
-  expect first.texts(role(:alert)) == [notice] and progress(second) == "Clockwise · 1 of 24"
-  expect saved_in(second) == before
-}
-
-test "a question is dropped if another tab discards the answers that chose its drift" {
-  var book = Notebook()
-  play_session(edit book, :clockwise, usual_illusion, slips: [5], up_to: 7)
-  tab = continuing(book)
-  wait_for_question(tab)
-  play_session(edit book, :clockwise, usual_illusion, slips: [10])
-  tab.store(:local, "notebook", json.encode(book))
-  tab.press("up")
-  expect tab.texts(css("h2")) == ["You left the page"] and saved_in(tab) == Notebook()
-
-  tab.click("Stare again")
-  answer_ordinary(tab, 1)
-  expect saved_in(tab).tally(:clockwise).answers.map(it => Int(it.drift)) == [-22]
 }

@@ -4,7 +4,7 @@ import ./answer { Answer, Wait }
 import ./interruptions { Way, interrupt }
 import ./notebook { Notebook }
 import ./visitor {
-  growth_during, measured_both_ways, open_with, saved_in, turn_during, use_small_window,
+  growth_during, measured_both_ways, open_with, results_of, saved_in, turn_during, use_small_window,
 }
 
 with test_tabs
@@ -116,8 +116,7 @@ test "a snake that moved only a little isn't said to have not changed" {
     _ = book.record(Answer { spin: :clockwise, wait: delay, drift: high, seen: :swelling })
   }
 
-  tab = open_with(book)
-  tab.click("Clockwise results")
+  tab = results_of(book)
   tab.click("Hold the snake still")
   wait(33s)
   expect tab.has_text(css(".notice"), "really got under 1% smaller.")

@@ -38,13 +38,6 @@ test "a session that's left is offered again" {
   expect tab.has_text(css(".spin"), "1 answer so far") and tab.is_visible("Continue clockwise")
 }
 
-test "a notebook that can't be read is treated as empty" {
-  tab = open_blank_tab()
-  tab.store(:local, "notebook", `{"clockwise": 3}`)
-  tab.visit("/")
-  expect tab.count(css(".spin"), showing: "Not measured yet") == 2
-}
-
 // How opaque the first screen's picture is, along a line through the paper snake's coils.
 fn across_the_snake(tab: BrowserTab) -> List<Int> {
   box = tab.bounding_box(css("canvas"))

@@ -1,5 +1,4 @@
-import json
-import test_tabs { BrowserTab, css }
+import test_tabs { css }
 import ./answer { Answer, Spin, Wait }
 import ./fade
 import ./notebook { Notebook }
@@ -8,16 +7,10 @@ import ./players {
 }
 import ./visitor {
   figures, headline, in_first_session, measured_both_ways, open_with, open_with_text,
-  play_usual_session, ranges, rows, saved_in,
+  play_usual_session, ranges, results_of, rows, saved_in,
 }
 
 with test_tabs
-
-fn results_of(book: Notebook) -> BrowserTab {
-  tab = open_with(book)
-  tab.click("Clockwise results")
-  tab
-}
 
 // The brackets were worked out by hand, and the fits by a separate search over speed and half-life.
 const clockwise_figures: List<Text> = ["8.2%/s", "2.9 s", "10 s"]
@@ -273,15 +266,4 @@ test "erasing asks first, and keeps the other direction" {
   tab.click("Erase")
   expect tab.is_visible("Not measured yet") and saved_in(tab).tally(spin).answers.is_empty()
   expect saved_in(tab).tally(spin.opposite()) == book.tally(spin.opposite())
-}
-
-test "erasing keeps the other direction's answers, even those that this tab hasn't heard of" {
-  var book = measured_both_ways()
-  tab = results_of(book)
-  tab.click("Erase these answers")
-  _ = book.record(Answer { spin: :counterclockwise, wait: :long, drift: 2, seen: :swelling })
-  tab.store(:local, "notebook", json.encode(book), is_heard: false)
-  tab.click("Erase")
-  expect saved_in(tab).tally(:clockwise).answers.is_empty()
-  expect saved_in(tab).tally(:counterclockwise) == book.tally(:counterclockwise)
 }

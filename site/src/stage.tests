@@ -1,12 +1,10 @@
-import json
 import test_tabs { css, wait }
 import ./answer { Spin }
 import ./notebook { Notebook }
 import ./players { play_session }
-import ./staircase
 import ./visitor {
-  another_tab, continuing, give_answer, growth_during, in_first_session, measured_both_ways,
-  open_with, progress, saved_in, seconds_showing, seconds_staring, turn_during, wait_for_question,
+  continuing, give_answer, growth_during, in_first_session, measured_both_ways, open_with, progress,
+  saved_in, seconds_showing, seconds_staring, turn_during, wait_for_question,
 }
 
 with test_tabs
@@ -87,48 +85,6 @@ test "an answer counts only once, and only when it's asked for" {
   // The keys still work after a button has been used.
   give_answer(tab, "down")
   expect saved_in(tab).tally(:clockwise).answers.map(it => it.seen) == [:swelling, :shrinking]
-}
-
-test "two tabs that are answered in turn keep each other's answers" {
-  set_time_limit(120s)
-  first = in_first_session(:clockwise)
-  second = another_tab()
-  second.click("Measure counterclockwise")
-  wait_for_question(first)
-  wait_for_question(second)
-  first.press("up")
-  second.press("down")
-  expect Spin.all.all(spin => saved_in(first).tally(spin).answers.size == 1)
-}
-
-test "an answer is added to the newest notebook, even if this tab hasn't heard of it" {
-  tab = in_first_session(:clockwise)
-  wait_for_question(tab)
-  book = measured_both_ways()
-  tab.store(:local, "notebook", json.encode(book), is_heard: false)
-  tab.press("up")
-  expect saved_in(tab).tally(:clockwise).answers.size == 21
-  expect saved_in(tab).tally(:counterclockwise) == book.tally(:counterclockwise)
-}
-
-test "answers still add up when the browser's storage is full" {
-  tab = in_first_session(:clockwise)
-  tab.set_storage_full(true)
-  for _ in 0..2 { give_answer(tab, "up") }
-
-  expect progress(tab) == "Clockwise · 3 of 24 Not saved"
-}
-
-test "a question goes on from answers that another tab gave during a pause" {
-  tab = in_first_session(:clockwise)
-  tab.click("Pause")
-  book = measured_both_ways()
-  tab.store(:local, "notebook", json.encode(book))
-  tab.click("Stare again")
-  give_answer(tab, "up")
-  given = saved_in(tab).tally(:clockwise).answers[20]
-  earlier = book.tally(:clockwise).answers_at(given.wait)
-  expect given.drift == staircase.next_drift(:clockwise, earlier) and given.drift != -22
 }
 
 test "a wait whose answers are all on one side leads to extra questions" {

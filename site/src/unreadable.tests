@@ -3,7 +3,9 @@ import json
 import test_tabs { BrowserTab, css, role, wait }
 import ./answer { Spin }
 import ./notebook { Notebook }
-import ./visitor { give_answer, measured_both_ways, open_with, open_with_text, saved_in }
+import ./visitor {
+  at_first_question, give_answer, measured_both_ways, open_with, open_with_text, said, saved_in,
+}
 
 with test_tabs
 
@@ -32,6 +34,11 @@ test "the warning stays, and the text is untouched, until an answer replaces it"
   expect tab.stored(:local, "notebook.unread") == "oops"
   tab.reload()
   expect not warns(tab)
+}
+
+test "under the warning, both directions start from nothing" {
+  tab = open_with_text(`{"clockwise": 3}`)
+  expect warns(tab) and tab.count(css(".spin"), showing: "Not measured yet") == 2
 }
 
 test "there's no warning on a first visit, or once everything has been erased" {
@@ -96,4 +103,12 @@ test "the warning goes when another tab replaces the text, though this tab's sav
   give_one_answer(tab, "Measure clockwise")
   tab.store(:local, "notebook", json.encode(Notebook()))
   expect not warns(tab) and tab.texts(css(".spin"))[0].contains(" 1 answer so far ")
+}
+
+test "a change sets aside saved text that has just been damaged, as an answer does" {
+  tab = at_first_question(:clockwise)
+  tab.press("up")
+  tab.store(:local, "notebook", "oops", is_heard: each(true, false))
+  tab.press("down")
+  expect said(tab) == "shrinking" and tab.stored(:local, "notebook.unread") == "oops"
 }

@@ -58,6 +58,12 @@ pub fn continuing(book: Notebook) -> BrowserTab {
   tab
 }
 
+pub fn results_of(book: Notebook) -> BrowserTab {
+  tab = open_with(book)
+  tab.click("Clockwise results")
+  tab
+}
+
 pub fn saved_in(tab: BrowserTab) -> Notebook {
   json.decode<Notebook>(tab.stored(:local, "notebook") else panic("nothing was saved"))
 }
@@ -71,6 +77,8 @@ pub fn said(tab: BrowserTab) -> Text {
 pub fn progress(tab: BrowserTab) -> Text { only_text(tab, css(".progress")) }
 pub fn line(tab: BrowserTab) -> Text { only_text(tab, css("footer p")) }
 
+pub const stare_line = "Look the snake in the eye."
+
 fn only_text(tab: BrowserTab, target: Str) -> Text {
   expect tab.count(target) == 1
   tab.texts(target)[0]
@@ -82,6 +90,9 @@ pub fn headline(tab: BrowserTab) -> List<Text> { tab.texts(css("h1")) }
 pub fn figures(tab: BrowserTab) -> List<Text> { tab.texts(css(".figures dt + dd")) }
 pub fn ranges(tab: BrowserTab) -> List<Text> { tab.texts(css(".range")) }
 pub fn rows(tab: BrowserTab) -> List<Text> { tab.texts(css("tbody tr")) }
+
+pub const discard_notice = "That session was discarded, because you missed two easy checks. "
+  + "Press ↑ for swelling and ↓ for shrinking."
 
 // Waits for the disc with this label to go, and returns the whole seconds that it took.
 pub fn seconds_showing(tab: BrowserTab, label: Str) -> Int {
@@ -97,6 +108,10 @@ pub fn seconds_staring(tab: BrowserTab) -> Int {
 // One button by itself only offers to change the last answer.
 pub fn wait_for_question(tab: BrowserTab) {
   expect becomes_true(40s, () => tab.is_enabled("Swelling") and tab.is_enabled("Shrinking"))
+}
+
+pub fn are_both_disabled(tab: BrowserTab) -> Bool {
+  tab.is_disabled("Swelling") and tab.is_disabled("Shrinking")
 }
 
 pub fn give_answer(tab: BrowserTab, key: Str) {

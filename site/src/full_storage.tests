@@ -1,7 +1,9 @@
-// What the player is told when the browser won't save.
+// What one tab does and says when the browser won't save. catching_up.tests adds a second tab.
 import test_tabs { BrowserTab, css, role }
 import ./notebook { Notebook }
-import ./visitor { give_answer, open_with, saved_in, wait_for_question }
+import ./visitor {
+  at_first_question, give_answer, line, open_with, progress, said, saved_in, wait_for_question,
+}
 
 with test_tabs
 
@@ -35,7 +37,8 @@ test "each screen that counts answers has a warning, just while a reload would l
     }
   }
 
-  expect tab.has_text(css(".progress"), "5 of 24")
+  // The refused answers add up like any others.
+  expect progress(tab) == "Clockwise · 5 of 24 Not saved"
   expect saved_in(tab).tally(:clockwise).answers.size == 3
 }
 
@@ -49,4 +52,18 @@ test "a pause doesn't say that answers are kept when they couldn't be saved" {
   give_answer(tab, "up")
   tab.press("escape")
   expect tab.has_text(css(".notice"), "Your answers are kept.")
+}
+
+test "a change counts when the storage is full, and warns just if it wasn't saved" {
+  (is_full_at_answer, is_full_at_change) = each((true, true), (true, false), (false, true))
+  tab = at_first_question(:clockwise)
+  tab.set_storage_full(is_full_at_answer)
+  tab.press("up")
+  tab.set_storage_full(is_full_at_change)
+  tab.press("down")
+  expect line(tab) == "Changed to shrinking." and tab.is_visible("Not saved") == is_full_at_change
+
+  tab.set_storage_full(false)
+  give_answer(tab, "up")
+  expect said(tab) == "shrinking swelling"
 }
