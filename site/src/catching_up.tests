@@ -7,7 +7,7 @@ import ./notebook { Notebook }
 import ./players { play_session, usual_illusion }
 import ./visitor {
   another_tab, give_answer, open_with, reload, said, saved_in, seconds_showing, seconds_staring,
-  start_session, use_small_window, wait_for_question,
+  start_session, unsaved_notice, use_small_window, wait_for_question,
 }
 
 with test_tabs
@@ -23,10 +23,11 @@ fn after_a_refusal(take tab: BrowserTab) -> BrowserTab {
   tab
 }
 
-fn answer_once_elsewhere(spin: Spin, key: Str) {
+fn answer_elsewhere(spin: Spin, keys: [Str]) {
   tab = another_tab()
   start_session(tab, spin)
-  give_answer(tab, key)
+  for key in keys { give_answer(tab, key) }
+
   tab.close()
 }
 
@@ -48,7 +49,7 @@ fn notice(spin: Spin) -> Text {
 
 test "a refused answer is saved with the next, beside another tab's in the other direction" {
   tab = after_a_refusal(another_tab())
-  answer_once_elsewhere(:counterclockwise, "up")
+  answer_elsewhere(:counterclockwise, ["up"])
   answer_twice_and_leave(tab)
   for _ in 0..2 {
     expect_counts(tab, "3 answers so far", "1 answer so far")
@@ -60,7 +61,7 @@ test "a refused answer is saved with the next, beside another tab's in the other
 test "a refused answer gives way to another tab's in the same direction, with a notice" {
   (key, seen) = each(("up", "swelling"), ("down", "shrinking"))
   tab = after_a_refusal(another_tab())
-  answer_once_elsewhere(:clockwise, key)
+  answer_elsewhere(:clockwise, [key])
   answer_twice_and_leave(tab)
   expect_counts(tab, "3 answers so far", "Not measured yet")
   expect said(tab) == "{seen} shrinking shrinking"
@@ -85,6 +86,26 @@ test "catching up doesn't bring back answers that another tab has erased" {
   answer_twice_and_leave(tab)
   expect_counts(tab, "2 answers so far", "Not measured yet")
   expect tab.texts(role(:alert)) == [notice(:clockwise)] and said(tab) == "shrinking shrinking"
+}
+
+test "refused answers in both directions give way one direction at a time" {
+  set_time_limit(120s)
+  tab = another_tab()
+  tab.set_storage_full(true)
+  for spin in [Spin.counterclockwise, Spin.clockwise] {
+    start_session(tab, spin)
+    give_answer(tab, "up")
+    tab.click("Leave")
+  }
+
+  tab.set_storage_full(false)
+  answer_elsewhere(:counterclockwise, ["up", "up"])
+  expect tab.texts(role(:alert)) == [unsaved_notice, notice(:counterclockwise)]
+  expect_counts(tab, "1 answer so far", "2 answers so far")
+
+  answer_elsewhere(:clockwise, ["up", "up", "up"])
+  expect tab.texts(role(:alert)) == [notice(:clockwise), notice(:counterclockwise)]
+  expect_counts(tab, "3 answers so far", "2 answers so far")
 }
 
 // A plain model of one direction: what's saved, and what the tab has instead if it was refused.

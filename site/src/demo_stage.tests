@@ -3,8 +3,10 @@ import test_tabs { BrowserTab, css, role, wait }
 import ./answer { Answer, Wait }
 import ./interruptions { Way, interrupt }
 import ./notebook { Notebook }
+import ./players { play_session, usual_illusion }
 import ./visitor {
-  growth_during, measured_both_ways, open_with, results_of, saved_in, turn_during, use_small_window,
+  growth_during, measured_both_ways, open_with, progress, results_of, saved_in, seconds_staring,
+  turn_during, use_small_window,
 }
 
 with test_tabs
@@ -22,6 +24,16 @@ test "the snake stops dead after twenty seconds, and the page offers to measure 
     and tab.stored(:local, "notebook") == json.encode(Notebook())
   tab.click("Measure it")
   expect tab.is_visible("Clockwise · 1 of 24")
+}
+
+test "“Measure it” goes on with a session that was left, after a stare of its own" {
+  var book = Notebook()
+  play_session(edit book, :clockwise, usual_illusion, up_to: 7)
+  tab = open_with(book)
+  tab.click("See the illusion first")
+  wait(33s)
+  tab.click("Measure it")
+  expect progress(tab) == "Clockwise · 8 of 24" and seconds_staring(tab) == 20
 }
 
 test "after a hidden tab the stare starts again, and Escape leaves" {

@@ -1,8 +1,10 @@
 // What one tab does and says when the browser won't save. catching_up.tests adds a second tab.
 import test_tabs { BrowserTab, css, role }
 import ./notebook { Notebook }
+import ./players { play_session, usual_illusion }
 import ./visitor {
-  at_first_question, give_answer, line, open_with, progress, said, saved_in, wait_for_question,
+  answer_check, at_first_question, discard_notice, give_answer, line, open_with, progress, reload,
+  said, saved_in, status, unsaved_notice, wait_for_question,
 }
 
 with test_tabs
@@ -66,4 +68,22 @@ test "a change counts when the storage is full, and warns just if it wasn't save
   tab.set_storage_full(false)
   give_answer(tab, "up")
   expect said(tab) == "shrinking swelling"
+}
+
+test "a discard that couldn't be saved says both things, and a reload brings the session back" {
+  var book = Notebook()
+  play_session(edit book, :clockwise, usual_illusion, slips: [5], up_to: 9)
+  tab = open_with(book)
+  tab.set_storage_full(true)
+  tab.click("Continue clockwise")
+  _ = answer_check(tab, rightly: false)
+  expect status(tab) == ["Not measured yet"]
+  expect tab.texts(role(:alert)) == [unsaved_notice, discard_notice]
+
+  reload(tab)
+  tab.click("Clockwise results")
+  expect tab.count(role(:alert)) == 0
+    and status(tab) == ["8 answers so far", "Checks: 0 of 1 right"]
+  tab.click("Continue clockwise")
+  expect progress(tab) == "Clockwise · 10 of 24"
 }

@@ -4,8 +4,8 @@ import ./answer { Answer, Wait }
 import ./interruptions { interrupt, lose_picture, restore_picture }
 import ./notebook { Notebook }
 import ./visitor {
-  continuing, in_first_session, measured_both_ways, open_with, saved_in, seconds_staring,
-  use_small_window,
+  continuing, give_answer, in_first_session, line, measured_both_ways, open_with, said, saved_in,
+  seconds_staring, stare_line, use_small_window,
 }
 
 with test_tabs
@@ -35,6 +35,17 @@ test "a picture that's lost during the wait pauses the session, and no answer co
   expect saved_in(tab) == book
   tab.click("Stare again")
   expect seconds_staring(tab) == 20
+}
+
+test "a picture that's lost just after an answer ends the chance to change it" {
+  tab = in_first_session(:clockwise)
+  give_answer(tab, "up")
+  wait(500ms)
+  interrupt(tab, :lost_picture)
+  expect tab.texts(css("h2")) == ["The picture froze"]
+  tab.click("Stare again")
+  tab.press("down")
+  expect said(tab) == "swelling" and line(tab) == stare_line and seconds_staring(tab) == 20
 }
 
 test "a demonstration whose stopped snake is lost never says that it didn't move" {

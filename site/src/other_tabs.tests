@@ -1,6 +1,6 @@
 // What a tab does when another one saves or erases. catching_up.tests adds full storage.
 import json
-import test_tabs { css, role }
+import test_tabs { BrowserTab, css, role, wait }
 import ./answer { Answer, Spin }
 import ./notebook { Notebook }
 import ./players { play_session, usual_illusion }
@@ -8,7 +8,7 @@ import ./staircase
 import ./visitor {
   another_tab, are_both_disabled, at_first_question, continuing, discard_notice, give_answer,
   in_first_session, line, measured_both_ways, open_with, progress, results_of, said, saved_in,
-  stare_line, wait_for_question,
+  seconds_staring, stare_line, wait_for_question,
 }
 
 with test_tabs
@@ -119,4 +119,39 @@ test "a question is dropped if another tab discards the answers that chose its d
   tab.click("Stare again")
   give_answer(tab, "up")
   expect saved_in(tab).tally(:clockwise).answers.map(it => Int(it.drift)) == [-22]
+}
+
+// Returns a tab that's five seconds into the stare for its eighth clockwise question, at which
+// another tab has just erased this direction. A counterclockwise session was finished before.
+fn after_erasing_elsewhere(spin: Spin) -> BrowserTab {
+  var book = Notebook()
+  play_session(edit book, :counterclockwise, usual_illusion)
+  play_session(edit book, :clockwise, usual_illusion, up_to: 7)
+  tab = open_with(book)
+  other = another_tab()
+  for button in ["{spin.label} results", "Erase these answers"] { other.click(button) }
+
+  tab.click("Continue clockwise")
+  wait(5s)
+  other.click("Erase")
+  other.close()
+  tab
+}
+
+test "a stare carries on when another tab erases the other direction" {
+  tab = after_erasing_elsewhere(:counterclockwise)
+  expect tab.count(css("h2")) == 0 and progress(tab) == "Clockwise · 8 of 24"
+  expect seconds_staring(tab) == 15
+  give_answer(tab, "up")
+  expect Spin.all.map(it => Int(saved_in(tab).tally(it).answers.size)) == [7, 0]
+}
+
+test "a session pauses and starts over when another tab erases its direction" {
+  tab = after_erasing_elsewhere(:clockwise)
+  expect tab.texts(css("h2")) == ["You left the page"] and progress(tab) == "Clockwise · 1 of 24"
+  tab.click("Stare again")
+  expect seconds_staring(tab) == 20
+  give_answer(tab, "up")
+  expect saved_in(tab).tally(:clockwise).answers.map(it => Int(it.drift)) == [-22]
+  expect saved_in(tab).tally(:counterclockwise).answers.size == 20
 }

@@ -1,16 +1,18 @@
-import test_tabs { css }
-import ./answer { Answer, Spin, Wait }
+import test_tabs { BrowserTab, css }
+import ./answer { Answer, Motion, Spin, Wait }
 import ./fade
 import ./notebook { Notebook }
 import ./players {
   bracketed, measured_at, play_session, record_reply, saved_before_checks, seen_by, usual_illusion,
 }
 import ./visitor {
-  figures, headline, in_first_session, measured_both_ways, open_with, open_with_text,
-  play_usual_session, ranges, results_of, rows, saved_in,
+  continuing, figures, give_answer, headline, in_first_session, measured_both_ways, open_with,
+  open_with_text, play_usual_session, progress, ranges, results_of, rows, saved_in, status,
 }
 
 with test_tabs
+
+fn canceling_drifts(tab: BrowserTab) -> Text { tab.texts(css("tbody td:last-child")).join(" ") }
 
 // The brackets were worked out by hand, and the fits by a separate search over speed and half-life.
 const clockwise_figures: List<Text> = ["8.2%/s", "2.9 s", "10 s"]
@@ -45,6 +47,21 @@ test "each direction has its own results" {
   expect rows(tab)[1] == "2 s 3 shrinking, 2 swelling +1.4%/s and +2.2%/s +1.8%/s"
   tab.click("Refine counterclockwise")
   expect tab.is_visible("Counterclockwise · 1 of 24")
+}
+
+test "a swelling after a counterclockwise spin gets its curve, and is called unusual" {
+  var book = Notebook()
+  play_session(edit book, :counterclockwise, usual_illusion)
+  tab = open_with(book)
+  tab.click("Counterclockwise results")
+  expect headline(tab) == ["You saw still things swell"]
+  expect tab.has_text(
+    css("hgroup"),
+    "That’s the opposite of what most people see after a counterclockwise spin.",
+  )
+  expect canceling_drifts(tab) == "−9.0%/s −5.8%/s −3.0%/s −1.8%/s"
+  expect figures(tab) == ["9.0%/s", "2.9 s", "10 s"]
+  expect ranges(tab) == ["likely 5.2 to 11.3", "likely 2.3 to 6.5", "likely 8 to 22"]
 }
 
 test "a second session narrows the ranges, and is kept in spite of one miss" {
@@ -110,6 +127,23 @@ test "a wait with answers on one side has no speed, and then there's no curve" {
   ]
 }
 
+test "a player who says “swelling” to all but the checks has twelve extra questions, and no speed" {
+  var book = Notebook()
+  for _ in 0..35 {
+    trial = book.tally(:clockwise).next_trial(0)
+    seen: Motion = if trial.is_check and trial.drift < 0 { :shrinking } else { :swelling }
+    expect record_reply(edit book, trial.reply(:clockwise, seen)) == :goes_on
+  }
+
+  tab = continuing(book)
+  expect progress(tab) == "Clockwise · extra 12"
+  give_answer(tab, "up")
+  expect status(tab) == ["32 answers in 1 session", "Checks: 4 of 4 right"]
+  expect headline(tab) == ["There’s no curve yet"] and tab.is_visible("Refine clockwise")
+  row = "0 shrinking, 8 swelling Only “swelling” so far Not found yet"
+  expect rows(tab) == ["0 s {row}", "2 s {row}", "4 s {row}", "8 s {row}"]
+}
+
 test "a wait whose answers are the wrong way round has no speed" {
   var book = Notebook()
   _ = book.record(Answer { spin: :clockwise, wait: :at_once, drift: -22, seen: :shrinking })
@@ -151,7 +185,7 @@ test "a curve that would start over a third from the first speed isn't shown, pl
   expect headline(tab) == ["Your answers don’t make a curve"]
   expect figures(tab).is_empty() and tab.count(css(".curve, .replay")) == 0
   expect not tab.is_visible("Hold the snake still")
-  expect tab.texts(css("tbody td:last-child")).join(" ") == drifts
+  expect canceling_drifts(tab) == drifts
   expect tab.count(css(".reading")) == 4
 }
 
@@ -175,7 +209,7 @@ test "a curve whose direction is in doubt is too close to call, and keeps its ta
   expect tab.has_text(css("hgroup"), "Having no illusion, or one that goes the other way,")
   expect figures(tab).is_empty() and tab.count(css(".curve, .shading, .swatch, .replay")) == 0
   expect not tab.is_visible("Hold the snake still") and tab.is_visible("Refine {spin.name}")
-  expect tab.texts(css("tbody td:last-child")).join(" ") == drifts
+  expect canceling_drifts(tab) == drifts
   expect tab.count(css(".reading")) == 4
 }
 
@@ -242,7 +276,7 @@ test "a lifetime that's over while the table has over a third of the speed left 
     ([77, 1, 1, 25], "−7.4%/s 0.0%/s 0.0%/s −2.6%/s"),
   )
   tab = results_of(steadily(illusion))
-  expect tab.texts(css("tbody td:last-child")).join(" ") == drifts
+  expect canceling_drifts(tab) == drifts
   expect headline(tab) == ["Your answers don’t make a curve"]
   expect figures(tab).is_empty() and tab.count(css(".curve, .replay")) == 0
   expect tab.count(css(".reading")) == 4
@@ -250,7 +284,7 @@ test "a lifetime that's over while the table has over a third of the speed left 
 
 test "exactly a third of the speed may be left after the lifetime" {
   tab = results_of(steadily([101, 1, 1, 33]))
-  expect tab.texts(css("tbody td:last-child")).join(" ") == "−10.2%/s 0.0%/s 0.0%/s −3.4%/s"
+  expect canceling_drifts(tab) == "−10.2%/s 0.0%/s 0.0%/s −3.4%/s"
   expect figures(tab)[2] == "2 s"
 }
 

@@ -91,6 +91,10 @@ pub fn figures(tab: BrowserTab) -> List<Text> { tab.texts(css(".figures dt + dd"
 pub fn ranges(tab: BrowserTab) -> List<Text> { tab.texts(css(".range")) }
 pub fn rows(tab: BrowserTab) -> List<Text> { tab.texts(css("tbody tr")) }
 
+pub const unsaved_notice =
+  "Not saved. This browser refused your latest changes, so they’ll be lost "
+    + "if you close or reload the page."
+
 pub const discard_notice = "That session was discarded, because you missed two easy checks. "
   + "Press ↑ for swelling and ↓ for shrinking."
 
