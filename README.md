@@ -94,11 +94,11 @@ These are only tested, whatever the rule:
 **Proved** (notebook, tally, app):
 - A tally holds only answers and checks from its own direction. Recording an answer adds it to that tally, and no recording, changing or erasing touches the other one. No method of a notebook can change both. A tally that's taken from another tab replaces only that direction's.
 - The page records an answer or a check only if a session has just counted it, with that session's spin. It erases a tally only after a yes to a question that names that direction.
-- The page saves only through `save_answer`, `save_check`, `save_change` and `erase_answers` in lab.stet, and makes a blank notebook only as the default for when none can be read.
+- The page saves only through `save_reply`, `save_change` and `erase_answers` in lab.stet, and makes a blank notebook only as the default for when none can be read.
 
 **Checked at run time:** a saved notebook that has an answer or a check in the wrong tally isn't read.
 
-**Only tested:** that those four short functions do nothing but record, change and erase, that a counted answer is saved and saved just once, that another tab's answers are kept, and that each button and screen has the right direction. So is the warning that a save has failed. If two tabs save within a few milliseconds, the browser can lose one of the changes, and a browser that crashes can lose its last minute of saves.
+**Only tested:** that those three short functions do nothing but record, change and erase, that a counted answer is saved and saved just once, that another tab's answers are kept, and that each button and screen has the right direction. So is the warning that a save has failed. If two tabs save within a few milliseconds, the browser can lose one of the changes, and a browser that crashes can lose its last minute of saves.
 
 ### A canceling speed is reported only when answers have fallen on both sides of it
 

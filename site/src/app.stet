@@ -23,11 +23,9 @@ const config = site.Config { base: "./" }
 
 // The claims in this file cover every handler, action and task, including any that's added later.
 
-// An answer is recorded only if a session has just counted it, with that very spin, wait and drift.
-claim before Notebook.record(_, given) { Session.answer returned some(:answer(given)) }
-
-// So is a check, and neither is ever recorded as the other.
-claim before Notebook.record_check(_, given) { Session.answer returned some(:check(given)) }
+// A reply is recorded only if a session has just counted it, with that very spin, wait and drift.
+// So a check is never recorded as an answer, nor an answer as a check.
+claim before Notebook.record(_, reply) { Session.answer returned some(reply) }
 
 // A reply is changed only if a session has just allowed that very change.
 claim before Notebook.change_reply(_, _, changed) { Session.change_reply returned some(changed) }
@@ -42,12 +40,7 @@ spec fn asks_to_erase(question: Str, spin: Spin) -> Bool {
 }
 
 // Nothing else is saved, and a notebook is never swapped for a blank one.
-claim never uses Storage.set except [
-  lab.save_answer,
-  lab.save_check,
-  lab.save_change,
-  lab.erase_answers,
-]
+claim never uses Storage.set except [lab.save_reply, lab.save_change, lab.erase_answers]
 
 claim never uses Draft.keep except [lab.save]
 claim never uses Notebook.new except [lab.saved, lab.writer]

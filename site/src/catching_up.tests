@@ -2,9 +2,9 @@
 import json
 import random
 import test_tabs { BrowserTab, css, role }
-import ./answer { Answer, Motion, Spin, Wait }
+import ./answer { Motion, Spin, Wait }
 import ./notebook { Notebook }
-import ./players { play_session, usual_illusion }
+import ./players { add_answer, play_session, usual_illusion }
 import ./visitor {
   another_tab, give_answer, open_with, reload, said, saved_in, seconds_showing, seconds_staring,
   start_session, unsaved_notice, use_small_window, wait_for_question,
@@ -130,7 +130,7 @@ fn change_elsewhere(
     book.erase(spin)
     model.saved.clear()
   } else {
-    _ = book.record(Answer { spin, wait: :long, drift: 0, seen: :swelling })
+    add_answer(edit book, spin, :long, 0, :swelling)
     model.saved.push(:swelling)
   }
 
@@ -212,7 +212,7 @@ test "changing a refused answer never alters the one that another tab saved in i
 
   var book = Notebook()
   delay = Wait.all.first_where(it => it.seconds == waited) else panic("that's no wait")
-  _ = book.record(Answer { spin: :clockwise, wait: delay, drift: -22, seen: :swelling })
+  add_answer(edit book, :clockwise, delay, -22, :swelling)
   tab.set_storage_full(false)
   tab.store(:local, "notebook", json.encode(book), is_heard: each(true, false))
   tab.press("down")
@@ -228,7 +228,7 @@ test "a refused answer can still be changed after another tab saves the other di
   give_answer(tab, "up")
 
   var book = Notebook()
-  _ = book.record(Answer { spin: :counterclockwise, wait: :long, drift: 22, seen: :swelling })
+  add_answer(edit book, :counterclockwise, :long, 22, :swelling)
   tab.set_storage_full(false)
   tab.store(:local, "notebook", json.encode(book), is_heard: each(true, false))
   tab.press("down")

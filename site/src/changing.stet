@@ -1,9 +1,8 @@
 // Proofs about fixing a wrong key, which are never run.
-import ./answer { Motion, Reply, Spin, Trial }
+import ./answer { Motion, Spin, Trial }
 import ./fresh_stare { Event }
 import ./notebook { Notebook }
 import ./session { Session }
-import ./tally { Outcome }
 
 // One player slips and changes their reply, and another gives that reply in the first place. Unless
 // the slip ended the session, they're left with the same notebook, and their sessions go the same
@@ -19,16 +18,19 @@ pub fn leaves_a_trace(
   claim not result
 
   var hasty = copy before, careful = copy before
-  if record(edit hasty, trial.reply(spin, slip)) != :goes_on { return false }
-  outcome = hasty.change_reply(before, trial.reply(spin, meant))
-  outcome != record(edit careful, trial.reply(spin, meant)) or hasty != careful
-}
+  if hasty.record(trial.reply(spin, slip)) != :goes_on { return false }
+  reply = trial.reply(spin, meant)
+  outcome = hasty.change_reply(before, reply)
+  if outcome != careful.record(reply) or hasty != careful { return true }
 
-fn record(edit book: Notebook, reply: Reply) -> Outcome {
-  match reply {
-    :answer(given) => book.record(given)
-    :check(given) => book.record_check(given)
+  // Both of those go through `Tally.record`, so this tells an answer from a check again.
+  var by_hand = copy before.tally(spin)
+  expected = match reply {
+    :answer(given) => by_hand.record_answer(given)
+    :check(given) => by_hand.record_check(given)
   }
+
+  outcome != expected or hasty.tally(spin) != by_hand
 }
 
 // Whatever happens, in whatever order, a key changes a reply just if it's the opposite one, comes

@@ -1,9 +1,9 @@
 import json
 import test_tabs { BrowserTab, css, role, wait }
-import ./answer { Answer, Wait }
+import ./answer { Wait }
 import ./interruptions { Way, interrupt }
 import ./notebook { Notebook }
-import ./players { play_session, usual_illusion }
+import ./players { add_answer, play_session, usual_illusion }
 import ./visitor {
   growth_during, measured_both_ways, open_with, progress, results_of, saved_in, seconds_staring,
   turn_during, use_small_window,
@@ -124,8 +124,8 @@ test "a snake that moved only a little isn't said to have not changed" {
   var book = Notebook()
   for delay in Wait.all[..] + Wait.all {
     (low, high) = if delay == :at_once { (-10, -2) } else { (-2, 2) }
-    _ = book.record(Answer { spin: :clockwise, wait: delay, drift: low, seen: :shrinking })
-    _ = book.record(Answer { spin: :clockwise, wait: delay, drift: high, seen: :swelling })
+    add_answer(edit book, :clockwise, delay, low, :shrinking)
+    add_answer(edit book, :clockwise, delay, high, :swelling)
   }
 
   tab = results_of(book)

@@ -21,7 +21,7 @@ pub fn mishandles_a_session(before: Tally, presses: [(Size, Motion)]) -> Bool {
     if trial.is_check != (asked + 1 is 5 | 10 | 15 | 20) { return true }
     if trial.is_check and (trial.drift > 0) != (seen == :swelling) { misses += 1 }
     outcome = match trial.reply(tally.spin, seen) {
-      :answer(given) => tally.record(given)
+      :answer(given) => tally.record_answer(given)
       :check(given) => tally.record_check(given)
     }
 

@@ -1,6 +1,6 @@
 import random
 import ./notebook { Notebook }
-import ./players { bracketed, measured_at, play_session, record_reply, seen_by }
+import ./players { bracketed, measured_at, play_session, seen_by }
 import ./range
 
 fn judged(speeds: [F64]) -> Finding {
@@ -162,14 +162,14 @@ test "one session measures four in five unsteady players fairly" {
       // The checks draw no random numbers, so they don't change what these players answer.
       check = book.tally(:clockwise).next_trial(0)
       if check.is_check {
-        _ = record_reply(edit book, check.reply(:clockwise, seen_by([0; 4], check)))
+        _ = book.record(check.reply(:clockwise, seen_by([0; 4], check)))
         continue
       }
 
       trial = book.tally(:clockwise).next_trial(rng.below(12))
       felt = F64(trial.drift) + truth.speed_at(F64(trial.wait.seconds)) + 30.0 * (rng.float() - 0.5)
       seen: Motion = if (felt > 0.0) != (rng.below(25) == 0) { :swelling } else { :shrinking }
-      _ = record_reply(edit book, trial.reply(:clockwise, seen))
+      _ = book.record(trial.reply(:clockwise, seen))
     }
 
     tally = book.tally(:clockwise)
@@ -198,7 +198,7 @@ test "pressing keys at random earns a curve in under one session of twenty" {
     loop {
       trial = book.tally(:clockwise).next_trial(rng.below(12))
       reply = trial.reply(:clockwise, Motion.all[rng.below(2)])
-      if record_reply(edit book, reply) != :goes_on { break }
+      if book.record(reply) != :goes_on { break }
     }
 
     if find(book.tally(:clockwise)) is :fading(_) { curves += 1 }

@@ -1,7 +1,6 @@
 import test_tabs { BrowserTab, css, open_blank_tab, wait }
-import ./answer { Answer }
 import ./notebook { Notebook }
-import ./players { play_session, usual_illusion }
+import ./players { add_answer, play_session, usual_illusion }
 import ./visitor { give_answer, in_first_session, open_with }
 
 with test_tabs
@@ -15,7 +14,7 @@ test "each card tells how far its own direction has got" {
     "Counterclockwise Usually leaves a shrinking Not measured yet Measure counterclockwise",
   ]
 
-  _ = book.record(Answer { spin: :clockwise, wait: :long, drift: -14, seen: :shrinking })
+  add_answer(edit book, :clockwise, :long, -14, :shrinking)
   expect open_with(book).has_text(css(".spin"), "41 answers in 2 sessions and a bit")
 }
 

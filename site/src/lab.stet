@@ -1,7 +1,7 @@
 // The page's state: what's been saved, which screen is up, and the session that's running.
 import storage
 import widgets/dialog
-import ./answer { Answer, Check, Motion, Reply, Spin, Trial }
+import ./answer { Motion, Reply, Spin, Trial }
 import ./demo { Demo }
 import ./draft { Draft }
 import ./fade { Fade }
@@ -91,10 +91,8 @@ pub fn answer(seen: Motion) {
     return carry_on(changed.spin(), outcome)
   }
 
-  match take_reply(seen) else return {
-    :answer(given) => carry_on(given.spin, save_answer(given))
-    :check(given) => carry_on(given.spin, save_check(given))
-  }
+  reply = take_reply(seen) else return
+  carry_on(reply.spin(), save_reply(reply))
 }
 
 fn carry_on(spin: Spin, outcome: Outcome) {
@@ -130,22 +128,12 @@ pub action ask_to_erase(spin: Spin) {
   }
 }
 
-fn save_answer(given: Answer) -> Outcome {
-  claim Notebook.record(_, given) called
+fn save_reply(reply: Reply) -> Outcome {
+  claim Notebook.record(_, reply) called
 
   var book = newest_notebook()
   @before_reply = book
-  outcome = book.record(given)
-  save(book)
-  outcome
-}
-
-fn save_check(given: Check) -> Outcome {
-  claim Notebook.record_check(_, given) called
-
-  var book = newest_notebook()
-  @before_reply = book
-  outcome = book.record_check(given)
+  outcome = book.record(reply)
   save(book)
   outcome
 }

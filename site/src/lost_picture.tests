@@ -1,8 +1,9 @@
 // What happens to a session or a demonstration when the browser loses its picture.
 import test_tabs { BrowserTab, css, role, wait }
-import ./answer { Answer, Wait }
+import ./answer { Wait }
 import ./interruptions { interrupt, lose_picture, restore_picture }
 import ./notebook { Notebook }
+import ./players { add_answer }
 import ./visitor {
   continuing, give_answer, in_first_session, line, measured_both_ways, open_with, said, saved_in,
   seconds_staring, stare_line, use_small_window,
@@ -18,9 +19,7 @@ fn lose_for_half_a_second(tab: BrowserTab) {
 
 test "a picture that's lost during the wait pauses the session, and no answer counts" {
   var book = Notebook()
-  for delay in Wait.all[..3] {
-    _ = book.record(Answer { spin: :clockwise, wait: delay, drift: -22, seen: :swelling })
-  }
+  for delay in Wait.all[..3] { add_answer(edit book, :clockwise, delay, -22, :swelling) }
 
   tab = continuing(book)
   _ = seconds_staring(tab)

@@ -1,6 +1,6 @@
 // Everything that the page saves: one tally for each direction of spin.
 import json { Json }
-import ./answer { Answer, Check, Reply, Spin }
+import ./answer { Reply, Spin }
 import ./tally { Outcome, Tally }
 
 pub type Notebook { clockwise: Tally, counterclockwise: Tally }
@@ -24,23 +24,16 @@ pub fn Notebook.tally(self, spin: Spin) -> read Tally {
   if spin == :clockwise { @clockwise } else { @counterclockwise }
 }
 
-pub fn Notebook.record(edit self, given: Answer) -> Outcome {
-  claim @tally(given.spin).answers == (old self).tally(given.spin).answers + [given]
-  claim identical(@tally(given.spin.opposite()), (old self).tally(given.spin.opposite()))
+pub fn Notebook.record(edit self, reply: Reply) -> Outcome {
+  spec spin = reply.spin()
+  spec earlier = (old self).tally(spin).answers
+  claim if reply is :answer(given) { @tally(spin).answers == earlier + [given] }
+  claim if reply is :check(_) { result == :discarded or @tally(spin).answers == earlier }
+  claim identical(@tally(spin.opposite()), (old self).tally(spin.opposite()))
 
-  match given.spin {
-    :clockwise => @clockwise.record(given)
-    :counterclockwise => @counterclockwise.record(given)
-  }
-}
-
-pub fn Notebook.record_check(edit self, given: Check) -> Outcome {
-  claim result == :discarded or @tally(given.spin).answers == (old self).tally(given.spin).answers
-  claim identical(@tally(given.spin.opposite()), (old self).tally(given.spin.opposite()))
-
-  match given.spin {
-    :clockwise => @clockwise.record_check(given)
-    :counterclockwise => @counterclockwise.record_check(given)
+  match reply.spin() {
+    :clockwise => @clockwise.record(reply)
+    :counterclockwise => @counterclockwise.record(reply)
   }
 }
 

@@ -1,5 +1,5 @@
 import ./answer { Motion, Wait }
-import ./players { play_session, record_reply, usual_illusion }
+import ./players { add_answer, play_session, usual_illusion }
 
 fn speeds(tally: Tally) -> List<Int?> {
   Wait.all.map(wait => tally.bracket_at(wait).map(found => Int(found.canceling)))
@@ -39,7 +39,7 @@ test "each round has every wait, and a session ends whatever is answered" (
   var book = Notebook()
   for (roll, seen) in replies + replies + replies {
     trial = book.tally(:clockwise).next_trial(roll)
-    _ = record_reply(edit book, trial.reply(:clockwise, seen))
+    _ = book.record(trial.reply(:clockwise, seen))
     tally = book.tally(:clockwise)
     expect tally.session_size() < 32
     if tally.finished_sessions == 0 and tally.answers.size <= 20 {
@@ -54,7 +54,7 @@ test "any wait can come first" {
 
 test "a saved notebook is read back, unless an answer is in the wrong tally" {
   var book = Notebook()
-  _ = book.record(Answer { spin: :clockwise, wait: :short, drift: -22, seen: :swelling })
+  add_answer(edit book, :clockwise, :short, -22, :swelling)
   saved = json.encode(book)
   expect json.try_decode<Notebook>(saved) == book
   mixed = saved.replace(`"spin":"clockwise","wait"`, `"spin":"counterclockwise","wait"`)

@@ -1,9 +1,9 @@
 // What a tab does when another one saves or erases. catching_up.tests adds full storage.
 import json
 import test_tabs { BrowserTab, css, role, wait }
-import ./answer { Answer, Spin }
+import ./answer { Spin }
 import ./notebook { Notebook }
-import ./players { play_session, usual_illusion }
+import ./players { add_answer, play_session, usual_illusion }
 import ./staircase
 import ./visitor {
   another_tab, are_both_disabled, at_first_question, continuing, discard_notice, give_answer,
@@ -39,7 +39,7 @@ test "erasing keeps the other direction's answers, even those that this tab hasn
   var book = measured_both_ways()
   tab = results_of(book)
   tab.click("Erase these answers")
-  _ = book.record(Answer { spin: :counterclockwise, wait: :long, drift: 2, seen: :swelling })
+  add_answer(edit book, :counterclockwise, :long, 2, :swelling)
   tab.store(:local, "notebook", json.encode(book), is_heard: false)
   tab.click("Erase")
   expect saved_in(tab).tally(:clockwise).answers.is_empty()

@@ -1,8 +1,8 @@
 // Every way to pause, in every part of a question.
 import test_tabs { BrowserTab, becomes_true, css, role, wait }
-import ./answer { Answer }
 import ./interruptions { Way, interrupt }
 import ./notebook { Notebook }
+import ./players { add_answer }
 import ./visitor {
   at_first_question, give_answer, in_first_session, open_with, progress, reload, saved_in,
   seconds_staring, use_small_window,
@@ -22,7 +22,7 @@ table Part | disc: Str {
 // round has already had its wait of 0 seconds, so the questions that are left all show the scales.
 fn after_an_answer() -> BrowserTab {
   var book = Notebook()
-  _ = book.record(Answer { spin: :clockwise, wait: :at_once, drift: -22, seen: :swelling })
+  add_answer(edit book, :clockwise, :at_once, -22, :swelling)
   tab = open_with(book)
   use_small_window(tab)
   tab.click("Continue clockwise")

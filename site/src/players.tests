@@ -1,19 +1,15 @@
 // Made-up players, for the other tests to use.
 import json
 import random
-import ./answer { Answer, Motion, Reply, Spin, Trial, Wait }
+import ./answer { Answer, Drift, Motion, Spin, Trial, Wait }
 import ./notebook { Notebook }
-import ./tally { Outcome }
 
 // A player's illusion is the speed that they see after each wait, in tenths of a percent a second,
 // where shrinking is negative. This is the usual player's.
 pub const usual_illusion: List<Int> = [81, 49, 33, 11]
 
-pub fn record_reply(edit book: Notebook, reply: Reply) -> Outcome {
-  match reply {
-    :answer(given) => book.record(given)
-    :check(given) => book.record_check(given)
-  }
+pub fn add_answer(edit book: Notebook, spin: Spin, wait: Wait, drift: Drift, seen: Motion) {
+  _ = book.record(:answer(Answer { spin, wait, drift, seen }))
 }
 
 pub fn seen_by(illusion: [Int], trial: Trial) -> Motion {
@@ -35,7 +31,7 @@ pub fn play_session(
     trial = book.tally(spin).next_trial(roll * 7 / 3)
     says_swelling = (seen_by(illusion, trial) == :swelling) != slips.has(asked + 1)
     reply = trial.reply(spin, if says_swelling { :swelling } else { :shrinking })
-    if record_reply(edit book, reply) != :goes_on { return }
+    if book.record(reply) != :goes_on { return }
   }
 
   panic("the session didn't end")
@@ -48,7 +44,7 @@ pub fn long_measured(wobble: Int) -> Notebook {
   while book.tally(:clockwise).finished_sessions < 50 {
     trial = book.tally(:clockwise).next_trial(rng.below(12))
     illusion = usual_illusion.map(speed => speed + rng.below(2 * wobble + 1) - wobble)
-    _ = record_reply(edit book, trial.reply(:clockwise, seen_by(illusion, trial)))
+    _ = book.record(trial.reply(:clockwise, seen_by(illusion, trial)))
   }
 
   book
@@ -78,8 +74,8 @@ pub fn bracketed(spin: Spin, drifts: [(Int, Int)]) -> Notebook {
   var book = Notebook()
   for wait in Wait.all {
     (low, high) = drifts[Int(wait)]
-    _ = book.record(Answer { spin, wait, drift: low, seen: :shrinking })
-    _ = book.record(Answer { spin, wait, drift: high, seen: :swelling })
+    add_answer(edit book, spin, wait, low, :shrinking)
+    add_answer(edit book, spin, wait, high, :swelling)
   }
 
   book

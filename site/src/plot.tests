@@ -2,7 +2,9 @@ import ./answer { Answer }
 
 fn arrows_for(answers: [Answer], layout: Layout) -> (Axis, List<Arrow>) {
   var tally = Tally(:clockwise)
-  for given in answers { _ = tally.record(Answer { ..given, spin: :clockwise }) }
+  for given in answers {
+    _ = tally.record_answer(Answer { ..given, spin: :clockwise })
+  }
 
   axis = axis_for(tally, none, none, layout)
   (axis, axis.arrows(tally))

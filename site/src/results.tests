@@ -1,9 +1,9 @@
 import test_tabs { BrowserTab, css }
-import ./answer { Answer, Motion, Spin, Wait }
+import ./answer { Motion, Spin, Wait }
 import ./fade
 import ./notebook { Notebook }
 import ./players {
-  bracketed, measured_at, play_session, record_reply, saved_before_checks, seen_by, usual_illusion,
+  add_answer, bracketed, measured_at, play_session, saved_before_checks, seen_by, usual_illusion,
 }
 import ./visitor {
   continuing, figures, give_answer, headline, in_first_session, measured_both_ways, open_with,
@@ -98,8 +98,8 @@ test "a curve that a drift cancels exactly explains neither answer" {
   var book = Notebook()
   for wait in Wait.all[..] + Wait.all {
     (low, high) = [(-61, -59), (-54, -38), (-46, -30), (-30, -14)][Int(wait)]
-    _ = book.record(Answer { spin: :clockwise, wait, drift: low, seen: :shrinking })
-    _ = book.record(Answer { spin: :clockwise, wait, drift: high, seen: :swelling })
+    add_answer(edit book, :clockwise, wait, low, :shrinking)
+    add_answer(edit book, :clockwise, wait, high, :swelling)
   }
 
   expect ranges(results_of(book)) == ["likely 6.0 to 6.0", "likely 4.1 to 7.9", "likely 14 to 26"]
@@ -132,7 +132,7 @@ test "a player who says “swelling” to all but the checks has twelve extra qu
   for _ in 0..35 {
     trial = book.tally(:clockwise).next_trial(0)
     seen: Motion = if trial.is_check and trial.drift < 0 { :shrinking } else { :swelling }
-    expect record_reply(edit book, trial.reply(:clockwise, seen)) == :goes_on
+    expect book.record(trial.reply(:clockwise, seen)) == :goes_on
   }
 
   tab = continuing(book)
@@ -146,8 +146,8 @@ test "a player who says “swelling” to all but the checks has twelve extra qu
 
 test "a wait whose answers are the wrong way round has no speed" {
   var book = Notebook()
-  _ = book.record(Answer { spin: :clockwise, wait: :at_once, drift: -22, seen: :shrinking })
-  _ = book.record(Answer { spin: :clockwise, wait: :at_once, drift: -54, seen: :swelling })
+  add_answer(edit book, :clockwise, :at_once, -22, :shrinking)
+  add_answer(edit book, :clockwise, :at_once, -54, :swelling)
   tab = results_of(book)
   expect rows(tab)[0] == "0 s 1 shrinking, 1 swelling The answers disagree Not found yet"
   expect figures(tab).is_empty() and tab.count(css(".reading")) == 0
@@ -222,7 +222,7 @@ fn after_a_slip(illusion: [Int], wait: Wait) -> Notebook {
     slips = not trial.is_check and trial.wait == wait and tally.answers_at(wait).size == 1
     seen = seen_by(illusion, trial)
     reply = trial.reply(:clockwise, if slips { seen.opposite() } else { seen })
-    if record_reply(edit book, reply) != :goes_on { return book }
+    if book.record(reply) != :goes_on { return book }
   }
 }
 

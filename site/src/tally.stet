@@ -39,7 +39,7 @@ pub type Tally {
   // No method, even one that's added later, takes anything from a finished session, and only a
   // check or a changed reply can take anything from the unfinished one.
   claim every pub method { keeps_finished_sessions(old self, self) }
-  claim every pub method except [record_check, change_reply] {
+  claim every pub method except [record, record_check, change_reply] {
     begins_with(@answers, old @answers) and begins_with(@all_checks(), old @all_checks())
   }
 
@@ -120,7 +120,21 @@ pub fn Tally.next_trial(self, roll: Size) -> Trial {
   Trial { wait, drift: staircase.next_drift(@spin, @answers_at(wait)) }
 }
 
-pub fn Tally.record(edit self, given: Answer) -> Outcome {
+pub fn Tally.record(edit self, reply: Reply) -> Outcome {
+  proved require reply.spin() == @spin
+
+  // The reply to a check is the only kind that can take anything away.
+  claim if reply is :answer(given) {
+    @answers == old @answers + [given] and begins_with(@all_checks(), old @all_checks())
+  }
+
+  match reply {
+    :answer(given) => @record_answer(given)
+    :check(given) => @record_check(given)
+  }
+}
+
+pub fn Tally.record_answer(edit self, given: Answer) -> Outcome {
   proved require given.spin == @spin
   claim @spin == old @spin and @answers == old @answers + [given]
   claim result != :discarded
@@ -188,18 +202,9 @@ pub fn Tally.change_reply(edit self, before: Tally, changed: Reply) -> Outcome? 
   }
 
   var expected = copy before
-  if expected.record_reply(changed.opposite()) != :goes_on or self != expected { return none }
+  if expected.record(changed.opposite()) != :goes_on or self != expected { return none }
   self = before
-  @record_reply(changed)
-}
-
-fn Tally.record_reply(edit self, reply: Reply) -> Outcome {
-  proved require reply.spin() == @spin
-
-  match reply {
-    :answer(given) => @record(given)
-    :check(given) => @record_check(given)
-  }
+  @record(changed)
 }
 
 fn Tally.finish_if_done(edit self) -> Outcome {

@@ -2,7 +2,7 @@ import json
 import random
 import ./answer { Reply }
 import ./notebook { Notebook }
-import ./players { play_session, record_reply, saved_before_checks, seen_by, usual_illusion }
+import ./players { play_session, saved_before_checks, seen_by, usual_illusion }
 
 // Plays the rest of a clockwise session, and returns the number and the drift of each check.
 fn checks_asked(edit book: Notebook, illusion: [Int], rolls: [Int]) -> List<(Int, Int)> {
@@ -16,7 +16,7 @@ fn checks_asked(edit book: Notebook, illusion: [Int], rolls: [Int]) -> List<(Int
     }
 
     reply = trial.reply(:clockwise, seen_by(illusion, trial))
-    if record_reply(edit book, reply) == :finished { return checks }
+    if book.record(reply) == :finished { return checks }
   }
 }
 
@@ -55,7 +55,8 @@ test "a session that was left before there were checks catches up first" {
 test "a session isn't finished while it's owed a check" {
   var book = json.decode<Notebook>(saved_before_checks(usual_illusion, 19))
   for wait in Wait.all {
-    expect book.record(Answer { spin: :clockwise, wait, drift: 2, seen: :swelling }) == :goes_on
+    expect book.record(:answer(Answer { spin: :clockwise, wait, drift: 2, seen: :swelling }))
+      == :goes_on
   }
 
   expect checks_asked(edit book, usual_illusion, [0]).map(it => it.0) == [24, 25, 26, 27]
@@ -65,7 +66,7 @@ test "a check that another tab has had already changes nothing" {
   var book = Notebook()
   play_session(edit book, :clockwise, usual_illusion, up_to: each(5, 99))
   before = book
-  expect book.record_check(Check { spin: :clockwise, shown: :swelling, seen: :shrinking })
+  expect book.record(:check(Check { spin: :clockwise, shown: :swelling, seen: :shrinking }))
     == :goes_on
   expect book == before
 }
@@ -96,7 +97,7 @@ test "a miss isn't counted twice if two tabs ask the same check" {
   var book = Notebook()
   play_session(edit book, :clockwise, usual_illusion, up_to: 4)
   miss = Check { spin: :clockwise, shown: :swelling, seen: :shrinking }
-  expect book.record_check(miss) == :goes_on and book.record_check(miss) == :goes_on
+  expect book.record(:check(miss)) == :goes_on and book.record(:check(miss)) == :goes_on
   expect book.tally(:clockwise).checks() == [miss]
 }
 
@@ -110,7 +111,7 @@ test "whatever is pressed, just the sessions with two misses are lost" (seed: u3
     reply = trial.reply(:clockwise, if rng.below(2) == 0 { :swelling } else { :shrinking })
     current.push(reply)
     misses = current.count(it => it is :check(check) and check.seen != check.shown)
-    outcome = record_reply(edit book, reply)
+    outcome = book.record(reply)
     expect (outcome == :discarded) == (misses == 2)
     if outcome == :finished { kept.extend(current) }
     if outcome != :goes_on { current.clear() }
@@ -133,12 +134,12 @@ test "a player who changes every slip has the notebook of one who never slips" (
     key = rng.below(2)
     (meant, slip) = (trial.reply(spin, Motion.all[key]), trial.reply(spin, Motion.all[1 - key]))
     before = hasty
-    if record_reply(edit hasty, slip) == :goes_on {
-      expect hasty.change_reply(before, meant) == record_reply(edit careful, meant)
+    if hasty.record(slip) == :goes_on {
+      expect hasty.change_reply(before, meant) == careful.record(meant)
     } else {
       // A slip that ends its session stands.
       expect hasty.change_reply(before, meant) is none
-      _ = record_reply(edit careful, slip)
+      _ = careful.record(slip)
     }
 
     expect hasty == careful
@@ -150,9 +151,9 @@ test "an answer isn't changed once another tab has added to its tally, ended its
   play_session(edit book, :clockwise, usual_illusion, slips: [5], up_to: 6)
   before = book
   given = book.tally(:clockwise).next_trial(0).reply(:clockwise, :swelling)
-  _ = record_reply(edit book, given)
+  _ = book.record(given)
   match each("the same answer", "finished", "discarded", "erased") {
-    "the same answer" => _ = record_reply(edit book, given)
+    "the same answer" => _ = book.record(given)
     "finished" => play_session(edit book, :clockwise, usual_illusion)
     "discarded" => play_session(edit book, :clockwise, usual_illusion, slips: [10])
     else => book.erase(:clockwise)
@@ -167,7 +168,7 @@ test "changing a check that another tab had already leaves that tab's reply alon
   play_session(edit book, :clockwise, usual_illusion, up_to: 5)
   before = book
   given = book.tally(:clockwise).checks()[0]
-  _ = book.record_check(given)
+  _ = book.record(:check(given))
   expect book.change_reply(before, Reply.check(given).opposite()) == Outcome.goes_on
   expect book == before
 }
