@@ -94,7 +94,7 @@ These are only tested, whatever the rule:
 **Proved** (notebook, tally, app):
 - A tally holds only answers and checks from its own direction. Recording an answer adds it to that tally, and no recording, changing or erasing touches the other one. No method of a notebook can change both. A tally that's taken from another tab replaces only that direction's.
 - The page records an answer or a check only if a session has just counted it, with that session's spin. It erases a tally only after a yes to a question that names that direction.
-- The page saves only through `save_reply`, `save_change` and `erase_answers` in lab.stet, and makes a blank notebook only as the default for when none can be read.
+- The page saves only through `record_reply`, `change_reply` and `erase_answers` in saving.stet, and makes a blank notebook only as the default for when none can be read.
 
 **Checked at run time:** a saved notebook that has an answer or a check in the wrong tally isn't read.
 
@@ -212,7 +212,7 @@ It's all in site/src.
 | Rules | answer, bracket, staircase, tally, notebook, draft, session, fade, candidates, range, demo |
 | Proofs about sessions, which never run | fresh_stare, timetable, discarding, changing |
 | What to show, as plain values | picture, plot, report |
-| State | lab, wake_lock |
+| State | lab, saving, wake_lock |
 | Views | app, home, stage, demo_stage, results, chart, replay, save_warning |
 | Canvases | disc, radiator |
 

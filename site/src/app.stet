@@ -11,6 +11,7 @@ import ./home { Home }
 import ./lab
 import ./notebook { Notebook }
 import ./results { Results }
+import ./saving
 import ./session { Session }
 import ./stage { Stage }
 import ./tally { Tally }
@@ -40,13 +41,13 @@ spec fn asks_to_erase(question: Str, spin: Spin) -> Bool {
 }
 
 // Nothing else is saved, and a notebook is never swapped for a blank one.
-claim never uses Storage.set except [lab.save_reply, lab.save_change, lab.erase_answers]
+claim never uses Storage.set except [saving.record_reply, saving.change_reply, saving.erase_answers]
 
-claim never uses Draft.keep except [lab.save]
-claim never uses Notebook.new except [lab.saved, lab.writer]
+claim never uses Draft.keep except [saving.save]
+claim never uses Notebook.new except [saving.reader, saving.writer]
 
 // Every save starts from what other tabs have saved, and no tally is replaced but by one of theirs.
-claim before lab.save { lab.newest_notebook called }
+claim before saving.save { saving.newest_notebook called }
 claim never uses Notebook.adopt except [Draft.catch_up]
 
 // No screen finds a speed by itself, where it could mix the answers of two spins or two waits.

@@ -5,6 +5,7 @@ import ./lab
 import ./radiator { Radiator }
 import ./report
 import ./save_warning { SaveWarning }
+import ./saving
 import ./tally { Tally }
 
 pub view Home() {
@@ -25,7 +26,7 @@ pub view Home() {
         </div>
         <SaveWarning/>
         <div class="spins">
-          for spin in Spin.all { <SpinCard tally={lab.notebook.tally(spin)}/> }
+          for spin in Spin.all { <SpinCard tally={saving.notebook.tally(spin)}/> }
         </div>
         <p class="caution">
           "This shows a moving, high-contrast spiral. Skip it if patterns give you seizures, "

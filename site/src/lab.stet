@@ -1,14 +1,10 @@
-// The page's state: what's been saved, which screen is up, and the session that's running.
-import storage
-import widgets/dialog
+// Which screen is up, and the session or the demonstration that's running on it.
 import ./answer { Motion, Reply, Spin, Trial }
 import ./demo { Demo }
-import ./draft { Draft }
 import ./fade { Fade }
-import ./notebook { Notebook }
+import ./saving
 import ./session { Interruption, Session, change_time }
-import ./tally { Outcome }
-import ./wake_lock { WakeLock }
+import ./tally { Outcome, rolls }
 
 pub type Screen =
   | home
@@ -16,30 +12,9 @@ pub type Screen =
   | results(spin: Spin, was_discarded: Bool)
   | watching(Demo)
 
-// Twelve rolls divide evenly among the four, three or two waits or checks that are left.
-const rolls = 12
-
-const notebook_key = "notebook"
-
 pub var screen = Screen.home
 
-// The notebook that this tab's latest reply was added to. A change starts again from there.
-var before_reply: Notebook? = none
-
-// A slot whose save has failed stops hearing other tabs. So this one only reads.
-live saved = storage.slot(notebook_key, Notebook(), on.outside_change: catch_up())
-
-// The screens say when a save has failed, since Stet's own notice would hide the answer buttons.
-live writer = storage.slot(notebook_key, Notebook(), shows_notice: false)
-
-var draft = Draft(@saved.value)
-
-pub live notebook = @draft.book
-pub live is_unsaved = @draft.is_unsaved()
-pub live dropped = Spin.all.filter(spin => @draft.dropped.has(spin))
-pub live is_unreadable = @saved.is_unreadable
-
-live is_running = match @screen {
+pub live is_running = match @screen {
   :measuring(session) => not session.is_paused()
   :watching(demo) => demo.is_running()
   :home | :results(_, _) => false
@@ -83,16 +58,24 @@ pub fn resume() {
   plan_next_trial()
 }
 
+// This is called whenever another tab's save is taken in. If that tab has ended this session, the
+// question may rest on answers that are gone. Resuming plans a new one.
+pub fn pause_if_question_is_left_over() {
+  :measuring(session) = @screen else return
+  if saving.notebook.tally(session.spin).is_left_over(session.trial) { pause(:left_page) }
+}
+
 // Answers the question, or changes the answer that was just given. Either is saved at once, so a
 // session can be left and taken up again.
 pub fn answer(seen: Motion) {
   if take_change(seen) is some(changed) {
-    outcome = save_change(changed) else return settle()
+    // The session already says "Changed to…". If the answer has to stand, settling takes that back.
+    outcome = saving.change_reply(changed) else return settle()
     return carry_on(changed.spin(), outcome)
   }
 
   reply = take_reply(seen) else return
-  carry_on(reply.spin(), save_reply(reply))
+  carry_on(reply.spin(), saving.record_reply(reply))
 }
 
 fn carry_on(spin: Spin, outcome: Outcome) {
@@ -118,65 +101,6 @@ fn settle() {
   if edit @screen is :measuring(session) { session.settle() }
 }
 
-pub action ask_to_erase(spin: Spin) {
-  skip if running
-
-  question = "Erase your {spin.name} answers?"
-  detail = "The {spin.opposite().name} ones are kept."
-  if await dialog.confirm(question, detail, accept: "Erase", is_destructive: true) {
-    erase_answers(spin)
-  }
-}
-
-fn save_reply(reply: Reply) -> Outcome {
-  claim Notebook.record(_, reply) called
-
-  var book = newest_notebook()
-  @before_reply = book
-  outcome = book.record(reply)
-  save(book)
-  outcome
-}
-
-fn save_change(changed: Reply) -> Outcome? {
-  var book = newest_notebook()
-  outcome = book.change_reply(try @before_reply, changed)
-  save(book)
-  outcome
-}
-
-fn erase_answers(spin: Spin) {
-  var book = newest_notebook()
-  book.erase(spin)
-  save(book)
-}
-
-// A save replaces whatever is there, so each change starts here. Reading again runs `catch_up` if
-// there's a save that this tab hasn't heard of.
-fn newest_notebook() -> Notebook {
-  @saved.read_again()
-  @notebook
-}
-
-fn save(book: Notebook) {
-  @writer.set(book)
-  @draft.keep(book, not @writer.has_failed)
-}
-
-fn catch_up() {
-  newest = @saved.value
-  if newest == @draft.saved { return }  // It was this tab's own save.
-
-  // Another tab's answer can be exactly like a refused one, and mustn't be changed in its place.
-  if @screen is :measuring(session)
-      and newest.tally(session.spin) != @draft.saved.tally(session.spin) {
-    @before_reply = none
-  }
-
-  @draft.catch_up(newest)
-  drop_stale_trial()
-}
-
 fn take_reply(seen: Motion) -> Reply? {
   if edit @screen is :measuring(session) { return session.answer(seen, now()) }
   none
@@ -193,16 +117,7 @@ fn plan_next_trial() {
   if edit @screen is :measuring(session) { session.plan(trial) }
 }
 
-// If another tab has just ended this session, its question may rest on answers that were discarded.
-// Resuming plans a new one.
-fn drop_stale_trial() {
-  :measuring(session) = @screen else return
-  tally = @notebook.tally(session.spin)
-  possible = List.filled_by(rolls, roll => tally.next_trial(roll))
-  if tally.questions_asked() == 0 and not possible.has(session.trial) { pause(:left_page) }
-}
-
-fn next_trial(spin: Spin) -> Trial { @notebook.tally(spin).next_trial(Random.below(rolls)) }
+fn next_trial(spin: Spin) -> Trial { saving.notebook.tally(spin).next_trial(Random.below(rolls)) }
 
 // Unlike a frame's own time, the clock keeps going while the device sleeps.
 fn now() -> Int { Clock.now().ms() }
@@ -231,15 +146,5 @@ task break_off_when_hidden {
   loop {
     await Window.wait_for(["visibilitychange"])
     if edit @screen is :watching(demo) { demo.break_off(:left_page) }
-  }
-}
-
-// A hidden tab loses its lock. It also stops whatever was running, so the next stare asks again.
-task keep_screen_awake {
-  loop {
-    await until @is_running
-    _ = await WakeLock.request()
-    await until not @is_running
-    _ = await WakeLock.release()
   }
 }

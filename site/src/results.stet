@@ -11,6 +11,7 @@ import ./lab
 import ./replay { Replay }
 import ./report
 import ./save_warning { SaveWarning }
+import ./saving
 import ./tally { Tally }
 
 pub view Results(spin: Spin, was_discarded: Bool) {
@@ -40,7 +41,7 @@ pub view Results(spin: Spin, was_discarded: Bool) {
       </p>
     }
     <tabs.Panel id="spins">
-      <Findings key={spin.name} tally={lab.notebook.tally(spin)}/>
+      <Findings key={spin.name} tally={saving.notebook.tally(spin)}/>
     </tabs.Panel>
     <dialog.ConfirmDialog/>
   </main>
@@ -127,7 +128,7 @@ view Readings(tally: Tally) {
     </p>
     <data_table.Table table={@table} label="Canceling drifts"/>
     if not tally.answers.is_empty() {
-      <button class="ghost" on.click={lab.ask_to_erase(tally.spin)}>
+      <button class="ghost" on.click={saving.ask_to_erase(tally.spin)}>
         <Icon name={icons.trash}/>"Erase these answers"
       </button>
     }

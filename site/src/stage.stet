@@ -5,6 +5,7 @@ import ./answer { Motion }
 import ./disc { Disc }
 import ./lab
 import ./picture
+import ./saving
 import ./session { Interruption, Phase, Session, full_stare }
 import ./tally { usual_questions }
 
@@ -36,7 +37,7 @@ pub table reason(cause: Interruption) -> Str {
 pub view Stage(session: Session) {
   var listener = shortcuts.Listener()
   live shown = picture.of_session(session)
-  live answered = lab.notebook.tally(session.spin).questions_asked()
+  live answered = saving.notebook.tally(session.spin).questions_asked()
 
   // A small window has to scroll, and the last screen or the pause may have left it anywhere.
   task show_disc {
@@ -127,7 +128,7 @@ view Progress(spin: Str, answered: Int) {
         "{spin} · extra {answered + 1 - usual_questions}"
       }
     </p>
-    if lab.is_unsaved {
+    if saving.is_unsaved {
       <p class="warning" role="alert">"Not saved"</p>
     } else {
       <progress aria-label="Answers given" max={usual_questions} value={answered}></progress>
@@ -139,7 +140,7 @@ view PauseNotice(cause: Interruption) {
   <section class="notice">
     <h2>{reason(cause)}</h2>
     <p>
-      if lab.is_unsaved {
+      if saving.is_unsaved {
         "This browser won’t save your answers, so keep the page open. You’ll stare for a fresh "
       } else {
         "Your answers are kept. The illusion isn’t, so you’ll stare for a fresh "

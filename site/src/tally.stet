@@ -16,6 +16,9 @@ const checks_to_show: List<Motion> = [:swelling, :swelling, :shrinking, :shrinki
 
 pub const usual_questions = usual_per_wait * Wait.all.size + checks_to_show.size
 
+// Twelve rolls divide evenly among the four, three or two waits or checks that are left.
+pub const rolls = 12
+
 // What a reply does to its session.
 pub type Outcome = goes_on | finished | discarded
 
@@ -118,6 +121,12 @@ pub fn Tally.next_trial(self, roll: Size) -> Trial {
   round = Wait.all.filter(it => @turn_of(it) == turns.min())
   wait = round[roll % round.size]
   Trial { wait, drift: staircase.next_drift(@spin, @answers_at(wait)) }
+}
+
+// Whether this question must be from a session that has ended: none is under way, and a new one
+// couldn't begin with it. A question doesn't say which roll picked it, so each roll is tried.
+pub fn Tally.is_left_over(self, trial: Trial) -> Bool {
+  @questions_asked() == 0 and not List.filled_by(rolls, roll => @next_trial(roll)).has(trial)
 }
 
 pub fn Tally.record(edit self, reply: Reply) -> Outcome {

@@ -1,5 +1,6 @@
 // Keeps a phone's screen from dimming while the player stares and touches nothing.
 import browser
+import ./lab
 
 // The browser lets go of the lock by itself whenever the tab is hidden.
 pub port WakeLock {
@@ -25,5 +26,15 @@ pub BrowserWakeLock is WakeLock {
     }
 
     :ok
+  }
+}
+
+// A hidden tab loses its lock. It also stops whatever was running, so the next stare asks again.
+task keep_screen_awake {
+  loop {
+    await until lab.is_running
+    _ = await WakeLock.request()
+    await until not lab.is_running
+    _ = await WakeLock.release()
   }
 }
