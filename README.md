@@ -102,7 +102,7 @@ These are only tested, whatever the rule:
 
 ### A canceling speed is reported only when answers have fallen on both sides of it
 
-**Proved** (bracket, tally, report, fade, app):
+**Proved** (bracket, tally, report, verdict, app):
 - Any speed that's found lies strictly between a "shrinking" below it and a "swelling" above it, given after the same spin and the same wait. The page finds speeds only in that way, from all of one wait's answers.
 - Answers that contradict a speed are set aside in pairs, and the speed that's found is in the middle of those that lose the fewest. There's no speed just when any speed would lose every "shrinking" or every "swelling".
 - The text of a table's row has its own wait's speed and the answer on each side, or else "Not found yet". The text of the large "Speed" figure is the size of the speed at 0 seconds.
@@ -113,7 +113,7 @@ These are only tested, whatever the rule:
 
 ### Nobody is told that they had no illusion, or that it was gone, when the table says otherwise
 
-**Proved** (fade):
+**Proved** (verdict):
 - The finding of no illusion is given only if both answers on each side at 0 seconds are from −1.0 to +1.0% a second.
 - No curve is given if any wait that's at least as long as its lifetime has over a third of the first speed left, going the same way.
 
@@ -181,7 +181,7 @@ Both are checked on every finding, and one that misses is replaced. **Only teste
 
 **Proved** (range): each range that's worked out includes its figure, which is the measured first speed, the curve's half-life, or its lifetime in whole seconds.
 
-**Checked at run time:** there's a curve only if all the likely candidates go its way. It's proved (fade) that no curve skips that check, but the check itself is only tested.
+**Checked at run time:** there's a curve only if all the likely candidates go its way. It's proved (verdict) that no curve skips that check, but the check itself is only tested.
 
 **Only tested:** finding the likely candidates, which is compared with a slow model that puts every answer to every candidate. So are each range's width, the printing of it and of its figure, and the chart's shading.
 
@@ -209,7 +209,7 @@ It's all in site/src.
 
 | | |
 |-|-|
-| Rules | answer, bracket, staircase, tally, notebook, draft, session, fade, candidates, range, demo |
+| Rules | answer, bracket, staircase, tally, notebook, draft, session, curves, fit, verdict, candidates, range, demo |
 | Proofs about sessions, which never run | fresh_stare, timetable, discarding, changing |
 | What to show, as plain values | picture, plot, report |
 | State | lab, saving, wake_lock |

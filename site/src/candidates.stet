@@ -2,7 +2,7 @@
 // tenths of a percent a second, where shrinking is negative, and its half-life in tenths of a
 // second.
 import ./answer { Answer, Motion }
-import ./fade { Fade, longest_half_life, shortest_half_life }
+import ./curves { Curve, longest_half_life, shortest_half_life }
 
 pub const fastest_start = 250
 
@@ -47,10 +47,10 @@ pub fn Likely.half_lives(self) -> List<Int> { @starts.map(it => it.half_life) }
 pub fn Likely.extreme_starts(self) -> List<Int> { @starts.flat_map(it => [it.lowest, it.highest]) }
 
 // The lowest and the highest of their speeds at this time, stretched to include the curve's.
-pub fn Likely.speeds_at(self, seconds: F64, curve: Fade) -> (F64, F64) {
+pub fn Likely.speeds_at(self, seconds: F64, curve: Curve) -> (F64, F64) {
   var lowest = curve.speed_at(seconds), highest = curve.speed_at(seconds)
   for starts in @starts {
-    share_left = Fade { speed: 1.0, half_life: starts.half_life }.speed_at(seconds)
+    share_left = Curve { speed: 1.0, half_life: starts.half_life }.speed_at(seconds)
     lowest = min(lowest, F64(starts.lowest) * share_left)
     highest = max(highest, F64(starts.highest) * share_left)
   }

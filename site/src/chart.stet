@@ -1,7 +1,7 @@
 // The fading curve, with the measurements and the answers that it rests on.
 import ./answer { Wait }
 import ./candidates { Likely }
-import ./fade { Fade, seconds_shown }
+import ./curves { Curve, seconds_shown }
 import ./plot { Arrow, Axis, Layout, left, right, top }
 import ./tally { Tally }
 
@@ -9,7 +9,7 @@ const last_wait = F64(Wait.long.seconds)
 
 pub view Chart(
   tally: Tally,
-  curve: Fade? = none,
+  curve: Curve? = none,
   likely: read Likely? = none,
   playhead: F64? = none,
 ) {
@@ -40,8 +40,8 @@ pub view Chart(
           y2={@layout.bottom()}
         />
       }
-      if curve is some(fade) and likely is some(shaded) {
-        <Curve axis={@axis} fade={fade} likely={shaded}/>
+      if curve is some(found) and likely is some(shaded) {
+        <ShadedCurve axis={@axis} curve={found} likely={shaded}/>
       }
       for at, arrow in @arrows key at { <AnswerArrow arrow={arrow} layout={@layout}/> }
       for wait in Wait.all {
@@ -119,8 +119,8 @@ view Grid(axis: Axis) {
   <text x={right} y={bottom + 48.0} text-anchor="end">"Seconds after the spin"</text>
 }
 
-view Curve(axis: Axis, fade: Fade, likely: Likely) {
-  <polygon class="shading" points={axis.outline(fade, likely)}/>
-  <polyline class="curve measured" points={axis.trace(fade, 0.0, last_wait)}/>
-  <polyline class="curve projected" points={axis.trace(fade, last_wait, seconds_shown)}/>
+view ShadedCurve(axis: Axis, curve: Curve, likely: Likely) {
+  <polygon class="shading" points={axis.outline(curve, likely)}/>
+  <polyline class="curve measured" points={axis.trace(curve, 0.0, last_wait)}/>
+  <polyline class="curve projected" points={axis.trace(curve, last_wait, seconds_shown)}/>
 }

@@ -1,6 +1,6 @@
 // One stare with no questions, after which the snake stops. Times are in milliseconds.
 import ./answer { Spin }
-import ./fade { Fade }
+import ./curves { Curve }
 import ./picture { Picture, turns_after }
 import ./session { Interruption, full_stare, has_frozen }
 
@@ -8,10 +8,10 @@ pub const seconds_stopped = 12
 
 pub type Part = staring | stopped | over | broken_off(Interruption)
 
-// With a curve to `cancel`, the stopped snake really moves against it, and so should look still.
+// With a `curve`, the stopped snake really moves against it, and so should look still.
 pub type Demo {
   pub readonly spin: Spin,
-  pub readonly cancel: Fade?,
+  pub readonly curve: Curve?,
   elapsed: Int,
   last_frame: Int,
   interruption: Interruption?,
@@ -28,10 +28,10 @@ pub type Demo {
     if old @part() is :broken_off(_) | :over { identical(self, old self) }
   }
 
-pub fn Demo.new(spin: Spin, cancel: Fade?, now: Int) -> Demo {
+pub fn Demo.new(spin: Spin, curve: Curve?, now: Int) -> Demo {
   claim result.elapsed == 0 and result.last_frame == now and result.part() == :staring
 
-  Demo { spin, cancel, elapsed: 0, last_frame: now, interruption: none }
+  Demo { spin, curve, elapsed: 0, last_frame: now, interruption: none }
 }
 
 pub fn Demo.part(self) -> Part {
@@ -69,9 +69,9 @@ pub fn Demo.break_off(edit self, cause: Interruption) {
 
 // How much the snake has really grown since it stopped, as a natural logarithm.
 pub fn Demo.growth(self) -> F64 {
-  fade = @cancel else return 0.0
+  curve = @curve else return 0.0
   seconds = F64(@elapsed - full_stare) / 1000.0
-  0.0 - fade.growth_at(seconds.clamp(0.0, F64(seconds_stopped)))
+  0.0 - curve.growth_at(seconds.clamp(0.0, F64(seconds_stopped)))
 }
 
 pub fn Demo.picture(self) -> Picture {

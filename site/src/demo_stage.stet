@@ -11,7 +11,7 @@ pub view DemoStage(demo: Demo) {
   live shown = demo.picture()
 
   fn leave() {
-    if demo.cancel is none { lab.go_home() } else { lab.show_results(demo.spin) }
+    if demo.curve is none { lab.go_home() } else { lab.show_results(demo.spin) }
   }
 
   <main class="stage" tabindex="-1" autofocus={demo.is_running()} on.keydown.escape={leave()}>
@@ -30,7 +30,7 @@ pub view DemoStage(demo: Demo) {
 fn caption(demo: Demo) -> Str {
   match demo.part() {
     :staring => "Look the snake in the eye until it stops."
-    :stopped if demo.cancel is none => "It has stopped. Keep looking."
+    :stopped if demo.curve is none => "It has stopped. Keep looking."
     :stopped => "Is it holding still? Keep looking."
     :over => "That’s all."
     :broken_off(_) => "Paused."
@@ -41,7 +41,7 @@ view BreakNotice(demo: Demo, cause: Interruption) {
   <section class="notice">
     <h2>{reason(cause)}</h2>
     <p>"The illusion needs one unbroken look."</p>
-    <button class="primary" autofocus on.click={lab.start_demo(demo.spin, demo.cancel)}>
+    <button class="primary" autofocus on.click={lab.start_demo(demo.spin, demo.curve)}>
       "Stare again"
     </button>
   </section>
@@ -49,7 +49,7 @@ view BreakNotice(demo: Demo, cause: Interruption) {
 
 view Ending(demo: Demo) {
   <section class="notice">
-    if demo.cancel is none {
+    if demo.curve is none {
       <h2>"It never moved"</h2>
       <p>
         "For the last {seconds_stopped} seconds, not one pixel changed. Any "
@@ -69,6 +69,6 @@ view Ending(demo: Demo) {
         "Back to the results"
       </button>
     }
-    <button class="ghost" on.click={lab.start_demo(demo.spin, demo.cancel)}>"Watch again"</button>
+    <button class="ghost" on.click={lab.start_demo(demo.spin, demo.curve)}>"Watch again"</button>
   </section>
 }

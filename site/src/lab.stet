@@ -1,7 +1,7 @@
 // Which screen is up, and the session or the demonstration that's running on it.
 import ./answer { Motion, Reply, Spin, Trial }
 import ./demo { Demo }
-import ./fade { Fade }
+import ./curves { Curve }
 import ./saving
 import ./session { Interruption, Session, change_time }
 import ./tally { Outcome, rolls }
@@ -30,7 +30,7 @@ pub fn start_session(spin: Spin) {
   @screen = :measuring(Session(spin, next_trial(spin), now()))
 }
 
-pub fn start_demo(spin: Spin, cancel: Fade?) { @screen = :watching(Demo(spin, cancel, now())) }
+pub fn start_demo(spin: Spin, curve: Curve?) { @screen = :watching(Demo(spin, curve, now())) }
 
 pub fn pause(cause: Interruption) {
   claim if @screen is :measuring(session) { session.is_paused() }

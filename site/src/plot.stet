@@ -1,7 +1,7 @@
 // Where things go on the chart, in the units of its picture.
 import ./answer { Motion, Wait }
 import ./candidates { Likely }
-import ./fade { Fade, seconds_shown }
+import ./curves { Curve, seconds_shown }
 import ./tally { Tally }
 
 pub const width = 600.0
@@ -28,9 +28,9 @@ pub data Axis { lowest: Int, highest: Int, step: Int, layout: Layout }
 pub data Arrow { x: F64, y: F64, seen: Motion, count: Int }
 
 // The axis has room for zero, for every answer, and for the start of the curve and its shading.
-pub fn axis_for(tally: Tally, curve: Fade?, likely: read Likely?, layout: Layout) -> Axis {
+pub fn axis_for(tally: Tally, curve: Curve?, likely: read Likely?, layout: Layout) -> Axis {
   var speeds = tally.answers.map(given => -Int(given.drift))
-  if curve is some(fade) { speeds.push(fade.speed.to_int_clamped()) }
+  if curve is some(found) { speeds.push(found.speed.to_int_clamped()) }
   if likely is some(shaded) { speeds.extend(shaded.extreme_starts()) }
   lowest = min(speeds.min() else 0, -10)
   highest = max(speeds.max() else 0, 10)
@@ -58,15 +58,15 @@ pub fn x(seconds: F64) -> F64 {
 }
 
 // The points of a polyline that follows the curve between two times.
-pub fn Axis.trace(self, fade: Fade, from: F64, to: F64) -> Text {
-  times(from, to).map(time => @point(time, fade.speed_at(time))).join(" ")
+pub fn Axis.trace(self, curve: Curve, from: F64, to: F64) -> Text {
+  times(from, to).map(time => @point(time, curve.speed_at(time))).join(" ")
 }
 
 // The points of a polygon that goes out along the highest likely speeds, and back along the lowest.
-pub fn Axis.outline(self, fade: Fade, likely: Likely) -> Text {
+pub fn Axis.outline(self, curve: Curve, likely: Likely) -> Text {
   var out = List<Text>(), back = List<Text>()
   for time in times(0.0, seconds_shown) {
-    (lowest, highest) = likely.speeds_at(time, fade)
+    (lowest, highest) = likely.speeds_at(time, curve)
     out.push(@point(time, highest))
     back.push(@point(time, lowest))
   }

@@ -1,7 +1,7 @@
 // The likely range that's shown under each of the three large figures.
 import ./bracket { Bracket }
 import ./candidates { Likely, fastest_start }
-import ./fade { Fade, longest_half_life, shortest_half_life }
+import ./curves { Curve, longest_half_life, shortest_half_life, whole_lifetime }
 
 // An end is none if it has reached a limit of the candidates, since the truth could lie beyond.
 pub type Range { pub readonly low: Int?, pub readonly figure: Int, pub readonly high: Int? }
@@ -19,7 +19,7 @@ pub fn of_speed(measured: Bracket, likely: Likely) -> Range {
 }
 
 // In tenths of a second.
-pub fn of_half_life(curve: Fade, likely: Likely) -> Range {
+pub fn of_half_life(curve: Curve, likely: Likely) -> Range {
   claim result.figure == curve.half_life
 
   (low, high) = stretch(curve.half_life, likely.half_lives())
@@ -31,14 +31,14 @@ pub fn of_half_life(curve: Fade, likely: Likely) -> Range {
 }
 
 // In whole seconds.
-pub fn of_lifetime(curve: Fade, likely: Likely) -> Range {
-  claim result.figure == fade.whole_lifetime(curve.half_life)
+pub fn of_lifetime(curve: Curve, likely: Likely) -> Range {
+  claim result.figure == whole_lifetime(curve.half_life)
 
   half_life = of_half_life(curve, likely)
   Range {
-    low: half_life.low.map(fade.whole_lifetime),
-    figure: fade.whole_lifetime(half_life.figure),
-    high: half_life.high.map(fade.whole_lifetime),
+    low: half_life.low.map(whole_lifetime),
+    figure: whole_lifetime(half_life.figure),
+    high: half_life.high.map(whole_lifetime),
   }
 }
 

@@ -3,15 +3,15 @@ import icons { Icon }
 import ./candidates { Likely }
 import ./chart { Chart }
 import ./disc { Disc }
-import ./fade { Fade, seconds_shown }
+import ./curves { Curve, seconds_shown }
 import ./picture { Picture }
 import ./report
 import ./tally { Tally }
 
-pub view Replay(tally: Tally, fade: Fade, likely: Likely) {
+pub view Replay(tally: Tally, curve: Curve, likely: Likely) {
   var seconds = 0.0
   var is_playing = not Window.matches_media("(prefers-reduced-motion: reduce)")
-  live growth = fade.growth_at(@seconds)
+  live growth = curve.growth_at(@seconds)
 
   task play {
     run while @is_playing
@@ -27,7 +27,7 @@ pub view Replay(tally: Tally, fade: Fade, likely: Likely) {
   }
 
   <div class="side-by-side">
-    <Chart tally={tally} curve={fade} likely={likely} playhead={@seconds}/>
+    <Chart tally={tally} curve={curve} likely={likely} playhead={@seconds}/>
     <div class="replay">
       <div class="captions"><span>"What was there"</span><b>"What you saw"</b></div>
       <div class="halves">

@@ -2,9 +2,10 @@
 import fields
 import ./answer { Spin, Wait }
 import ./candidates { Likely }
-import ./fade { Fade, Finding, whole_lifetime }
+import ./curves { Curve, whole_lifetime }
 import ./range { Range }
 import ./tally { Tally }
+import ./verdict { Finding }
 
 // One line of the table of waits.
 pub data Reading { wait: Text, answers: Text, bracket: Text, canceling: Text }
@@ -54,7 +55,7 @@ pub fn headline(finding: Finding) -> Str {
     :faint => "The snake didn’t fool you"
     :scattered => "Your answers don’t make a curve"
     :faint_or_none | :too_close => "Too close to call"
-    :fading(fade) if fade.motion() == :swelling => "You saw still things swell"
+    :fading(curve) if curve.motion() == :swelling => "You saw still things swell"
     :fading(_) => "You saw still things shrink"
   }
 }
@@ -71,7 +72,7 @@ pub fn explanation(finding: Finding, spin: Spin) -> Text {
       + "answers, and may settle them."
     :too_close => "Having no illusion, or one that goes the other way, would explain your answers "
       + "nearly as well. Another session adds to them, and may settle it."
-    :fading(fade) if fade.motion() == spin.aftereffect => "That motion was never on the screen. "
+    :fading(curve) if curve.motion() == spin.aftereffect => "That motion was never on the screen. "
       + "It was your own vision, leaning against the {spin.name} spin."
     :fading(_) => "That’s the opposite of what most people see after a {spin.name} spin. Another "
       + "session would tell whether it holds."
@@ -89,20 +90,20 @@ pub fn first_speed(tally: Tally) -> Text? {
   "{tenths(found.canceling.abs())}%/s"
 }
 
-pub fn half_life(fade: Fade) -> Text { "{tenths(fade.half_life)} s" }
+pub fn half_life(curve: Curve) -> Text { "{tenths(curve.half_life)} s" }
 
-pub fn lifetime(fade: Fade) -> Text { "{whole_lifetime(fade.half_life)} s" }
+pub fn lifetime(curve: Curve) -> Text { "{whole_lifetime(curve.half_life)} s" }
 
 pub fn likely_speed(tally: Tally, likely: Likely) -> Text? {
   in_words(range.of_speed(try tally.bracket_at(:at_once), likely), tenths)
 }
 
-pub fn likely_half_life(fade: Fade, likely: Likely) -> Text {
-  in_words(range.of_half_life(fade, likely), tenths)
+pub fn likely_half_life(curve: Curve, likely: Likely) -> Text {
+  in_words(range.of_half_life(curve, likely), tenths)
 }
 
-pub fn likely_lifetime(fade: Fade, likely: Likely) -> Text {
-  in_words(range.of_lifetime(fade, likely), seconds => "{seconds}")
+pub fn likely_lifetime(curve: Curve, likely: Likely) -> Text {
+  in_words(range.of_lifetime(curve, likely), seconds => "{seconds}")
 }
 
 fn in_words(ends: Range, write: fn(Int) -> Text) -> Text {
@@ -164,5 +165,5 @@ expect signed_rate(-6) == "−0.6%/s"
   and signed_rate(0) == "0.0%/s"
   and signed_rate(250) == "+25.0%/s"
 
-expect half_life(Fade { speed: 40.0, half_life: 5 }) == "0.5 s"
-expect lifetime(Fade { speed: 40.0, half_life: 200 }) == "66 s"
+expect half_life(Curve { speed: 40.0, half_life: 5 }) == "0.5 s"
+expect lifetime(Curve { speed: 40.0, half_life: 200 }) == "66 s"

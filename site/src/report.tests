@@ -1,7 +1,8 @@
 import random
-import ./fade { longest_half_life, shortest_half_life }
+import ./curves { longest_half_life, shortest_half_life }
 import ./notebook { Notebook }
 import ./players { measured_at, play_session }
+import ./verdict
 
 // These are the sizes that a curve's first speed and its half-life can have.
 type Speed = Int where 5 <= it <= 300
@@ -12,7 +13,7 @@ test "any curve's motion is told as a change in its own direction, once it has b
   half_life: HalfLife,
   is_swelling: Bool,
 ) {
-  curve = Fade { speed: F64(if is_swelling { speed } else { -speed }), half_life }
+  curve = Curve { speed: F64(if is_swelling { speed } else { -speed }), half_life }
   expect change(curve.growth_at(0.0)) == "no change"
   for seconds in [0.1, 12.0] {
     expect change(curve.growth_at(seconds))
@@ -23,7 +24,7 @@ test "any curve's motion is told as a change in its own direction, once it has b
 // Only the range under a figure says how far to trust it.
 test "every half-life and lifetime is printed as a bare number of seconds" {
   for tenths_of_a_second in shortest_half_life..=longest_half_life {
-    curve = Fade { speed: 40.0, half_life: tenths_of_a_second }
+    curve = Curve { speed: 40.0, half_life: tenths_of_a_second }
     expect half_life(curve).strip_suffix(" s")?.to_float() == curve.half_life_seconds()
     expect lifetime(curve).strip_suffix(" s")?.to_int() == whole_lifetime(curve.half_life)
   }
@@ -31,7 +32,7 @@ test "every half-life and lifetime is printed as a bare number of seconds" {
 
 // Each large figure with the range that's under it, or nothing if there's no curve.
 fn figures_and_ranges(tally: Tally) -> List<(Text, Text)> {
-  :fading(curve) = fade.find(tally) else return []
+  :fading(curve) = verdict.find(tally) else return []
   likely = tally.likely()
   [
     (first_speed(tally) else "", likely_speed(tally, likely) else ""),
@@ -50,7 +51,7 @@ test "every range that's printed includes the figure that's printed above it" (
   seed: u32,
 ) {
   var rng = random.new(seed), book = Notebook()
-  truth = Fade { speed: F64(if seed % 2 == 0 { speed } else { -speed }), half_life }
+  truth = Curve { speed: F64(if seed % 2 == 0 { speed } else { -speed }), half_life }
   for _ in 0..=rng.below(3) {
     illusion =
       Wait.all.map(it => truth.speed_at(F64(it.seconds)).to_int_clamped() + rng.below(21) - 10)

@@ -6,13 +6,14 @@ import widgets/tabs
 import ./answer { Spin, Wait }
 import ./candidates { Likely }
 import ./chart { Chart }
-import ./fade { Fade }
+import ./curves { Curve }
 import ./lab
 import ./replay { Replay }
 import ./report
 import ./save_warning { SaveWarning }
 import ./saving
 import ./tally { Tally }
+import ./verdict
 
 pub view Results(spin: Spin, was_discarded: Bool) {
   // The screen before this one may have been scrolled.
@@ -48,7 +49,7 @@ pub view Results(spin: Spin, was_discarded: Bool) {
 }
 
 view Findings(tally: Tally) {
-  live finding = fade.find(tally)
+  live finding = verdict.find(tally)
   live likely = tally.likely()
 
   <div class="findings">
@@ -66,7 +67,7 @@ view Findings(tally: Tally) {
       }
     </div>
     if @finding is :fading(curve) {
-      <Replay tally={tally} fade={curve} likely={@likely}/>
+      <Replay tally={tally} curve={curve} likely={@likely}/>
       <div class="row actions">
         <button class="primary" on.click={lab.start_demo(tally.spin, curve)}>
           "Hold the snake still"
@@ -86,7 +87,7 @@ view Findings(tally: Tally) {
   </div>
 }
 
-view Figures(tally: Tally, curve: Fade, likely: Likely) {
+view Figures(tally: Tally, curve: Curve, likely: Likely) {
   <dl class="figures">
     <div>
       <dt>"Speed"</dt>

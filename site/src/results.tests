@@ -1,10 +1,10 @@
 import test_tabs { BrowserTab, css }
 import ./answer { Motion, Spin, Wait }
-import ./fade
 import ./notebook { Notebook }
 import ./players {
   add_answer, bracketed, measured_at, play_session, saved_before_checks, seen_by, usual_illusion,
 }
+import ./verdict
 import ./visitor {
   continuing, figures, give_answer, headline, in_first_session, measured_both_ways, open_with,
   open_with_text, play_usual_session, progress, ranges, results_of, rows, saved_in, status,
@@ -111,7 +111,7 @@ test "the large speed is the one that was measured at once, and not the curve's 
   play_session(edit book, :clockwise, [49, 81, 33, 11])
   tab = results_of(book)
   expect figures(tab)[0] == "5.0%/s" and rows(tab)[0].ends_with(" −5.0%/s")
-  expect fade.find(book.tally(:clockwise)) is :fading(curve) and curve.speed > 60.0
+  expect verdict.find(book.tally(:clockwise)) is :fading(curve) and curve.speed > 60.0
 }
 
 test "a wait with answers on one side has no speed, and then there's no curve" {

@@ -1,4 +1,6 @@
 import random
+import ./answer { Motion }
+import ./curves { longest_half_life, shortest_half_life }
 import ./notebook { Notebook }
 import ./players { bracketed, measured_at, play_session, seen_by }
 import ./range
@@ -9,31 +11,15 @@ fn judged(speeds: [F64]) -> Finding {
 
 test "speeds that halve every two seconds are fitted exactly, in either direction" {
   sign = each(1.0, -1.0)
-  :fading(fade) = judged([80.0 * sign, 40.0 * sign, 20.0 * sign, 5.0 * sign]) else panic("no curve")
-  expect fade.half_life == 20 and fade.speed.is_near(80.0 * sign, 0.001)
-  expect fade.motion() == if sign > 0.0 { :swelling } else { :shrinking }
-}
-
-test "every half-life's lifetime is the nearest second to when a tenth is left" {
-  for half_life in shortest_half_life..=longest_half_life {
-    (fade, lifetime) = (Fade { speed: 10.0, half_life }, F64(whole_lifetime(half_life)))
-    expect fade.speed_at(lifetime - 0.5) > 1.0 > fade.speed_at(lifetime + 0.5)
-  }
-}
-
-test "the growth is the speed added up over time" {
-  fade = Fade { speed: 80.0, half_life: 35 }
-  var total = 0.0
-  for millisecond in 0..5000 {
-    total += fade.speed_at(F64(millisecond) / 1000.0) / 1_000_000.0
-  }
-
-  expect fade.growth_at(0.0) == 0.0 and fade.growth_at(5.0).is_near(total, 0.0001)
+  :fading(curve) =
+    judged([80.0 * sign, 40.0 * sign, 20.0 * sign, 5.0 * sign]) else panic("no curve")
+  expect curve.half_life == 20 and curve.speed.is_near(80.0 * sign, 0.001)
+  expect curve.motion() == if sign > 0.0 { :swelling } else { :shrinking }
 }
 
 test "speeds that don't fade, or that vanish at once, get the limits of the half-life" {
-  expect judged([40.0, 40.0, 44.0, 48.0]) is :fading(Fade { half_life: 200, .. })
-  expect judged([40.0, 0.0, 0.0, 0.0]) is :fading(Fade { half_life: 5, .. })
+  expect judged([40.0, 40.0, 44.0, 48.0]) is :fading(Curve { half_life: 200, .. })
+  expect judged([40.0, 0.0, 0.0, 0.0]) is :fading(Curve { half_life: 5, .. })
 }
 
 test "tiny or erratic speeds get no curve" {
@@ -100,11 +86,11 @@ test "any illusion that really fades gets its own curve" (
   half_life: HalfLife,
   is_swelling: Bool,
 ) {
-  truth = Fade { speed: F64(if is_swelling { speed } else { -speed }), half_life }
+  truth = Curve { speed: F64(if is_swelling { speed } else { -speed }), half_life }
   finding = judged(Wait.all.map(wait => truth.speed_at(F64(wait.seconds))))
-  expect finding is :fading(fade)
-    and fade.half_life == half_life
-    and fade.speed.is_near(truth.speed, 0.001)
+  expect finding is :fading(curve)
+    and curve.half_life == half_life
+    and curve.speed.is_near(truth.speed, 0.001)
 }
 
 // Each of these grows by at least 30% in eight seconds.
@@ -113,7 +99,7 @@ test "no illusion that steadily grows gets a curve" (
   doubling: HalfLife,
   is_swelling: Bool,
 ) {
-  growing = Fade { speed: F64(if is_swelling { speed } else { -speed }), half_life: -doubling }
+  growing = Curve { speed: F64(if is_swelling { speed } else { -speed }), half_life: -doubling }
   expect judged(Wait.all.map(wait => growing.speed_at(F64(wait.seconds)))) == :scattered
 }
 
@@ -124,8 +110,8 @@ test "a curve never goes the other way from the speed that was measured at once"
     for short in speeds {
       for medium in speeds {
         for long in speeds {
-          if judged([first, short, medium, long]) is :fading(fade) {
-            expect first < 0.0 and fade.motion() == :shrinking
+          if judged([first, short, medium, long]) is :fading(curve) {
+            expect first < 0.0 and curve.motion() == :shrinking
           }
         }
       }
@@ -154,7 +140,7 @@ test "a wait with answers on one side only leaves no curve" {
 
 // Each player's judgment wobbles by up to 1.5% a second, and one press in 25 is the wrong key.
 test "one session measures four in five unsteady players fairly" {
-  truth = Fade { speed: 60.0, half_life: 40 }
+  truth = Curve { speed: 60.0, half_life: 40 }
   var rng = random.new(7), fair = 0, curves = 0, covered = 0
   for _ in 0..200 {
     var book = Notebook()
@@ -173,7 +159,7 @@ test "one session measures four in five unsteady players fairly" {
     }
 
     tally = book.tally(:clockwise)
-    if find(tally) is :fading(fade) and 40.0 < fade.speed < 80.0 and 20 <= fade.half_life <= 80 {
+    if find(tally) is :fading(curve) and 40.0 < curve.speed < 80.0 and 20 <= curve.half_life <= 80 {
       fair += 1
     }
 
