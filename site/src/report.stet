@@ -52,9 +52,9 @@ table what_is_missing(shrinking: Int, swelling: Int) -> Str {
 pub fn headline(finding: Finding) -> Str {
   match finding {
     :incomplete => "There’s no curve yet"
-    :faint => "The snake didn’t fool you"
+    :no_illusion => "The snake didn’t fool you"
     :scattered => "Your answers don’t make a curve"
-    :faint_or_none | :too_close => "Too close to call"
+    :too_close(_) => "Too close to call"
     :fading(curve) if curve.motion() == :swelling => "You saw still things swell"
     :fading(_) => "You saw still things shrink"
   }
@@ -64,14 +64,14 @@ pub fn explanation(finding: Finding, spin: Spin) -> Text {
   match finding {
     :incomplete => "A curve needs a canceling drift at all four waits, and each of those needs "
       + "answers on both sides of it."
-    :faint => "Any illusion was too slow to measure. Try sitting closer, and not letting your gaze "
-      + "leave the eye."
-    :faint_or_none => "Your answers leave room for a faint illusion, or for none. Another session "
-      + "adds to them, and may settle it."
+    :no_illusion => "Any illusion was too slow to measure. Try sitting closer, and not letting "
+      + "your gaze leave the eye."
     :scattered => "The four speeds don’t follow a steady fading. Another session adds to these "
       + "answers, and may settle them."
-    :too_close => "Having no illusion, or one that goes the other way, would explain your answers "
-      + "nearly as well. Another session adds to them, and may settle it."
+    :too_close(:faint_or_none) => "Your answers leave room for a faint illusion, or for none. "
+      + "Another session adds to them, and may settle it."
+    :too_close(:direction) => "Having no illusion, or one that goes the other way, would explain "
+      + "your answers nearly as well. Another session adds to them, and may settle it."
     :fading(curve) if curve.motion() == spin.aftereffect => "That motion was never on the screen. "
       + "It was your own vision, leaning against the {spin.name} spin."
     :fading(_) => "That’s the opposite of what most people see after a {spin.name} spin. Another "

@@ -1,19 +1,27 @@
 // Decides what a tally's answers show: a curve, or the reason why there's none.
-import ./answer { Drift, Wait }
+import ./answer { Drift, Motion, Wait }
 import ./curves { Curve, whole_lifetime }
 import ./fit { Point }
 import ./tally { Tally }
 
-// A curve that starts slower than this is within a step or so of no illusion at all.
+// A speed that's slower than this is within a step or so of no illusion at all.
 const faintest_speed = 5.0
 
 // Only answers this close to zero, on both sides, show that there was no illusion.
-const widest_faint_drift = 10
+const widest_still_drift = 10
 
 // An illusion that hardly fades can be measured this many times faster at the end, just by chance.
 const most_growth = 1.25
 
-pub type Finding = incomplete | faint | faint_or_none | scattered | too_close | fading(Curve)
+pub type Finding =
+  | incomplete  // Some wait has no speed yet.
+  | no_illusion
+  | scattered  // The speeds don't make a curve.
+  | too_close(Doubt)
+  | fading(Curve)
+
+// What the answers leave open: whether tiny speeds are an illusion, or which way a curve goes.
+pub type Doubt = faint_or_none | direction
 
 pub fn find(tally: Tally) -> Finding {
   // A curve implies a speed at every wait, so there's none until each has answers on both sides.
@@ -21,7 +29,7 @@ pub fn find(tally: Tally) -> Finding {
 
   // Nobody is told that they had no illusion, if the table leaves room for one of over 1.0% a
   // second as the spin stopped.
-  claim if result == :faint {
+  claim if result == :no_illusion {
     tally.bracket_at(:at_once) is some(first) and first.low.abs() <= 10 and first.high.abs() <= 10
   }
 
@@ -66,33 +74,68 @@ pub fn find(tally: Tally) -> Finding {
   for wait in Wait.all {
     found = tally.bracket_at(wait) else return :incomplete
     points.push(Point { seconds: F64(wait.seconds), speed: -F64(found.canceling) })
+    proof if tally.bracket_at(:at_once) is some(first) {
+      a_third_shows(first.canceling, found.canceling)
+    }
   }
 
   proof if tally.bracket_at(:at_once) is some(first) and tally.bracket_at(:long) is some(last) {
     growth_shows(first.canceling, last.canceling)
   }
 
-  finding = judge(points)
-  match finding {
-    :faint if not rules_out_an_illusion(tally) => :faint_or_none
-    :fading(curve) if Wait.all.any(wait => is_outlived(curve, tally, wait)) => :scattered
-    :fading(curve) if not tally.likely().all_go(curve.motion()) => :too_close
-    else => finding
-  }
+  judge(points, rules_out_an_illusion(tally), motion => tally.likely().all_go(motion))
+}
+
+// Every rule for a finding from four speeds. The first that applies decides, and its word is final.
+// `all_likely_go` is a function, since finding the likely candidates is slow and may not be needed.
+fn judge(
+  points: [Point],
+  is_illusion_ruled_out: Bool,
+  all_likely_go: fn(Motion) -> Bool,
+) -> Finding {
+  too_slow: Finding = if is_illusion_ruled_out { :no_illusion } else { :too_close(:faint_or_none) }
+  if points.all(point => is_tiny(point.speed)) { return too_slow }
+
+  curve = fit.best_curve(points)
+  (first, last) = (points[0], points[points.size - 1])
+  if is_a_poor_fit(curve, points) { return :scattered }
+  if is_tiny(curve.speed) { return too_slow }
+  if has_grown(first, last) { return :scattered }
+  if not is_within_a_third(curve.speed, first.speed) { return :scattered }
+  if points.any(late => is_outlived(curve, first, late)) { return :scattered }
+  if not all_likely_go(curve.motion()) { return :too_close(:direction) }
+  :fading(curve)
 }
 
 fn rules_out_an_illusion(tally: Tally) -> Bool {
   tally.bracket_at(:at_once) is some(first)
-    and -widest_faint_drift <= first.low
-    and first.high <= widest_faint_drift
+    and -widest_still_drift <= first.low
+    and first.high <= widest_still_drift
 }
 
-// Whether the curve's lifetime is over by this wait, while the illusion that was measured there
+fn is_tiny(speed: F64) -> Bool { speed.abs() < faintest_speed }
+
+// A curve has to account for three quarters of what was measured.
+fn is_a_poor_fit(curve: Curve, points: [Point]) -> Bool {
+  fit.squared_error(curve, points) > points.sum(point => point.speed * point.speed) / 4.0
+}
+
+// A nearly flat curve can fit well even if the speeds rose, which isn't a fading.
+fn has_grown(first: Point, last: Point) -> Bool {
+  last.speed.abs() > most_growth * first.speed.abs()
+}
+
+// The curve's start is played as what was seen, beside the speed that was measured then.
+fn is_within_a_third(speed: F64, measured: F64) -> Bool {
+  3.0 * (speed - measured).abs() <= measured.abs()
+}
+
+// Whether the curve's lifetime is over by this point, while the illusion that was measured there
 // still has over a third of its first speed.
-fn is_outlived(curve: Curve, tally: Tally, wait: Wait) -> Bool {
-  if wait.seconds < whole_lifetime(curve.half_life) { return false }
-  (some(first), some(late)) = (tally.bracket_at(:at_once), tally.bracket_at(wait)) else return false
-  (late.canceling < 0) == (first.canceling < 0) and 3 * late.canceling.abs() > first.canceling.abs()
+fn is_outlived(curve: Curve, first: Point, late: Point) -> Bool {
+  late.seconds >= F64(whole_lifetime(curve.half_life))
+    and (late.speed > 0.0) == (first.speed > 0.0)
+    and 3.0 * late.speed.abs() > first.speed.abs()
 }
 
 // Rounding can't hide a speed that has grown by over a quarter.
@@ -100,25 +143,9 @@ proof fn growth_shows(first: Drift, last: Drift) {
   claim if 4 * last.abs() > 5 * first.abs() { (-F64(last)).abs() > 1.25 * (-F64(first)).abs() }
 }
 
-fn judge(points: [Point]) -> Finding {
-  if points.all(point => point.speed.abs() < faintest_speed) { return :faint }
-  best = fit.best_curve(points)
-
-  // A curve has to account for three quarters of what was measured.
-  if fit.squared_error(best, points) > points.sum(point => point.speed * point.speed) / 4.0 {
-    return :scattered
+// Nor can it hide one that has over a third of the first speed left, going the same way.
+proof fn a_third_shows(first: Drift, late: Drift) {
+  claim if 3 * (if first < 0 { -late } else { late }) > first.abs() {
+    (-F64(late) > 0.0) == (-F64(first) > 0.0) and 3.0 * (-F64(late)).abs() > (-F64(first)).abs()
   }
-
-  if best.speed.abs() < faintest_speed { return :faint }
-
-  // A nearly flat curve passes that test even if the speeds rose, which isn't a fading.
-  (first, last) = (points[0], points[points.size - 1])
-  if last.speed.abs() > most_growth * first.speed.abs() { return :scattered }
-
-  // The curve's start is played as what was seen, beside the speed that was measured then.
-  if is_within_a_third(best.speed, first.speed) { :fading(best) } else { :scattered }
-}
-
-fn is_within_a_third(speed: F64, measured: F64) -> Bool {
-  3.0 * (speed - measured).abs() <= measured.abs()
 }

@@ -5,8 +5,10 @@ import ./notebook { Notebook }
 import ./players { bracketed, measured_at, play_session, seen_by }
 import ./range
 
+// The finding for these speeds, if the answers behind them leave no doubt.
 fn judged(speeds: [F64]) -> Finding {
-  judge(Wait.all.map(wait => Point { seconds: F64(wait.seconds), speed: speeds[Int(wait)] }))
+  points = Wait.all.map(wait => Point { seconds: F64(wait.seconds), speed: speeds[Int(wait)] })
+  judge(points, true, _ => true)
 }
 
 test "speeds that halve every two seconds are fitted exactly, in either direction" {
@@ -23,23 +25,27 @@ test "speeds that don't fade, or that vanish at once, get the limits of the half
 }
 
 test "tiny or erratic speeds get no curve" {
-  expect judged([0.0, 0.0, 0.0, 0.0]) == :faint
-  expect judged([4.0, -4.0, 0.0, 2.0]) == :faint
+  expect judged([0.0, 0.0, 0.0, 0.0]) == :no_illusion
+  expect judged([4.0, -4.0, 0.0, 2.0]) == :no_illusion
   expect judged([60.0, -60.0, 50.0, -40.0]) == :scattered
 }
 
 // This fit starts at 4.4, which is over twice the first speed.
 test "a curve that's too faint says so, even if it starts far from the first speed" {
-  expect judged([2.0, 6.0, 4.0, 4.0]) == :faint
+  expect judged([2.0, 6.0, 4.0, 4.0]) == :no_illusion
 }
 
 // The speeds are all tiny in the first case, and only their fit is in the second.
-test "a faint finding is no illusion just if the answers at once are from −1.0 to +1.0" {
+test "tiny speeds are no illusion just if the answers at once are from −1.0 to +1.0" {
   (speeds, sign) = (each([4, 0, 0, 0], [2, 6, 4, 4]), each(1, -1))
   for room in 1..=12 {
     drifts = speeds.map(speed => (sign * speed - room, sign * speed + room))
     expect find(bracketed(:clockwise, drifts).tally(:clockwise))
-      == if speeds[0] + room <= 10 { Finding.faint } else { Finding.faint_or_none }
+      == if speeds[0] + room <= 10 {
+        Finding.no_illusion
+      } else {
+        Finding.too_close(:faint_or_none)
+      }
   }
 }
 
@@ -74,7 +80,7 @@ test "a lifetime answers to each wait that's as long, and to speeds that go the 
 }
 
 test "a lifetime that the table contradicts is no curve, even if it's also too close to call" {
-  expect find(measured_at(:clockwise, [9, 0, 0, 3]).tally(:clockwise)) == :too_close
+  expect find(measured_at(:clockwise, [9, 0, 0, 3]).tally(:clockwise)) == :too_close(:direction)
   expect find(measured_at(:clockwise, [9, 0, 0, 4]).tally(:clockwise)) == :scattered
 }
 
