@@ -14,6 +14,9 @@ data Starts { half_life: Int, lowest: Int, highest: Int }
 
 pub type Likely { starts: List<Starts> }
 
+// The curve that was found, with the candidates that are likely beside it.
+pub data Estimate { curve: Curve, likely: Likely }
+
 pub fn find(answers: [Answer]) -> Likely {
   table = List.filled_by(
     longest_half_life - shortest_half_life + 1,
@@ -46,10 +49,10 @@ pub fn Likely.half_lives(self) -> List<Int> { @starts.map(it => it.half_life) }
 // The lowest and the highest start of each half-life.
 pub fn Likely.extreme_starts(self) -> List<Int> { @starts.flat_map(it => [it.lowest, it.highest]) }
 
-// The lowest and the highest of their speeds at this time, stretched to include the curve's.
-pub fn Likely.speeds_at(self, seconds: F64, curve: Curve) -> (F64, F64) {
-  var lowest = curve.speed_at(seconds), highest = curve.speed_at(seconds)
-  for starts in @starts {
+// The lowest and the highest likely speed at this time, stretched to include the curve's.
+pub fn Estimate.speeds_at(self, seconds: F64) -> (F64, F64) {
+  var lowest = @curve.speed_at(seconds), highest = @curve.speed_at(seconds)
+  for starts in @likely.starts {
     share_left = Curve { speed: 1.0, half_life: starts.half_life }.speed_at(seconds)
     lowest = min(lowest, F64(starts.lowest) * share_left)
     highest = max(highest, F64(starts.highest) * share_left)

@@ -1,20 +1,15 @@
 // The fading curve, with the measurements and the answers that it rests on.
 import ./answer { Wait }
-import ./candidates { Likely }
-import ./curves { Curve, seconds_shown }
+import ./candidates { Estimate }
+import ./curves { seconds_shown }
 import ./plot { Arrow, Axis, Layout, left, right, top }
 import ./tally { Tally }
 
 const last_wait = F64(Wait.long.seconds)
 
-pub view Chart(
-  tally: Tally,
-  curve: Curve? = none,
-  likely: read Likely? = none,
-  playhead: F64? = none,
-) {
+pub view Chart(tally: Tally, estimate: read Estimate? = none, playhead: F64? = none) {
   var layout = layout_for_window()
-  live axis = plot.axis_for(tally, curve, likely, @layout)
+  live axis = plot.axis_for(tally, estimate, @layout)
   live arrows = @axis.arrows(tally)
 
   task follow_window {
@@ -40,9 +35,7 @@ pub view Chart(
           y2={@layout.bottom()}
         />
       }
-      if curve is some(found) and likely is some(shaded) {
-        <ShadedCurve axis={@axis} curve={found} likely={shaded}/>
-      }
+      if estimate is some(found) { <ShadedCurve axis={@axis} estimate={found}/> }
       for at, arrow in @arrows key at { <AnswerArrow arrow={arrow} layout={@layout}/> }
       for wait in Wait.all {
         found = tally.bracket_at(wait) else continue
@@ -58,7 +51,7 @@ pub view Chart(
       <span><b class="dot">"●"</b>" Measured speed"</span>
       <span><b class="swelling">"▲"</b>" You said swelling"</span>
       <span><b class="shrinking">"▼"</b>" You said shrinking"</span>
-      if curve is not none {
+      if estimate is not none {
         <span>
           <svg class="sample" viewBox="0 0 31 4" aria-hidden="true">
             <line class="dashes" x1="1" x2="30" y1="2" y2="2"/>
@@ -119,8 +112,8 @@ view Grid(axis: Axis) {
   <text x={right} y={bottom + 48.0} text-anchor="end">"Seconds after the spin"</text>
 }
 
-view ShadedCurve(axis: Axis, curve: Curve, likely: Likely) {
-  <polygon class="shading" points={axis.outline(curve, likely)}/>
-  <polyline class="curve measured" points={axis.trace(curve, 0.0, last_wait)}/>
-  <polyline class="curve projected" points={axis.trace(curve, last_wait, seconds_shown)}/>
+view ShadedCurve(axis: Axis, estimate: Estimate) {
+  <polygon class="shading" points={axis.outline(estimate)}/>
+  <polyline class="curve measured" points={axis.trace(estimate.curve, 0.0, last_wait)}/>
+  <polyline class="curve projected" points={axis.trace(estimate.curve, last_wait, seconds_shown)}/>
 }

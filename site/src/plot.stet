@@ -1,6 +1,6 @@
 // Where things go on the chart, in the units of its picture.
 import ./answer { Motion, Wait }
-import ./candidates { Likely }
+import ./candidates { Estimate }
 import ./curves { Curve, seconds_shown }
 import ./tally { Tally }
 
@@ -28,10 +28,13 @@ pub data Axis { lowest: Int, highest: Int, step: Int, layout: Layout }
 pub data Arrow { x: F64, y: F64, seen: Motion, count: Int }
 
 // The axis has room for zero, for every answer, and for the start of the curve and its shading.
-pub fn axis_for(tally: Tally, curve: Curve?, likely: read Likely?, layout: Layout) -> Axis {
+pub fn axis_for(tally: Tally, estimate: read Estimate?, layout: Layout) -> Axis {
   var speeds = tally.answers.map(given => -Int(given.drift))
-  if curve is some(found) { speeds.push(found.speed.to_int_clamped()) }
-  if likely is some(shaded) { speeds.extend(shaded.extreme_starts()) }
+  if estimate is some(found) {
+    speeds.push(found.curve.speed.to_int_clamped())
+    speeds.extend(found.likely.extreme_starts())
+  }
+
   lowest = min(speeds.min() else 0, -10)
   highest = max(speeds.max() else 0, 10)
   step = [10, 20, 50].first_where(it => highest - lowest <= 7 * it) else 100
@@ -63,10 +66,10 @@ pub fn Axis.trace(self, curve: Curve, from: F64, to: F64) -> Text {
 }
 
 // The points of a polygon that goes out along the highest likely speeds, and back along the lowest.
-pub fn Axis.outline(self, curve: Curve, likely: Likely) -> Text {
+pub fn Axis.outline(self, estimate: Estimate) -> Text {
   var out = List<Text>(), back = List<Text>()
   for time in times(0.0, seconds_shown) {
-    (lowest, highest) = likely.speeds_at(time, curve)
+    (lowest, highest) = estimate.speeds_at(time)
     out.push(@point(time, highest))
     back.push(@point(time, lowest))
   }

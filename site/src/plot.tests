@@ -6,7 +6,7 @@ fn arrows_for(answers: [Answer], layout: Layout) -> (Axis, List<Arrow>) {
     _ = tally.record_answer(Answer { ..given, spin: :clockwise })
   }
 
-  axis = axis_for(tally, none, none, layout)
+  axis = axis_for(tally, none, layout)
   (axis, axis.arrows(tally))
 }
 

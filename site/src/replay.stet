@@ -1,17 +1,17 @@
 // Plays back what the player saw, beside the curve that it comes from.
 import icons { Icon }
-import ./candidates { Likely }
+import ./candidates { Estimate }
 import ./chart { Chart }
 import ./disc { Disc }
-import ./curves { Curve, seconds_shown }
+import ./curves { seconds_shown }
 import ./picture { Picture }
 import ./report
 import ./tally { Tally }
 
-pub view Replay(tally: Tally, curve: Curve, likely: Likely) {
+pub view Replay(tally: Tally, estimate: Estimate) {
   var seconds = 0.0
   var is_playing = not Window.matches_media("(prefers-reduced-motion: reduce)")
-  live growth = curve.growth_at(@seconds)
+  live growth = estimate.curve.growth_at(@seconds)
 
   task play {
     run while @is_playing
@@ -27,7 +27,7 @@ pub view Replay(tally: Tally, curve: Curve, likely: Likely) {
   }
 
   <div class="side-by-side">
-    <Chart tally={tally} curve={curve} likely={likely} playhead={@seconds}/>
+    <Chart tally={tally} estimate={estimate} playhead={@seconds}/>
     <div class="replay">
       <div class="captions"><span>"What was there"</span><b>"What you saw"</b></div>
       <div class="halves">

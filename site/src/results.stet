@@ -4,7 +4,7 @@ import extra/data_table
 import widgets/dialog
 import widgets/tabs
 import ./answer { Spin, Wait }
-import ./candidates { Likely }
+import ./candidates { Estimate, Likely }
 import ./chart { Chart }
 import ./curves { Curve }
 import ./lab
@@ -50,7 +50,10 @@ pub view Results(spin: Spin, was_discarded: Bool) {
 
 view Findings(tally: Tally) {
   live finding = verdict.find(tally)
-  live likely = tally.likely()
+  live estimate: Estimate? = match @finding {
+    :fading(curve) => Estimate { curve, likely: tally.likely() }
+    else => none
+  }
 
   <div class="findings">
     <div class="verdict">
@@ -62,14 +65,14 @@ view Findings(tally: Tally) {
         <h1>{report.headline(@finding)}</h1>
         <p>{report.explanation(@finding, tally.spin)}</p>
       </hgroup>
-      if @finding is :fading(curve) {
-        <Figures tally={tally} curve={curve} likely={@likely}/>
+      if @estimate is some(estimate) {
+        <Figures tally={tally} curve={estimate.curve} likely={estimate.likely}/>
       }
     </div>
-    if @finding is :fading(curve) {
-      <Replay tally={tally} curve={curve} likely={@likely}/>
+    if @estimate is some(estimate) {
+      <Replay tally={tally} estimate={estimate}/>
       <div class="row actions">
-        <button class="primary" on.click={lab.start_demo(tally.spin, curve)}>
+        <button class="primary" on.click={lab.start_demo(tally.spin, estimate.curve)}>
           "Hold the snake still"
         </button>
         <button on.click={lab.start_session(tally.spin)}>{report.invitation(tally)}</button>
