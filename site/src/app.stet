@@ -75,6 +75,6 @@ view Page() {
     :home => <Home/>
     :measuring(session) => <Stage session={session}/>
     :results(spin, was_discarded) => <Results spin={spin} was_discarded={was_discarded}/>
-    :watching(demo) => <DemoStage demo={demo}/>
+    :demonstrating(demo) => <DemoStage demo={demo}/>
   }
 }

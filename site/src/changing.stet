@@ -1,8 +1,8 @@
 // Proofs about fixing a wrong key, which are never run.
 import ./answer { Motion, Spin, Trial }
-import ./fresh_stare { Event }
 import ./notebook { Notebook }
 import ./session { Session }
+import ./session_events { Event }
 
 // One player slips and changes their reply, and another gives that reply in the first place. Unless
 // the slip ended the session, they're left with the same notebook, and their sessions go the same

@@ -62,8 +62,8 @@ view Ending(demo: Demo) {
     } else {
       <h2>"It never stopped"</h2>
       <p>
-        "The snake kept moving against your curve, and really got {report.change(demo.growth())}. "
-        "If it looked still, you measured yourself well."
+        "The snake kept moving against your curve, and really got "
+        "{report.growth_in_words(demo.growth())}. If it looked still, you measured yourself well."
       </p>
       <button class="primary" autofocus on.click={lab.show_results(demo.spin)}>
         "Back to the results"

@@ -1,17 +1,8 @@
 // Proofs about staring, which are never run.
-import ./answer { Motion, Spin, Trial }
+import ./answer { Spin, Trial }
 import ./picture { year }
-import ./session { Interruption, Session }
-
-// Everything that the page can do to a session.
-pub type Event =
-  | frame(now: Int)
-  | pause(Interruption)
-  | resume(now: Int)
-  | plan(Trial)
-  | answer(seen: Motion, now: Int)
-  | change(seen: Motion, now: Int)
-  | settle
+import ./session { Session }
+import ./session_events { Event }
 
 // Whatever happens, in whatever order, an answer counts only if the spiral has turned for twenty
 // seconds since the session began, was paused, or went 0.3 seconds without a frame. This has a

@@ -10,13 +10,13 @@ pub type Screen =
   | home
   | measuring(Session)
   | results(spin: Spin, was_discarded: Bool)
-  | watching(Demo)
+  | demonstrating(Demo)
 
 pub var screen = Screen.home
 
 pub live is_running = match @screen {
   :measuring(session) => not session.is_paused()
-  :watching(demo) => demo.is_running()
+  :demonstrating(demo) => demo.is_running()
   :home | :results(_, _) => false
 }
 
@@ -30,7 +30,7 @@ pub fn start_session(spin: Spin) {
   @screen = :measuring(Session(spin, next_trial(spin), now()))
 }
 
-pub fn start_demo(spin: Spin, curve: Curve?) { @screen = :watching(Demo(spin, curve, now())) }
+pub fn start_demo(spin: Spin, curve: Curve?) { @screen = :demonstrating(Demo(spin, curve, now())) }
 
 pub fn pause(cause: Interruption) {
   claim if @screen is :measuring(session) { session.is_paused() }
@@ -41,10 +41,10 @@ pub fn pause(cause: Interruption) {
 // Frames keep coming while there's no picture, so no gap between them would show it.
 pub fn lose_picture() {
   claim if @screen is :measuring(session) { session.is_paused() }
-  claim if @screen is :watching(demo) { not demo.is_running() }
+  claim if @screen is :demonstrating(demo) { not demo.is_running() }
 
   pause(:frozen)
-  if edit @screen is :watching(demo) { demo.break_off(:frozen) }
+  if edit @screen is :demonstrating(demo) { demo.break_off(:frozen) }
 }
 
 pub fn resume() {
@@ -128,7 +128,7 @@ task count_frames {
   loop {
     _ = await Window.next_frame()
     if edit @screen is :measuring(session) { session.next_frame(now()) }
-    if edit @screen is :watching(demo) { demo.next_frame(now()) }
+    if edit @screen is :demonstrating(demo) { demo.next_frame(now()) }
   }
 }
 
@@ -145,6 +145,6 @@ task pause_when_left {
 task break_off_when_hidden {
   loop {
     await Window.wait_for(["visibilitychange"])
-    if edit @screen is :watching(demo) { demo.break_off(:left_page) }
+    if edit @screen is :demonstrating(demo) { demo.break_off(:left_page) }
   }
 }

@@ -53,7 +53,7 @@ pub view Replay(tally: Tally, estimate: Estimate) {
         />
       </div>
       <p class="readout">
-        "The motion adds up: {report.change(@growth)} after {@seconds.to_fixed(1)} s"
+        "The motion adds up: {report.growth_in_words(@growth)} after {@seconds.to_fixed(1)} s"
       </p>
     </div>
   </div>

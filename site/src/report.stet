@@ -140,7 +140,7 @@ pub fn invitation(tally: Tally) -> Text {
 }
 
 // `growth` is the natural logarithm of how much larger something has got.
-pub fn change(growth: F64) -> Text {
+pub fn growth_in_words(growth: F64) -> Text {
   if growth == 0.0 { return "no change" }
   percent = (100.0 * growth.expm1()).abs().round().to_int_clamped()
   direction = if growth > 0.0 { "larger" } else { "smaller" }

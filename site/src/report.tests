@@ -14,9 +14,9 @@ test "any curve's motion is told as a change in its own direction, once it has b
   is_swelling: Bool,
 ) {
   curve = Curve { speed: F64(if is_swelling { speed } else { -speed }), half_life }
-  expect change(curve.growth_at(0.0)) == "no change"
+  expect growth_in_words(curve.growth_at(0.0)) == "no change"
   for seconds in [0.1, 12.0] {
-    expect change(curve.growth_at(seconds))
+    expect growth_in_words(curve.growth_at(seconds))
       .ends_with(if is_swelling { "larger" } else { "smaller" })
   }
 }

@@ -18,6 +18,8 @@ const longest_frame = 300
 pub const change_time = 2_000
 
 pub type Interruption = asked_for | left_page | frozen | no_answer
+
+// The player stares at the snake, waits on still scales, watches the rings, and is asked.
 pub type Phase = staring | waiting | watching | asking | paused(Interruption)
 
 // What has become of the latest reply. Before the first, there's nothing to change either.

@@ -1,8 +1,8 @@
 // A proof about whole sessions, which is never run. It notes the time at which each phase begins,
 // so it doesn't rely on the session's own timekeeping.
 import ./answer { Reply, Spin, Trial, Wait }
-import ./fresh_stare { Event }
 import ./session { Phase, Session }
+import ./session_events { Event }
 
 // Whatever happens, in whatever order, each phase runs for its full time, gives way to the right
 // one at the first frame after that, and can otherwise be ended only by a pause. The exception is
