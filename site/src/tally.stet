@@ -132,9 +132,9 @@ pub fn Tally.is_left_over(self, trial: Trial) -> Bool {
 pub fn Tally.record(edit self, reply: Reply) -> Outcome {
   proved require reply.spin() == @spin
 
-  // The reply to a check is the only kind that can take anything away.
+  // An answer is never recorded as a check, and takes nothing away.
   claim if reply is :answer(given) {
-    @answers == old @answers + [given] and begins_with(@all_checks(), old @all_checks())
+    @answers == old @answers + [given] and @all_checks() == old @all_checks()
   }
 
   match reply {
