@@ -134,8 +134,8 @@ pub fn answer_check(tab: BrowserTab, rightly: Bool) -> Bool {
   per_second > 0.0
 }
 
-// Plays the 24 questions of a first clockwise session as the usual player, from keys that were
-// worked out by hand. At the questions in `changed_slips`, the wrong key comes a second earlier.
+// Plays the 24 questions of a first clockwise session with the usual player's keys. At the
+// questions in `changed_slips`, the wrong key comes a second earlier.
 pub fn play_usual_session(tab: BrowserTab, changed_slips: [Int] = []) {
   var keys_by_wait = Map<Int, List<Text>>()
   keys_by_wait[0] = ["up", "up", "down", "up", "up"]
